@@ -1,0 +1,52 @@
+// Where a record lies. Every kind of record becomes a box on a lattice of whole numbers, called
+// ticks, so that one exact test of nearness serves time and space alike.
+
+// This is wide enough for any Moment, in microseconds.
+pub const max_tick = 1 << 59
+
+pub type Tick = Int where -max_tick <= it <= max_tick
+pub type Distance = Int where it >= 0
+
+// Both ends are included.
+pub data Span { low: Tick, high: Tick } where low <= high
+
+// A time span uses only x. A point has no width on any axis.
+pub data Extent { x: Span, y: Span, z: Span }
+
+pub fn point(x: Tick, y: Tick, z: Tick) -> Extent {
+  Extent { x: Span { low: x, high: x }, y: Span { low: y, high: y }, z: Span { low: z, high: z } }
+}
+
+pub fn interval(low: Tick, high: Tick) -> Extent {
+  require low <= high
+
+  Extent { ..point(0, 0, 0), x: Span { low, high } }
+}
+
+// The least distance from a tick of one span to a tick of the other.
+pub spec fn gap_between(a: Span, b: Span) -> Int {
+  if a.high < b.low { b.low - a.high } else if b.high < a.low { a.low - b.high } else { 0 }
+}
+
+// Whether some part of `a` is no farther than `buffer` from some part of `b`, in a straight line.
+pub spec fn is_within(a: Extent, b: Extent, buffer: Int) -> Bool {
+  x = gap_between(a.x, b.x)
+  y = gap_between(a.y, b.y)
+  z = gap_between(a.z, b.z)
+  x * x + y * y + z * z <= buffer * buffer
+}
+
+fn Span.squared_gap(self, other: Span) -> i128 {
+  gap = max(max(@low - other.high, other.low - @high), 0)
+  i128(gap) * gap
+}
+
+pub fn Extent.squared_gap(self, other: Extent) -> i128 {
+  @x.squared_gap(other.x) + @y.squared_gap(other.y) + @z.squared_gap(other.z)
+}
+
+pub fn Extent.is_near(self, other: Extent, buffer: Distance) -> Bool {
+  claim result == is_within(self, other, buffer)
+
+  @squared_gap(other) <= i128(buffer) * buffer
+}

@@ -1,0 +1,65 @@
+// Given which fold tests each record, works out what each fold may train on.
+
+import ./extent { Distance, Extent, is_within }
+
+// Each list has positions in the caller's list of records, in rising order. Every record is in
+// exactly one of the three.
+pub data Fold { test: List<Int>, training: List<Int>, withheld: List<Int> }
+
+// Whether the fold lists each of `count` records once, and nothing else.
+pub spec fn lists_each_once(fold: Fold, count: Int) -> Bool {
+  fold.test.size + fold.training.size + fold.withheld.size == count
+    and (every i in 0..count {
+      fold.test.has(i) or fold.training.has(i) or fold.withheld.has(i)
+    })
+    and (every i in fold.test { 0 <= i < count })
+    and (every i in fold.training { 0 <= i < count })
+    and (every i in fold.withheld { 0 <= i < count })
+}
+
+// Whether record `i` lies within the buffer of one of the records in `test`.
+pub spec fn is_close(extents: [Extent], i: Int, test: [Int], buffer: Int) -> Bool {
+  0 <= i < extents.size and any j in test {
+    0 <= j < extents.size and is_within(extents[i], extents[j], buffer)
+  }
+}
+
+// Whether the fold trains on nothing that's close to its test records, and withholds nothing else.
+pub spec fn is_buffered(fold: Fold, extents: [Extent], buffer: Int) -> Bool {
+  (every i in fold.training { not is_close(extents, i, fold.test, buffer) })
+    and (every i in fold.withheld { is_close(extents, i, fold.test, buffer) })
+}
+
+// Builds fold `number`, where `fold_of` says which fold tests each record.
+pub fn build_fold(extents: [Extent], fold_of: [Int], number: Int, buffer: Distance) -> Fold {
+  require fold_of.size == extents.size
+
+  claim every i in 0..extents.size { result.test.has(i) == (fold_of[i] == number) }
+  claim result.test.size == fold_of.count_of(number)
+  claim lists_each_once(result, extents.size)
+  claim is_buffered(result, extents, buffer)
+
+  var test = List<Int>()
+  for i, tested_in in fold_of {
+    invariant test.size == fold_of[..i].count_of(number)
+
+    if tested_in == number { test.push(i) }
+  }
+
+  tested = test.map(i => extents[i])
+  var training = List<Int>(), withheld = List<Int>()
+  for i, extent in extents {
+    invariant training.size + withheld.size + fold_of[..i].count_of(number) == i
+    invariant every j in training { 0 <= j < i and not is_close(extents, j, test, buffer) }
+    invariant every j in withheld { 0 <= j < i and is_close(extents, j, test, buffer) }
+
+    if fold_of[i] == number { continue }
+    if tested.any(other => extent.is_near(other, buffer)) {
+      withheld.push(i)
+    } else {
+      training.push(i)
+    }
+  }
+
+  Fold { test, training, withheld }
+}
