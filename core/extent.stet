@@ -50,3 +50,49 @@ pub fn Extent.is_near(self, other: Extent, buffer: Distance) -> Bool {
 
   @squared_gap(other) <= i128(buffer) * buffer
 }
+
+pub spec fn covers(outer: Extent, inner: Extent) -> Bool {
+  outer.x.low <= inner.x.low
+    and inner.x.high <= outer.x.high
+    and outer.y.low <= inner.y.low
+    and inner.y.high <= outer.y.high
+    and outer.z.low <= inner.z.low
+    and inner.z.high <= outer.z.high
+}
+
+fn Span.union(self, other: Span) -> Span {
+  Span { low: min(@low, other.low), high: max(@high, other.high) }
+}
+
+// The smallest extent that covers them all.
+pub fn bounds(extents: [Extent]) -> Extent {
+  require not extents.is_empty()
+
+  claim every e in extents { covers(result, e) }
+
+  var all = extents[0]
+  for at, e in extents {
+    invariant every done in extents[..at] { covers(all, done) }
+
+    all = Extent { x: all.x.union(e.x), y: all.y.union(e.y), z: all.z.union(e.z) }
+  }
+
+  all
+}
+
+// This is why a search can skip everything inside a box that isn't near.
+pub proof fn cover_is_no_farther(target: Extent, outer: Extent, inner: Extent, buffer: Int) {
+  require covers(outer, inner)
+
+  claim if is_within(target, inner, buffer) { is_within(target, outer, buffer) }
+
+  squares_keep_order(gap_between(target.x, outer.x), gap_between(target.x, inner.x))
+  squares_keep_order(gap_between(target.y, outer.y), gap_between(target.y, inner.y))
+  squares_keep_order(gap_between(target.z, outer.z), gap_between(target.z, inner.z))
+}
+
+proof fn squares_keep_order(a: Int, b: Int) {
+  require 0 <= a <= b
+
+  claim a * a <= b * b
+}

@@ -1,6 +1,7 @@
 // Given which fold tests each record, works out what each fold may train on.
 
 import ./extent { Distance, Extent, is_within }
+import ./nearby
 
 // Each list has positions in the caller's list of records, in rising order. Every record is in
 // exactly one of the three.
@@ -46,7 +47,7 @@ pub fn build_fold(extents: [Extent], fold_of: [Int], number: Int, buffer: Distan
     if tested_in == number { test.push(i) }
   }
 
-  tested = test.map(i => extents[i])
+  tested = nearby.Index.new(test.map(i => extents[i]))
   var training = List<Int>(), withheld = List<Int>()
   for i, extent in extents {
     invariant training.size + withheld.size + fold_of[..i].count_of(number) == i
@@ -54,11 +55,7 @@ pub fn build_fold(extents: [Extent], fold_of: [Int], number: Int, buffer: Distan
     invariant every j in withheld { 0 <= j < i and is_close(extents, j, test, buffer) }
 
     if fold_of[i] == number { continue }
-    if tested.any(other => extent.is_near(other, buffer)) {
-      withheld.push(i)
-    } else {
-      training.push(i)
-    }
+    if tested.has_near(extent, buffer) { withheld.push(i) } else { training.push(i) }
   }
 
   Fold { test, training, withheld }
