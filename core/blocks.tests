@@ -1,0 +1,66 @@
+import ./extent { interval, point }
+
+fn sizes_of(blocks: Blocks) -> List<Int> {
+  List.filled_by(blocks.count, number => blocks.block_of.count(b => b == number))
+}
+
+fn line(count: Size) -> List<Extent> { List.filled_by(count, i => point(i - 50, 0, 0)) }
+
+test "regular blocks have the side that was asked for, and every shift is used" {
+  var rng = random.new(1), first_sizes = Set<Int>()
+  for _ in 0..200 {
+    blocks = regular(line(100), 10, edit rng)
+    sizes = sizes_of(blocks)
+    expect blocks.block_of.is_sorted()
+    expect sizes[1..sizes.size - 1].all(size => size == 10)
+    _ = first_sizes.add(sizes[0])
+  }
+
+  expect first_sizes.keys().sorted() == [1, 2, 3, 4, 5, 6, 7, 8, 9, 10]
+}
+
+test "regular blocks are cut along every axis" (seed: Int) {
+  var rng = random.new(seed)
+  corners = [point(0, 0, 0), point(10, 0, 0), point(0, 10, 0), point(0, 0, 10)]
+  expect regular(corners, 10, edit rng).count == 4
+}
+
+test "a span goes to the block of its midpoint" (seed: Int) {
+  var rng = random.new(seed)
+  blocks = regular([interval(0, 1000), interval(500, 500), interval(0, 0)], 10, edit rng)
+  expect blocks.block_of == [0, 0, 1]
+}
+
+test "fitted blocks are unbroken, and every shift is used" {
+  var rng = random.new(1), first_sizes = Set<Int>()
+  for _ in 0..200 {
+    runs = fitted(line(160), 5, edit rng).block_of.chunks_by(b => b).map(run => run.size)
+    expect runs[1..runs.size - 1].all(size => size == 8)
+    _ = first_sizes.add(runs[0])
+  }
+
+  expect first_sizes.size == 8
+}
+
+test "a fitted block is a quarter of a fold at most, or one place" (
+  seed: Int,
+  points: List<(i8, i8)>,
+) {
+  var rng = random.new(seed)
+  fold_count = rng.between(2, 6)
+  blocks = fitted(points.map(((x, y)) => point(x, y, 0)), fold_count, edit rng)
+  expect blocks.count >= min(fold_count, Set.of(points).size)
+  for number, size in sizes_of(blocks) {
+    var places = Set<(i8, i8)>()
+    for i, place in points {
+      if blocks.block_of[i] == number { _ = places.add(place) }
+    }
+
+    expect places.size == 1 or 0 < size * 4 * fold_count <= points.size
+  }
+}
+
+test "there's a block for each fold even when most records share a place" (seed: Int) {
+  var rng = random.new(seed)
+  expect fitted(List.filled(500, point(9000, 0, 0)) + line(4), 5, edit rng).count == 5
+}
