@@ -1,0 +1,129 @@
+// Deals whole blocks into folds of similar size.
+
+import random
+import ./blocks { Blocks }
+
+const undealt = -1
+
+// Whether no fold is empty, and no fold is larger than another by more than some block's size.
+pub spec fn is_balanced(fold_of: [Int], block_of: [Int], fold_count: Int) -> Bool {
+  every f in 0..fold_count {
+    fold_of.count_of(f) > 0 and every g in 0..fold_count {
+      any b in block_of {
+        fold_of.count_of(f) - fold_of.count_of(g) <= block_of.count_of(b)
+      }
+    }
+  }
+}
+
+// Returns the fold that tests each record, or none if too few blocks hold records.
+pub fn deal(blocks: Blocks, fold_count: Int, edit rng: random.Rng) -> List<Int>? {
+  require fold_count >= 1
+  require every b in blocks.block_of { 0 <= b < blocks.count }
+
+  claim if result is some(fold_of) {
+    fold_of.size == blocks.block_of.size
+      and (every f in fold_of { 0 <= f < fold_count })
+      and is_balanced(fold_of, blocks.block_of, fold_count)
+  }
+
+  sizes = sizes_of(blocks)
+  order = dealing_order(sizes, edit rng)
+  if order.size < fold_count { return none }
+
+  spec largest = sizes.max() else 0
+  var fold_of_block = List.filled(blocks.count, undealt), loads = List.filled(fold_count, 0)
+  for done, block in order {
+    invariant every b in order[..done] { 0 <= fold_of_block[b] < fold_count }
+    invariant every b in order[done..] { fold_of_block[b] == undealt }
+    invariant every f in 0..fold_count { loads[f] == load(blocks.block_of, fold_of_block, f) }
+    invariant every f in 0..fold_count {
+      if f < done { loads[f] > 0 } else { loads[f] == 0 }
+    }
+
+    invariant every f in 0..fold_count {
+      every g in 0..fold_count { loads[f] - loads[g] <= largest }
+    }
+
+    lightest = loads.find_min_by(load => load) else panic("there's at least one fold")
+    prove every f in 0..fold_count {
+      load(blocks.block_of, fold_of_block.with_item_at(block, lightest), f)
+        == loads[f] + if f == lightest { sizes[block] } else { 0 }
+    } by {
+      dealing_adds_a_block(blocks.block_of, fold_of_block, block, lightest, f)
+    }
+
+    fold_of_block[block] = lightest
+    loads[lightest] += sizes[block]
+  }
+
+  prove every b in blocks.block_of { sizes[b] > 0 and order.has(b) }
+  fold_of = blocks.block_of.map(block => fold_of_block[block])
+  prove every f in 0..fold_count { fold_of.count_of(f) == loads[f] } by {
+    load_counts_records(blocks.block_of, fold_of_block, fold_of, f)
+  }
+
+  prove any b in blocks.block_of { blocks.block_of.count_of(b) == largest }
+
+  fold_of
+}
+
+fn sizes_of(blocks: Blocks) -> List<Int> {
+  require every b in blocks.block_of { 0 <= b < blocks.count }
+
+  claim result.size == blocks.count
+  claim every b in 0..blocks.count { result[b] == blocks.block_of.count_of(b) }
+
+  var sizes = List.filled(blocks.count, 0)
+  for at, block in blocks.block_of {
+    invariant every b in 0..blocks.count { sizes[b] == blocks.block_of[..at].count_of(b) }
+
+    sizes[block] += 1
+  }
+
+  sizes
+}
+
+// Small blocks go last, to even the folds out. Blocks within a factor of two go in random order,
+// since sorting by exact size would deal well-separated clusters the same way every time.
+fn dealing_order(sizes: [Int], edit rng: random.Rng) -> List<Int> {
+  claim every b in result { 0 <= b < sizes.size and sizes[b] > 0 }
+  claim every b, size in sizes {
+    if size > 0 { result.has(b) }
+  }
+
+  claim result.all_distinct(b => b)
+
+  var order = List<Int>()
+  for block, size in sizes {
+    invariant every b in order { 0 <= b < block and sizes[b] > 0 }
+    invariant order.all_distinct(b => b)
+
+    if size > 0 { order.push(block) }
+  }
+
+  rng.shuffle(edit order)
+  order.sort_by_int(block => -sizes[block].bit_width())
+  order
+}
+
+// How many records have been dealt to a fold.
+spec fn load(block_of: [Int], fold_of_block: [Int], fold: Int) -> Int {
+  block_of.count(b => 0 <= b < fold_of_block.size and fold_of_block[b] == fold)
+}
+
+proof fn dealing_adds_a_block(block_of: [Int], before: [Int], block: Int, to: Int, fold: Int) {
+  require 0 <= block < before.size, before[block] != fold
+
+  claim load(block_of, before.with_item_at(block, to), fold)
+    == load(block_of, before, fold) + if fold == to { block_of.count_of(block) } else { 0 }
+}
+
+proof fn load_counts_records(block_of: [Int], fold_of_block: [Int], fold_of: [Int], fold: Int) {
+  require fold_of.size == block_of.size
+  require every i, b in block_of {
+    0 <= b < fold_of_block.size and fold_of[i] == fold_of_block[b]
+  }
+
+  claim fold_of.count_of(fold) == load(block_of, fold_of_block, fold)
+}
