@@ -1,0 +1,42 @@
+// Why a plan can be refused.
+
+// How many records one fold would have had of each kind.
+pub data Counts { test: Int, training: Int, withheld: Int }
+
+// `folds` has the counts for every fold, and at least one has less training than `needed`.
+pub data Shortage { needed: Int, folds: List<Counts> }
+
+// The records fell into fewer blocks than there are folds.
+pub data FewBlocks { records: Int, blocks: Int, folds: Int }
+
+pub type Refusal =
+  | too_little_training(Shortage)
+  | too_few_blocks(FewBlocks)
+  | bad_fold_count
+  | bad_min_training
+  | bad_block_size
+
+Refusal is Shown {
+  fn text(self) -> Text {
+    match self {
+      :too_little_training(shortage) => shortage.describe()
+      :too_few_blocks(few) => {
+        records = few.records.with_noun("record")
+        "{records} fell into {few.blocks.with_noun("block")}, too few for {few.folds} folds"
+      }
+      :bad_fold_count => "fold_count has to be at least 2"
+      :bad_min_training => "min_training has to be at least 1"
+      :bad_block_size => "block_size has to be finite, and more than 0"
+    }
+  }
+}
+
+fn Shortage.describe(self) -> Text {
+  var text = "too little training data: each fold needs {@needed.with_noun("record")}"
+  for number, fold in @folds {
+    if fold.training >= @needed { continue }
+    text.add("; fold {number} keeps {fold.training} (tests {fold.test}, withholds {fold.withheld})")
+  }
+
+  text
+}

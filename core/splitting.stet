@@ -1,0 +1,177 @@
+// The whole split, for records that are already on the lattice.
+
+import random
+import ./blocks
+import ./dealing
+import ./extent { Distance, Extent }
+import ./refusal { Counts, Refusal }
+import ./withholding { Fold }
+
+// `D` is the type of a distance.
+pub data Options<D> {
+  fold_count: Int = 5,
+  // The fewest training records that any fold may be left with. By default it's half of what an
+  // ordinary split into equal folds would train on.
+  min_training: Int? = none,
+  // The side of every block. By default blocks are fitted to the records, and are smaller where
+  // those are dense.
+  block_size: D? = none,
+}
+
+// What the buffers cost, added up over the folds. Without them, both would have been trained on.
+pub data Cost { withheld: Int, training: Int }
+
+// The part of the training data that was given up, from 0 to 1.
+pub fn Cost.share(self) -> F64 { F64(@withheld) / (F64(@withheld) + F64(@training)) }
+
+pub data Split { folds: List<Fold>, block_of: List<Int>, cost: Cost }
+
+// Whether each fold lists every record once, and exactly one fold tests each record.
+pub spec fn tests_each_once(folds: [Fold], count: Int) -> Bool {
+  (every fold in folds { withholding.lists_each_once(fold, count) }) and every i in 0..count {
+    any f in 0..folds.size {
+      every g in 0..folds.size { folds[g].test.has(i) == (g == f) }
+    }
+  }
+}
+
+// Whether every fold tests something, and none tests more than another by over some block's size.
+pub spec fn has_similar_sizes(folds: [Fold], block_of: [Int]) -> Bool {
+  every one in folds {
+    one.test.size > 0 and every other in folds {
+      any b in block_of { one.test.size - other.test.size <= block_of.count_of(b) }
+    }
+  }
+}
+
+// Whether a fold of `count` records has as much training data as the options ask for.
+pub spec fn is_enough(training: Int, count: Int, fold_count: Int, min_training: Int?) -> Bool {
+  if min_training is some(least) {
+    training >= least
+  } else {
+    2 * fold_count * training >= count * (fold_count - 1)
+  }
+}
+
+// What holds of every plan, whatever kind of records it's for.
+pub spec fn is_sound(
+  folds: [Fold],
+  block_of: [Int],
+  cost: Cost,
+  count: Int,
+  fold_count: Int,
+  min_training: Int?,
+) -> Bool {
+  folds.size == fold_count
+    and block_of.size == count
+    and tests_each_once(folds, count)
+    and has_similar_sizes(folds, block_of)
+    and cost.withheld == folds.sum(fold => fold.withheld.size)
+    and cost.training == folds.sum(fold => fold.training.size)
+    and every fold in folds {
+      fold.training.size > 0 and is_enough(fold.training.size, count, fold_count, min_training)
+    }
+}
+
+pub fn split(
+  extents: [Extent],
+  buffer: Distance,
+  edit rng: random.Rng,
+  options: Options<Int>,
+) -> Split {
+  claim if succeeds {
+    is_sound(
+      result.folds, result.block_of, result.cost, extents.size, options.fold_count,
+      options.min_training,
+    )
+  }
+
+  claim if succeeds {
+    every fold in result.folds { withholding.is_buffered(fold, extents, buffer) }
+  }
+
+  fold_count = options.fold_count
+  if fold_count < 2 { fail Refusal.bad_fold_count }
+  if options.min_training is some(least) and least < 1 { fail Refusal.bad_min_training }
+  if options.block_size is some(side) and side < 1 { fail Refusal.bad_block_size }
+
+  laid = if options.block_size is some(side) {
+    blocks.regular(extents, side, edit rng)
+  } else {
+    blocks.fitted(extents, fold_count, edit rng)
+  }
+
+  fold_of = dealing.deal(laid, fold_count, edit rng)
+    else fail Refusal.too_few_blocks(refusal.FewBlocks {
+      records: extents.size,
+      blocks: laid.count,
+      folds: fold_count,
+    })
+
+  folds = build_folds(extents, fold_of, fold_count, buffer)
+  check_training(folds, training_needed(extents.size, fold_count, options.min_training))
+  cost = Cost {
+    withheld: folds.sum(fold => fold.withheld.size),
+    training: folds.sum(fold => fold.training.size),
+  }
+
+  Split { folds, block_of: laid.block_of, cost }
+}
+
+fn build_folds(extents: [Extent], fold_of: [Int], fold_count: Int, buffer: Distance) -> List<Fold> {
+  require fold_of.size == extents.size, fold_count >= 0
+  proved require every f in fold_of { 0 <= f < fold_count }
+
+  claim result.size == fold_count
+  claim tests_each_once(result, extents.size)
+  claim every f, fold in result { fold.test.size == fold_of.count_of(f) }
+  claim every fold in result { withholding.is_buffered(fold, extents, buffer) }
+
+  var folds = List<Fold>()
+  for number in 0..fold_count {
+    invariant folds.size == number
+    invariant every f, fold in folds {
+      fold.test.size == fold_of.count_of(f)
+        and withholding.lists_each_once(fold, extents.size)
+        and withholding.is_buffered(fold, extents, buffer)
+        and every i in 0..extents.size { fold.test.has(i) == (fold_of[i] == f) }
+    }
+
+    folds.push(withholding.build_fold(extents, fold_of, number, buffer))
+  }
+
+  prove every i in 0..extents.size { folds[fold_of[i]].test.has(i) }
+  folds
+}
+
+fn training_needed(count: Size, fold_count: Int, min_training: Int?) -> Int {
+  require fold_count >= 2
+
+  claim every training: Size {
+    (training >= result) == is_enough(training, count, fold_count, min_training)
+  }
+
+  min_training else (count - count / fold_count).ceil_div(2)
+}
+
+fn check_training(folds: [Fold], needed: Int) {
+  claim fails == any fold in folds { fold.training.size < needed }
+  claim if fails Refusal.too_little_training(shortage) {
+    shortage.needed == needed
+      and shortage.folds.size == folds.size
+      and every f, counts in shortage.folds {
+        counts.test == folds[f].test.size
+          and counts.training == folds[f].training.size
+          and counts.withheld == folds[f].withheld.size
+      }
+  }
+
+  if folds.all(fold => fold.training.size >= needed) { return }
+  counts = folds.map(fold => Counts {
+    test: fold.test.size,
+    training: fold.training.size,
+    withheld: fold.withheld.size,
+  })
+
+  fail Refusal.too_little_training(refusal.Shortage { needed, folds: counts })
+}
