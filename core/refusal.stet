@@ -9,9 +9,12 @@ pub data Shortage { needed: Int, folds: List<Counts> }
 // The records fell into fewer blocks than there are folds.
 pub data FewBlocks { records: Int, blocks: Int, folds: Int }
 
+// A case that holds a number gives the position of the first record at fault.
 pub type Refusal =
   | too_little_training(Shortage)
   | too_few_blocks(FewBlocks)
+  | ends_before_start(Int)
+  | bad_buffer
   | bad_fold_count
   | bad_min_training
   | bad_block_size
@@ -24,6 +27,8 @@ Refusal is Shown {
         records = few.records.with_noun("record")
         "{records} fell into {few.blocks.with_noun("block")}, too few for {few.folds} folds"
       }
+      :ends_before_start(record) => "record {record} ends before it starts"
+      :bad_buffer => "the buffer has to be finite, and not negative"
       :bad_fold_count => "fold_count has to be at least 2"
       :bad_min_training => "min_training has to be at least 1"
       :bad_block_size => "block_size has to be finite, and more than 0"

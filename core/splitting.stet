@@ -18,6 +18,15 @@ pub data Options<D> {
   block_size: D? = none,
 }
 
+// The same options, with the block size in ticks.
+pub fn in_ticks<D: Copy>(options: Options<D>, to_ticks: fn(D) -> Int) -> Options<Int> {
+  Options {
+    fold_count: options.fold_count,
+    min_training: options.min_training,
+    block_size: options.block_size.map(side => to_ticks(side)),
+  }
+}
+
 // What the buffers cost, added up over the folds. Without them, both would have been trained on.
 pub data Cost { withheld: Int, training: Int }
 

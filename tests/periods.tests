@@ -1,0 +1,98 @@
+import folds { Options, Period }
+import random
+import ./model
+
+fn hours(from: Int, to: Int) -> Period {
+  Period { start: Moment.epoch() + 1h * from, end: Moment.epoch() + 1h * to }
+}
+
+fn days(count: Size) -> List<Period> {
+  List.filled_by(count, day => hours(24 * day, 24 * day + 23))
+}
+
+fn split(
+  periods: [Period],
+  buffer: Duration,
+  seed: Int,
+  options: Options<Duration> = Options {},
+) -> folds.Plan {
+  var rng = random.new(seed)
+  folds.split_periods(periods, buffer, edit rng, options)
+}
+
+// Goes through every hour of both periods.
+fn come_within(a: (Int, Int), b: (Int, Int), buffer: Int) -> Bool {
+  for t in a.0..=a.1 {
+    for u in b.0..=b.1 {
+      if (t - u).abs() <= buffer { return true }
+    }
+  }
+
+  false
+}
+
+test "a plan for any periods follows the rules" (starts: List<(i8, u8)>, seed: Int) {
+  var rng = random.new(seed)
+  spans = starts.map(((start, length)) => (Int(start), Int(start) + length % 8))
+  buffer = rng.below(6)
+  options = Options {
+    fold_count: rng.between(2, 5),
+    min_training: 1,
+    block_size: if rng.chance(0.5) { 1h * rng.between(1, 40) } else { none },
+  }
+
+  plan = split(spans.map(((from, to)) => hours(from, to)), 1h * buffer, seed, options) catch e {
+    match e {
+      :too_little_training(shortage) => model.check_shortage(shortage, spans.size)
+      :too_few_blocks(few) => expect few.blocks < options.fold_count
+      else => panic("good input was refused: {e}")
+    }
+
+    return
+  }
+
+  model.check_plan(
+    plan.folds,
+    plan.cost,
+    spans.size,
+    (i, j) => come_within(spans[i], spans[j], buffer),
+  )
+}
+
+test "a year of days is split evenly, and a gap of just the buffer is too near" {
+  seed = each(0..10)
+  plan = split(days(365), 25h, seed)
+  model.check_plan(plan.folds, plan.cost, 365, (i, j) => (i - j).abs() <= 2)
+  expect plan.folds.all(fold => 64 <= fold.test.size <= 82)
+
+  narrower = split(days(365), 25h - 1us, seed)
+  model.check_plan(narrower.folds, narrower.cost, 365, (i, j) => (i - j).abs() <= 1)
+}
+
+test "the same random numbers give the same plan, and others another" (seed: u32) {
+  expect split(days(200), 1h, seed) == split(days(200), 1h, seed)
+  expect split(days(200), 1h, seed).folds != split(days(200), 1h, Int(seed) + 1).folds
+}
+
+test "a block size is a length of time" {
+  plan = split(days(70), 0s, each(0..5), Options { block_size: 24h * 7 })
+  weeks = plan.block_of.chunks_by(block => block)
+  expect weeks[1..weeks.size - 1].all(week => week.size == 7)
+}
+
+test "a record that spans all the others leaves its fold nothing to train on" {
+  expect split(days(100) + [hours(0, 2400)], 0s, 1) fails :too_little_training(_)
+}
+
+test "the earliest and latest moments are no trouble" {
+  first = Moment.checked_from_micros(-(1 << 59)) else panic("it's in range")
+  last = Moment.checked_from_micros(1 << 59) else panic("it's in range")
+  ends = [Period { start: last, end: last }, Period { start: first, end: first }]
+  expect split(ends, last - first - 1us, 1, Options { fold_count: 2 }).cost.withheld == 0
+  expect split(ends, last - first, 1, Options { fold_count: 2 }) fails :too_little_training(_)
+}
+
+test "a backward period or a negative buffer is refused" {
+  expect split(days(20) + [hours(5, 4)], 1h, 1) fails :ends_before_start(20)
+  expect split(days(20), -1us, 1) fails :bad_buffer
+}
