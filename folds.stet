@@ -6,6 +6,7 @@ pub module
 import random
 import ./core/extent { Extent }
 import ./core/refusal
+import ./core/scale { Coordinates }
 import ./core/splitting
 import ./core/withholding
 
@@ -19,6 +20,9 @@ pub type FewBlocks = refusal.FewBlocks
 
 // A record in time. Both ends are included, so for an instant they're the same.
 pub data Period { start: Moment, end: Moment }
+
+// A record on a line, on a flat map or in a volume. Use one unit for all three, and for distances.
+pub data Point { x: F64, y: F64 = 0.0, z: F64 = 0.0 }
 
 pub data Plan {
   folds: List<Fold>,
@@ -71,6 +75,39 @@ pub fn split_periods(
   in_ticks = splitting.in_ticks(options, side => side.micros())
   made = splitting.split(extents, buffer.micros(), edit rng, in_ticks)
   Plan { folds: made.folds, cost: made.cost, block_of: made.block_of }
+}
+
+// Splits records in space. A fold trains on no record that's within `buffer` of one that it tests,
+// in a straight line.
+pub fn split_points(
+  points: [Point],
+  buffer: F64,
+  edit rng: random.Rng,
+  options: Options<F64> = Options {},
+) -> Plan fails Refusal {
+  claim if succeeds { is_sound(result, points.size, options) }
+
+  check_distances(buffer, options)
+  (extents, ticks) = scale.place(point_coordinates(points))
+  in_ticks = splitting.in_ticks(options, side => ticks.block_side(side))
+  made = splitting.split(extents, ticks.buffer(buffer), edit rng, in_ticks)
+  Plan { folds: made.folds, cost: made.cost, block_of: made.block_of }
+}
+
+fn check_distances(buffer: F64, options: Options<F64>) {
+  if not (buffer.is_finite() and buffer >= 0.0) { fail Refusal.bad_buffer }
+  if options.block_size is some(side) and not (side.is_finite() and side > 0.0) {
+    fail Refusal.bad_block_size
+  }
+}
+
+fn point_coordinates(points: [Point]) -> List<Coordinates> {
+  coordinates = points.map(point => [point.x, point.y, point.z])
+  if coordinates.find_where(point => point.any(c => not c.is_finite())) is some(record) {
+    fail Refusal.bad_coordinate(record)
+  }
+
+  coordinates
 }
 
 // A tick is a microsecond, as in a Moment, so nothing is rounded.

@@ -14,6 +14,7 @@ pub type Refusal =
   | too_little_training(Shortage)
   | too_few_blocks(FewBlocks)
   | ends_before_start(Int)
+  | bad_coordinate(Int)
   | bad_buffer
   | bad_fold_count
   | bad_min_training
@@ -28,6 +29,7 @@ Refusal is Shown {
         "{records} fell into {few.blocks.with_noun("block")}, too few for {few.folds} folds"
       }
       :ends_before_start(record) => "record {record} ends before it starts"
+      :bad_coordinate(record) => "record {record} has a coordinate that isn't finite"
       :bad_buffer => "the buffer has to be finite, and not negative"
       :bad_fold_count => "fold_count has to be at least 2"
       :bad_min_training => "min_training has to be at least 1"

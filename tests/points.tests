@@ -1,0 +1,99 @@
+import folds { Options, Point }
+import random
+import ./model
+
+fn split(
+  points: [Point],
+  buffer: F64,
+  seed: Int,
+  options: Options<F64> = Options {},
+) -> folds.Plan {
+  var rng = random.new(seed)
+  folds.split_points(points, buffer, edit rng, options)
+}
+
+fn grid(side: Size, step: F64, origin: F64 = 0.0) -> List<Point> {
+  List.filled_by(side * side, i => Point {
+    x: origin + F64(i / side) * step,
+    y: origin + F64(i % side) * step,
+  })
+}
+
+fn squared_distance(a: (i8, i8, i8), b: (i8, i8, i8)) -> Int {
+  (Int(a.0) - b.0).pow(2) + (Int(a.1) - b.1).pow(2) + (Int(a.2) - b.2).pow(2)
+}
+
+test "a plan for any points follows the rules" (cells: List<(i8, i8, i8)>, seed: Int) {
+  var rng = random.new(seed)
+  unit = rng.choice([1.0, 0.1, 1e-300, 3e300]) else panic("there are four")
+  points = cells.map(((x, y, z)) => Point { x: F64(x) * unit, y: F64(y) * unit, z: F64(z) * unit })
+  buffer = rng.below(40)
+  options = Options {
+    fold_count: rng.between(2, 5),
+    min_training: 1,
+    block_size: if rng.chance(0.5) { F64(rng.between(1, 60)) * unit } else { none },
+  }
+
+  plan = split(points, F64(buffer) * unit, seed, options) catch e {
+    match e {
+      :too_little_training(shortage) => model.check_shortage(shortage, points.size)
+      :too_few_blocks(few) => expect few.blocks < options.fold_count
+      else => panic("good input was refused: {e}")
+    }
+
+    return
+  }
+
+  model.check_plan(
+    plan.folds,
+    plan.cost,
+    points.size,
+    (i, j) => squared_distance(cells[i], cells[j]) <= buffer * buffer,
+  )
+}
+
+test "neighbors on a grid are withheld, however their coordinates were rounded" {
+  step = each(0.1, 0.3, 1e-4)
+  plan = split(grid(20, step, each(0.0, -0.7, 5_400_000.1)), step, 1)
+  model.check_plan(
+    plan.folds,
+    plan.cost,
+    400,
+    (i, j) => (i / 20 - j / 20).abs() + (i % 20 - j % 20).abs() <= 1,
+  )
+}
+
+test "a buffer that falls just short withholds nothing" {
+  expect split(grid(20, 1.0), 1.0 - 1e-11, 1).cost.withheld == 0
+}
+
+test "folds are even when half the records are in one town" {
+  plan = split(grid(30, 100.0) + grid(30, 0.5, 1234.0), 0.5, each(0..10))
+  expect plan.folds.all(fold => 320 <= fold.test.size <= 400)
+}
+
+test "repeated readings at a station are tested together" {
+  plan = split(grid(5, 1.0).repeat(4), 0.0, each(0..5))
+  expect plan.folds.all(fold => fold.test.size == 20 and fold.withheld.is_empty())
+}
+
+test "a block size is in the coordinates' unit" {
+  plan = split(grid(30, 0.5), 0.0, each(0..5), Options { block_size: 2.5 })
+  expect plan.block_of.group_by(block => block).values().map(block => block.size).max() == 25
+}
+
+test "the largest and smallest floats are no trouble" {
+  far = each(F64.max_value(), 5e-324)
+  ends = [Point { x: -far }, Point { x: far }]
+  expect split(ends, far, 1, Options { fold_count: 2 }).cost.withheld == 0
+  expect split(grid(5, 1e-9), F64.max_value(), 1) fails :too_little_training(_)
+  expect split(grid(5, 1e9), 0.0, 1, Options { block_size: 5e-324 }).folds.size == 5
+}
+
+test "numbers that aren't finite, and negative distances, are refused" {
+  bad = each(F64.nan(), F64.infinity(), -F64.infinity())
+  point = each(Point { x: bad }, Point { x: 0.0, y: bad }, Point { x: 0.0, z: bad })
+  expect split(grid(5, 1.0) + [point], 1.0, 1) fails :bad_coordinate(25)
+  expect split(grid(5, 1.0), each(bad, -1e-9), 1) fails :bad_buffer
+  expect split(grid(5, 1.0), 1.0, 1, Options { block_size: each(bad, 0.0) }) fails :bad_block_size
+}
