@@ -5,6 +5,7 @@ pub module
 
 import random
 import ./core/extent { Extent }
+import ./core/globe
 import ./core/refusal
 import ./core/scale { Coordinates }
 import ./core/splitting
@@ -23,6 +24,9 @@ pub data Period { start: Moment, end: Moment }
 
 // A record on a line, on a flat map or in a volume. Use one unit for all three, and for distances.
 pub data Point { x: F64, y: F64 = 0.0, z: F64 = 0.0 }
+
+// A record on the Earth, in degrees. Distances are in meters along a great circle.
+pub data Site { latitude: F64, longitude: F64 }
 
 pub data Plan {
   folds: List<Fold>,
@@ -88,7 +92,30 @@ pub fn split_points(
   claim if succeeds { is_sound(result, points.size, options) }
 
   check_distances(buffer, options)
-  (extents, ticks) = scale.place(point_coordinates(points))
+  split_coordinates(point_coordinates(points), buffer, edit rng, options)
+}
+
+// Splits records on the Earth. A fold trains on no record that's within `buffer` meters of one that
+// it tests, along a great circle.
+pub fn split_sites(
+  sites: [Site],
+  buffer: F64,
+  edit rng: random.Rng,
+  options: Options<F64> = Options {},
+) -> Plan fails Refusal {
+  claim if succeeds { is_sound(result, sites.size, options) }
+
+  check_distances(buffer, options)
+  split_coordinates(site_coordinates(sites), globe.chord_of(buffer), edit rng, options)
+}
+
+fn split_coordinates(
+  coordinates: [Coordinates],
+  buffer: F64,
+  edit rng: random.Rng,
+  options: Options<F64>,
+) -> Plan {
+  (extents, ticks) = scale.place(coordinates)
   in_ticks = splitting.in_ticks(options, side => ticks.block_side(side))
   made = splitting.split(extents, ticks.buffer(buffer), edit rng, in_ticks)
   Plan { folds: made.folds, cost: made.cost, block_of: made.block_of }
@@ -108,6 +135,15 @@ fn point_coordinates(points: [Point]) -> List<Coordinates> {
   }
 
   coordinates
+}
+
+fn site_coordinates(sites: [Site]) -> List<Coordinates> {
+  places = sites.map(site => globe.Degrees { latitude: site.latitude, longitude: site.longitude })
+  if places.find_where(place => not place.is_valid()) is some(record) {
+    fail Refusal.off_the_globe(record)
+  }
+
+  globe.coordinates(places)
 }
 
 // A tick is a microsecond, as in a Moment, so nothing is rounded.

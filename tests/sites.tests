@@ -1,0 +1,97 @@
+import folds { Options, Site }
+import random
+import ./model
+
+fn split(sites: [Site], buffer: F64, seed: Int, options: Options<F64> = Options {}) -> folds.Plan {
+  var rng = random.new(seed)
+  folds.split_sites(sites, buffer, edit rng, options)
+}
+
+fn at(latitude: F64, longitude: F64) -> Site { Site { latitude, longitude } }
+
+fn haversine(a: Site, b: Site) -> F64 {
+  north = ((a.latitude - b.latitude).to_radians() / 2.0).sin()
+  east = ((a.longitude - b.longitude).to_radians() / 2.0).sin()
+  h = north * north + a.latitude.to_radians().cos() * b.latitude.to_radians().cos() * east * east
+  2.0 * 6_371_008.8 * h.sqrt().atan2((1.0 - h).abs().sqrt())
+}
+
+// Two records in two folds can only be split if they're clear of each other.
+fn are_near(a: Site, b: Site, buffer: F64) -> Bool {
+  _ = split([a, b], buffer, 1, Options { fold_count: 2 }) catch e {
+    expect e is :too_little_training(_) | :too_few_blocks(_)
+    return true
+  }
+
+  false
+}
+
+test "a plan follows the rules at a pole, across the date line and over the whole Earth" {
+  var rng = random.new(each(0..4))
+  (south, north, west, east, buffer) = each(
+    (89.0, 90.0, -180.0, 180.0, 8e3),
+    (-17.0, -16.0, 179.5, 180.5, 5e3),
+    (51.5, 51.501, -0.001, 0.001, 6.0),
+    (-90.0, 90.0, -180.0, 180.0, 900e3),
+  )
+
+  sites = List.filled_by(200, _ => {
+    longitude = west + (east - west) * rng.float()
+    at(
+      south + (north - south) * rng.float(),
+      if longitude > 180.0 { longitude - 360.0 } else { longitude },
+    )
+  })
+
+  plan = split(sites, buffer, 1)
+  expect plan.cost.withheld > 0
+  model.check_plan(plan.folds, plan.cost, 200, (i, j) => haversine(sites[i], sites[j]) <= buffer)
+}
+
+test "two sites at exactly the buffer's distance are near" (seed: Int) {
+  var rng = random.new(seed)
+  reach = 10.0.powi(-rng.between(0, 6))
+  a = at(90.0 * rng.float() - 45.0, 300.0 * rng.float() - 50.0)
+  b = at(a.latitude + 45.0 * reach * rng.float(), a.longitude - 120.0 * reach * rng.float())
+  distance = haversine(a, b)
+  expect are_near(a, b, distance)
+  expect distance < 1e-5 or not are_near(a, b, distance - 1e-5)
+}
+
+test "London is 344 km from Paris" {
+  (london, paris) = (at(51.5074, -0.1278), at(48.8566, 2.3522))
+  expect are_near(london, paris, 344e3) and not are_near(london, paris, 343e3)
+}
+
+test "one place is near itself, however it's written" {
+  expect are_near(at(10.0, 180.0), at(10.0, -180.0), 0.0)
+  expect are_near(at(10.0, 350.0), at(10.0, -10.0), 0.0)
+  expect are_near(at(90.0, 0.0), at(90.0, 123.0), 0.0)
+}
+
+test "a buffer of over half the way round reaches everywhere" {
+  expect are_near(at(20.0, 30.0), at(-20.0, -150.0), each(20_016e3, 40_030e3, 1e300))
+  expect not are_near(at(20.0, 30.0), at(-20.0, -150.0), 20_015e3)
+}
+
+test "blocks in one region are squares of the size that was asked for" {
+  step = 100.0 / 111_195.0
+  sites = List.filled_by(900, i => at(60.0 + step * F64(i / 30), 25.0 + 2.0 * step * F64(i % 30)))
+  plan = split(sites, 0.0, each(0..5), Options { block_size: 1000.0 })
+  sizes = plan.block_of.group_by(block => block).values().map(block => block.size)
+  expect sizes.size <= 16 and sizes.count(size => 90 <= size <= 110) >= 4
+}
+
+test "a site that's off the globe, or a bad buffer, is refused" {
+  bad = each(
+    at(90.1, 0.0),
+    at(-90.1, 0.0),
+    at(0.0, 360.1),
+    at(0.0, -180.1),
+    at(F64.nan(), 0.0),
+    at(0.0, F64.nan()),
+  )
+  expect split([at(0.0, 0.0), bad], 1.0, 1) fails :off_the_globe(1)
+  expect split([at(0.0, 0.0)], each(-1.0, F64.infinity(), F64.nan()), 1) fails :bad_buffer
+  expect split([], 1.0, 1) fails :too_few_blocks(_)
+}
