@@ -1,0 +1,148 @@
+// Measures how records' values stop resembling each other with distance (an empirical variogram),
+// and suggests a buffer that reaches as far as they do.
+
+import random
+import ./extent { Extent }
+import ./z_order
+
+// A variogram's usual "practical range" is where it reaches 95% of the variance.
+const faded = 0.05
+
+// Fewer values than this can't tell similarity from chance, and nor can fewer pairs in a band.
+const min_sample = 30
+
+// Larger data gets larger bands, which are steadier, up to this many pairs.
+const ample_sample = 2000
+
+const pairs_per_offset = 10_000
+const bins_per_doubling = 8
+
+// The pairs of records that are farther apart than the last band's, and no more than `up_to` apart.
+// Their similarity is 1 if their values are equal, and about 0 if they differ as much as any two
+// do.
+pub data Band<D> { up_to: D, pairs: Int, similarity: F64 }
+
+pub data Suggestion<D> {
+  // This is none if there are under 30 values, they're all equal, or their similarity never fades.
+  buffer: D?,
+  // The evidence, nearest first.
+  bands: List<Band<D>>,
+}
+
+// A value is in standard deviations from the mean.
+type Reading { extent: Extent, value: F64 }
+
+type Tally { pairs: Int = 0, squared_differences: F64 = 0.0, farthest: F64 = 0.0 }
+
+fn Tally.add(edit self, other: Tally) {
+  @pairs += other.pairs
+  @squared_differences += other.squared_differences
+  @farthest = max(@farthest, other.farthest)
+}
+
+fn Tally.similarity(self) -> F64 { 1.0 - @squared_differences / (2.0 * F64(@pairs)) }
+
+// The values have to be finite. `from_ticks` turns a distance into the caller's unit.
+pub fn suggest<D: Copy>(
+  extents: [Extent],
+  values: [F64?],
+  from_ticks: fn(F64) -> D,
+) -> Suggestion<D> {
+  require values.size == extents.size
+
+  readings = standardized(extents, values) else return Suggestion { buffer: none, bands: [] }
+  band_size = (readings.size / 2).clamp(min_sample, ample_sample)
+  bands = merge_bins(tally_pairs(readings), band_size)
+  Suggestion {
+    buffer: reach(bands).map(distance => from_ticks(distance)),
+    bands: bands.map(band => Band {
+      up_to: from_ticks(band.farthest),
+      pairs: band.pairs,
+      similarity: band.similarity(),
+    }),
+  }
+}
+
+// Returns none if the values are too few, or all equal.
+fn standardized(extents: [Extent], values: [F64?]) -> List<Reading>? {
+  var readings = List<Reading>(), largest = 0.0
+  for i, known in values {
+    value = known else continue
+    readings.push(Reading { extent: extents[i], value })
+    largest = max(largest, value.abs())
+  }
+
+  if readings.size < min_sample or readings.all(r => r.value == readings[0].value) { return none }
+
+  // Values are brought near 1 first, so that their squares neither overflow nor vanish.
+  exponent = largest.frexp().1
+  for edit reading in readings { reading.value = reading.value.ldexp(-exponent) }
+  mean = readings.sum(r => r.value) / F64(readings.size)
+  variance = readings.sum(r => (r.value - mean).powi(2)) / F64(readings.size - 1)
+  for edit reading in readings { reading.value = (reading.value - mean) / variance.sqrt() }
+  readings
+}
+
+// Returns a tally for each bin of distance. There can be too many pairs to try them all, and a
+// plain sample would have almost no close ones. So each reading is paired with those that are 1, 2,
+// 3 and more places on in Z-order, by growing steps, which gives pairs at every scale.
+fn tally_pairs(readings: [Reading]) -> List<Tally> {
+  order = readings.map(r => z_order.position(r.extent)).sorted_indexes(z_order.is_before)
+  sorted = order.map(i => readings[i])
+
+  // The seed is fixed, so that a suggestion depends only on the records. A regular stride would
+  // keep step with a daily cycle or a grid.
+  var rng = random.new(0), bins = List<Tally>(), offset = 1
+  while offset < sorted.size {
+    starts = sorted.size - offset
+    stride = starts.ceil_div(pairs_per_offset)
+    for from in 0..starts by stride {
+      i = from + rng.below(min(stride, starts - from))
+      tally_pair(edit bins, sorted[i], sorted[i + offset])
+    }
+
+    offset += 1 + offset / 32
+  }
+
+  bins
+}
+
+fn tally_pair(edit bins: List<Tally>, a: Reading, b: Reading) {
+  distance = F64(a.extent.squared_gap(b.extent)).sqrt()
+  bin = bin_of(distance)
+  bins.grow_to(bin + 1, Tally {})
+  bins[bin].add(Tally {
+    pairs: 1,
+    squared_differences: (a.value - b.value).powi(2),
+    farthest: distance,
+  })
+}
+
+// A distance in ticks is either 0, which has a bin of its own, or at least 1.
+fn bin_of(distance: F64) -> Int {
+  if distance == 0.0 { return 0 }
+  1 + ((distance.log2() * F64(bins_per_doubling)).to_int() else panic("a distance is finite"))
+}
+
+// Joins neighboring bins until each has at least `band_size` pairs.
+fn merge_bins(bins: [Tally], band_size: Int) -> List<Tally> {
+  var bands = List<Tally>(), open = Tally {}
+  for bin in bins {
+    open.add(bin)
+    if open.pairs >= band_size { bands.push(replace(edit open, Tally {})) }
+  }
+
+  if edit bands.last() is some(last) { last.add(open) }
+  bands
+}
+
+// How far records are still similar. One band can dip by chance, so the next has to agree with it.
+fn reach(bands: [Tally]) -> F64? {
+  for i in 0..bands.size {
+    if bands[i..].first_items(2).all(band => band.similarity() <= faded) {
+      return if i == 0 { 0.0 } else { bands[i - 1].farthest }
+    }
+  }
+
+  none
+}

@@ -1,0 +1,65 @@
+import ./extent { point }
+
+fn suggest_on_line(values: [F64?]) -> Suggestion<F64> {
+  suggest(List.filled_by(values.size, i => point(i, 0, 0)), values, ticks => ticks)
+}
+
+// Sums of `window` random numbers, whose similarity falls in a straight line to 0 at that distance.
+fn moving_sums(count: Size, window: Size, seed: Int) -> List<F64?> {
+  var rng = random.new(seed)
+  noise = List.filled_by(count + window, _ => rng.normal())
+  List.filled_by(count, i => some(noise[i..i + window].sum()))
+}
+
+fn band(farthest: F64, similarity: F64) -> Tally {
+  Tally { pairs: 1, squared_differences: 2.0 * (1.0 - similarity), farthest }
+}
+
+test "the suggestion is near the distance that similarity really reaches" {
+  window = each(5, 40)
+  buffer = suggest_on_line(moving_sums(20_000, window, each(0..3))).buffer else panic("it fades")
+  expect 0.8 * F64(window) <= buffer <= 1.1 * F64(window)
+}
+
+test "unrelated values need no buffer" {
+  expect suggest_on_line(moving_sums(5000, 1, each(0..3))).buffer == 0.0
+}
+
+test "a band's similarity is one less its semivariance over the variance" {
+  bands = suggest_on_line(List.filled_by(100, i => some(F64(i)))).bands
+  variance = 100.0 * 101.0 / 12.0
+  for lag in 1..=5 {
+    expect bands[lag - 1].up_to == F64(lag) and bands[lag - 1].pairs == 100 - lag
+    expect bands[lag - 1].similarity.is_near(1.0 - F64(lag * lag) / 2.0 / variance, 1e-12)
+  }
+}
+
+test "the values' unit makes no difference" {
+  values = moving_sums(500, 10, 1)
+  factor = each(1e300, -1e-300)
+  rescaled = values.map(value => value.map(v => (v + 1000.0) * factor))
+  expect suggest_on_line(rescaled).buffer == suggest_on_line(values).buffer
+}
+
+test "records without a value are left out, and the rest keep their places" {
+  var values = moving_sums(3000, 30, 1)
+  for i, edit value in values {
+    if i % 3 != 0 { value = none }
+  }
+
+  expect suggest_on_line(values).bands.first_items(3).map(b => b.up_to) == [3.0, 6.0, 9.0]
+}
+
+test "too few values, or equal ones, suggest nothing" {
+  nothing = Suggestion<F64> { buffer: none, bands: [] }
+  expect suggest_on_line(moving_sums(29, 3, 1) + [none]) == nothing
+  expect suggest_on_line(List.filled(100, some(0.1))) == nothing
+  expect suggest_on_line(moving_sums(30, 3, 1)).buffer is not none
+}
+
+test "one band that dips doesn't end the reach" {
+  expect reach([band(1.0, 0.9), band(2.0, 0.0), band(3.0, 0.06), band(4.0, 0.04), band(5.0, 0.0)])
+    == 3.0
+  expect reach([band(1.0, 0.9), band(2.0, 0.0)]) == 1.0
+  expect reach([band(1.0, 0.9), band(2.0, 0.5)]) is none
+}
