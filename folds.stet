@@ -8,36 +8,44 @@ import ./core/extent { Extent }
 import ./core/globe
 import ./core/refusal
 import ./core/scale { Coordinates }
+import ./core/similarity
 import ./core/splitting
 import ./core/withholding
 
 pub type Options<D> = splitting.Options<D>
 pub type Fold = withholding.Fold
 pub type Cost = splitting.Cost
+pub type Suggestion<D> = similarity.Suggestion<D>
+pub type Band<D> = similarity.Band<D>
 pub type Refusal = refusal.Refusal
 pub type Shortage = refusal.Shortage
 pub type Counts = refusal.Counts
 pub type FewBlocks = refusal.FewBlocks
 
+// In each kind of record, `value` is what was observed there. Only the suggestion looks at it.
+
 // A record in time. Both ends are included, so for an instant they're the same.
-pub data Period { start: Moment, end: Moment }
+pub data Period { start: Moment, end: Moment, value: F64? = none }
 
 // A record on a line, on a flat map or in a volume. Use one unit for all three, and for distances.
-pub data Point { x: F64, y: F64 = 0.0, z: F64 = 0.0 }
+pub data Point { x: F64, y: F64 = 0.0, z: F64 = 0.0, value: F64? = none }
 
 // A record on the Earth, in degrees. Distances are in meters along a great circle.
-pub data Site { latitude: F64, longitude: F64 }
+pub data Site { latitude: F64, longitude: F64, value: F64? = none }
 
-pub data Plan {
+// `D` is the type of a distance.
+pub data Plan<D> {
   folds: List<Fold>,
   cost: Cost,
+  // This is only advice. The folds use the buffer that was asked for.
+  suggestion: Suggestion<D>,
   // The number of each record's block, such as for drawing a map of them.
   block_of: List<Int>,
 }
 
 // Whether each record is tested once, the folds are of similar size, each has enough to train on,
 // and the cost is what they withhold.
-pub spec fn is_sound<D>(plan: Plan, count: Int, options: Options<D>) -> Bool {
+pub spec fn is_sound<D>(plan: Plan<D>, count: Int, options: Options<D>) -> Bool {
   splitting.is_sound(
     plan.folds, plan.block_of, plan.cost, count, options.fold_count, options.min_training,
   )
@@ -56,7 +64,7 @@ pub fn split_periods(
   buffer: Duration,
   edit rng: random.Rng,
   options: Options<Duration> = Options {},
-) -> Plan fails Refusal {
+) -> Plan<Duration> fails Refusal {
   claim if succeeds { is_sound(result, periods.size, options) }
   claim if succeeds {
     every fold in result.folds {
@@ -75,10 +83,11 @@ pub fn split_periods(
   }
 
   if buffer < 0s { fail Refusal.bad_buffer }
+  suggestion = suggest_for_periods(periods)
   extents = period_extents(periods)
   in_ticks = splitting.in_ticks(options, side => side.micros())
   made = splitting.split(extents, buffer.micros(), edit rng, in_ticks)
-  Plan { folds: made.folds, cost: made.cost, block_of: made.block_of }
+  Plan { folds: made.folds, cost: made.cost, suggestion, block_of: made.block_of }
 }
 
 // Splits records in space. A fold trains on no record that's within `buffer` of one that it tests,
@@ -88,11 +97,12 @@ pub fn split_points(
   buffer: F64,
   edit rng: random.Rng,
   options: Options<F64> = Options {},
-) -> Plan fails Refusal {
+) -> Plan<F64> fails Refusal {
   claim if succeeds { is_sound(result, points.size, options) }
 
   check_distances(buffer, options)
-  split_coordinates(point_coordinates(points), buffer, edit rng, options)
+  suggestion = suggest_for_points(points)
+  split_coordinates(point_coordinates(points), buffer, edit rng, options, suggestion)
 }
 
 // Splits records on the Earth. A fold trains on no record that's within `buffer` meters of one that
@@ -102,11 +112,35 @@ pub fn split_sites(
   buffer: F64,
   edit rng: random.Rng,
   options: Options<F64> = Options {},
-) -> Plan fails Refusal {
+) -> Plan<F64> fails Refusal {
   claim if succeeds { is_sound(result, sites.size, options) }
 
   check_distances(buffer, options)
-  split_coordinates(site_coordinates(sites), globe.chord_of(buffer), edit rng, options)
+  suggestion = suggest_for_sites(sites)
+  split_coordinates(site_coordinates(sites), globe.chord_of(buffer), edit rng, options, suggestion)
+}
+
+// Suggests a buffer for `split_periods`, from how far apart the values still resemble each other.
+pub fn suggest_for_periods(periods: [Period]) -> Suggestion<Duration> fails Refusal {
+  similarity.suggest(period_extents(periods), periods.map(period => period.value), micros => {
+    1us * (micros.round().to_int() else panic("a gap is finite"))
+  })
+}
+
+// The same, for `split_points`.
+pub fn suggest_for_points(points: [Point]) -> Suggestion<F64> fails Refusal {
+  (extents, ticks) = scale.place(point_coordinates(points))
+  similarity.suggest(extents, points.map(point => point.value), gap => ticks.distance(gap))
+}
+
+// The same, for `split_sites`.
+pub fn suggest_for_sites(sites: [Site]) -> Suggestion<F64> fails Refusal {
+  (extents, ticks) = scale.place(site_coordinates(sites))
+  similarity.suggest(
+    extents,
+    sites.map(site => site.value),
+    gap => globe.arc_of(ticks.distance(gap)),
+  )
 }
 
 fn split_coordinates(
@@ -114,11 +148,12 @@ fn split_coordinates(
   buffer: F64,
   edit rng: random.Rng,
   options: Options<F64>,
-) -> Plan {
+  take suggestion: Suggestion<F64>,
+) -> Plan<F64> {
   (extents, ticks) = scale.place(coordinates)
   in_ticks = splitting.in_ticks(options, side => ticks.block_side(side))
   made = splitting.split(extents, ticks.buffer(buffer), edit rng, in_ticks)
-  Plan { folds: made.folds, cost: made.cost, block_of: made.block_of }
+  Plan { folds: made.folds, cost: made.cost, suggestion, block_of: made.block_of }
 }
 
 fn check_distances(buffer: F64, options: Options<F64>) {

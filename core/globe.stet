@@ -49,3 +49,6 @@ fn direction(place: Degrees) -> Coordinates {
 // The straight distance between places that are `arc` meters apart. Half the way round reaches
 // everywhere, and past that the formula would shrink again.
 pub fn chord_of(arc: F64) -> F64 { 2.0 * radius * (min(arc / radius, pi) / 2.0).sin() }
+
+// Rounding can make the chord between opposite places a little longer than the diameter.
+pub fn arc_of(chord: F64) -> F64 { 2.0 * radius * min(chord / (2.0 * radius), 1.0).asin() }

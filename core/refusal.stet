@@ -16,6 +16,7 @@ pub type Refusal =
   | ends_before_start(Int)
   | bad_coordinate(Int)
   | off_the_globe(Int)
+  | bad_value(Int)
   | bad_buffer
   | bad_fold_count
   | bad_min_training
@@ -33,6 +34,8 @@ Refusal is Shown {
       :bad_coordinate(record) => "record {record} has a coordinate that isn't finite"
       :off_the_globe(record) =>
         "record {record} needs a latitude from -90 to 90, and a longitude from -180 to 360"
+      :bad_value(record) =>
+        "record {record} has a value that isn't finite; use none if it's missing"
       :bad_buffer => "the buffer has to be finite, and not negative"
       :bad_fold_count => "fold_count has to be at least 2"
       :bad_min_training => "min_training has to be at least 1"

@@ -43,3 +43,6 @@ pub fn Scale.buffer(self, distance: F64) -> Distance {
 pub fn Scale.block_side(self, side: F64) -> Int {
   side.ldexp(@exponent).round().to_int_clamped(1, beyond_all)
 }
+
+// Turns a distance in ticks back into the caller's unit.
+pub fn Scale.distance(self, ticks: F64) -> F64 { ticks.ldexp(-@exponent) }

@@ -3,6 +3,7 @@
 
 import random
 import ./extent { Extent }
+import ./refusal { Refusal }
 import ./z_order
 
 // A variogram's usual "practical range" is where it reaches 95% of the variance.
@@ -42,7 +43,7 @@ fn Tally.add(edit self, other: Tally) {
 
 fn Tally.similarity(self) -> F64 { 1.0 - @squared_differences / (2.0 * F64(@pairs)) }
 
-// The values have to be finite. `from_ticks` turns a distance into the caller's unit.
+// `from_ticks` turns a distance into the caller's unit.
 pub fn suggest<D: Copy>(
   extents: [Extent],
   values: [F64?],
@@ -68,6 +69,7 @@ fn standardized(extents: [Extent], values: [F64?]) -> List<Reading>? {
   var readings = List<Reading>(), largest = 0.0
   for i, known in values {
     value = known else continue
+    if not value.is_finite() { fail Refusal.bad_value(i) }
     readings.push(Reading { extent: extents[i], value })
     largest = max(largest, value.abs())
   }

@@ -15,7 +15,7 @@ fn split(
   buffer: Duration,
   seed: Int,
   options: Options<Duration> = Options {},
-) -> folds.Plan {
+) -> folds.Plan<Duration> {
   var rng = random.new(seed)
   folds.split_periods(periods, buffer, edit rng, options)
 }

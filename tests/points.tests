@@ -7,7 +7,7 @@ fn split(
   buffer: F64,
   seed: Int,
   options: Options<F64> = Options {},
-) -> folds.Plan {
+) -> folds.Plan<F64> {
   var rng = random.new(seed)
   folds.split_points(points, buffer, edit rng, options)
 }

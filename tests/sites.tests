@@ -2,7 +2,12 @@ import folds { Options, Site }
 import random
 import ./model
 
-fn split(sites: [Site], buffer: F64, seed: Int, options: Options<F64> = Options {}) -> folds.Plan {
+fn split(
+  sites: [Site],
+  buffer: F64,
+  seed: Int,
+  options: Options<F64> = Options {},
+) -> folds.Plan<F64> {
   var rng = random.new(seed)
   folds.split_sites(sites, buffer, edit rng, options)
 }

@@ -1,0 +1,69 @@
+import folds { Period, Point, Site }
+import random
+
+// A square field of 100 by 100 values. Each is the sum of a patch of 6 by 6 random numbers, so
+// values that are 5 apart are still similar, and those that are 8.5 apart share nothing.
+fn field(seed: Int) -> List<Point> {
+  var rng = random.new(seed)
+  noise = List.filled_by(106, _ => List.filled_by(106, _ => rng.normal()))
+  List.filled_by(10_000, i => {
+    (x, y) = (i / 100, i % 100)
+    Point { x: F64(x), y: F64(y), value: noise[x..x + 6].sum(row => row[y..y + 6].sum()) }
+  })
+}
+
+test "a plan for points comes with the suggestion, in their unit" {
+  var rng = random.new(1)
+  points = field(1).map(p => Point { ..p, x: 10.0 * p.x, y: 10.0 * p.y })
+  plan = folds.split_points(points, 10.0, edit rng)
+  expect plan.suggestion == folds.suggest_for_points(points)
+  expect plan.suggestion.buffer is some(buffer) and 50.0 <= buffer <= 85.0
+}
+
+test "a suggestion for sites is in meters" {
+  var rng = random.new(1)
+  kilometer = 1.0 / 111.195
+  sites = field(2)
+    .map(p => Site { latitude: p.y * kilometer, longitude: p.x * kilometer, value: p.value })
+  plan = folds.split_sites(sites, 1000.0, edit rng)
+  expect plan.suggestion.buffer is some(buffer) and 4999.0 <= buffer <= 8500.0
+}
+
+test "distances between far sites are along the surface" {
+  sites = List.filled_by(36, i => Site { latitude: 0.0, longitude: 10.0 * F64(i), value: F64(i) })
+  expect folds.suggest_for_sites(sites).bands.last() is some(band)
+    and band.up_to.is_near(20_015_114.4, 5.0)
+}
+
+test "a suggestion for periods is the time between one's end and the other's start" {
+  var rng = random.new(1)
+  noise = List.filled_by(5003, _ => rng.normal())
+  shifts = List.filled_by(5000, day => {
+    start = Moment.epoch() + 24h * day
+    Period { start, end: start + 8h, value: noise[day..day + 3].sum() }
+  })
+
+  expect folds.split_periods(shifts, 0s, edit rng).suggestion.buffer == 40h
+}
+
+test "records without values are split, with no suggestion" {
+  var rng = random.new(1)
+  plan = folds.split_points(List.filled_by(100, i => Point { x: F64(i) }), 1.0, edit rng)
+  expect plan.suggestion.buffer is none and plan.suggestion.bands.is_empty()
+}
+
+test "a value that isn't finite is refused" {
+  points = [Point { x: 0.0 }, Point { x: 1.0, value: each(F64.nan(), F64.infinity()) }]
+  expect folds.suggest_for_points(points) fails :bad_value(1)
+}
+
+test "any records get bands in rising order, and a buffer that ends one of them" (
+  cells: List<(i8, i8, i8)>,
+) {
+  points = cells.repeat(3).map(((x, y, value)) => Point { x: F64(x), y: F64(y), value: F64(value) })
+  suggestion = folds.suggest_for_points(points)
+  ends = suggestion.bands.map(band => band.up_to)
+  expect ends.is_sorted()
+    and suggestion.bands.all(band => band.pairs >= 30 and band.similarity <= 1.0)
+  if suggestion.buffer is some(buffer) { expect buffer == 0.0 or ends.has(buffer) }
+}
