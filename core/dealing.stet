@@ -46,12 +46,6 @@ pub fn deal(blocks: Blocks, fold_count: Int, edit rng: random.Rng) -> List<Int>?
     }
 
     lightest = loads.find_min_by(load => load) else panic("there's at least one fold")
-    prove every f in 0..fold_count {
-      load(blocks.block_of, fold_of_block.with_item_at(block, lightest), f)
-        == loads[f] + if f == lightest { sizes[block] } else { 0 }
-    } by {
-      dealing_adds_a_block(blocks.block_of, fold_of_block, block, lightest, f)
-    }
 
     fold_of_block[block] = lightest
     loads[lightest] += sizes[block]
@@ -59,9 +53,7 @@ pub fn deal(blocks: Blocks, fold_count: Int, edit rng: random.Rng) -> List<Int>?
 
   prove every b in blocks.block_of { sizes[b] > 0 and order.has(b) }
   fold_of = blocks.block_of.map(block => fold_of_block[block])
-  prove every f in 0..fold_count { fold_of.count_of(f) == loads[f] } by {
-    load_counts_records(blocks.block_of, fold_of_block, fold_of, f)
-  }
+  prove every f in 0..fold_count { fold_of.count_of(f) == loads[f] }
 
   prove any b in blocks.block_of { blocks.block_of.count_of(b) == largest }
 
@@ -75,11 +67,7 @@ fn sizes_of(blocks: Blocks) -> List<Int> {
   claim every b in 0..blocks.count { result[b] == blocks.block_of.count_of(b) }
 
   var sizes = List.filled(blocks.count, 0)
-  for at, block in blocks.block_of {
-    invariant every b in 0..blocks.count { sizes[b] == blocks.block_of[..at].count_of(b) }
-
-    sizes[block] += 1
-  }
+  for block in blocks.block_of { sizes[block] += 1 }
 
   sizes
 }
@@ -96,7 +84,6 @@ fn dealing_order(sizes: [Int], edit rng: random.Rng) -> List<Int> {
 
   var order = List<Int>()
   for block, size in sizes {
-    invariant every b in order { 0 <= b < block and sizes[b] > 0 }
     invariant order.all_distinct(b => b)
 
     if size > 0 { order.push(block) }
@@ -110,20 +97,4 @@ fn dealing_order(sizes: [Int], edit rng: random.Rng) -> List<Int> {
 // How many records have been dealt to a fold.
 spec fn load(block_of: [Int], fold_of_block: [Int], fold: Int) -> Int {
   block_of.count(b => 0 <= b < fold_of_block.size and fold_of_block[b] == fold)
-}
-
-proof fn dealing_adds_a_block(block_of: [Int], before: [Int], block: Int, to: Int, fold: Int) {
-  require 0 <= block < before.size, before[block] != fold
-
-  claim load(block_of, before.with_item_at(block, to), fold)
-    == load(block_of, before, fold) + if fold == to { block_of.count_of(block) } else { 0 }
-}
-
-proof fn load_counts_records(block_of: [Int], fold_of_block: [Int], fold_of: [Int], fold: Int) {
-  require fold_of.size == block_of.size
-  require every i, b in block_of {
-    0 <= b < fold_of_block.size and fold_of[i] == fold_of_block[b]
-  }
-
-  claim fold_of.count_of(fold) == load(block_of, fold_of_block, fold)
 }

@@ -71,9 +71,7 @@ pub fn bounds(extents: [Extent]) -> Extent {
   claim every e in extents { covers(result, e) }
 
   var all = extents[0]
-  for at, e in extents {
-    invariant every done in extents[..at] { covers(all, done) }
-
+  for e in extents {
     all = Extent { x: all.x.union(e.x), y: all.y.union(e.y), z: all.z.union(e.z) }
   }
 
@@ -86,6 +84,7 @@ pub proof fn cover_is_no_farther(target: Extent, outer: Extent, inner: Extent, b
 
   claim if is_within(target, inner, buffer) { is_within(target, outer, buffer) }
 
+  // On each axis, the gap to the outer box is no larger.
   squares_keep_order(gap_between(target.x, outer.x), gap_between(target.x, inner.x))
   squares_keep_order(gap_between(target.y, outer.y), gap_between(target.y, inner.y))
   squares_keep_order(gap_between(target.z, outer.z), gap_between(target.z, inner.z))

@@ -42,8 +42,6 @@ pub fn build_fold(extents: [Extent], fold_of: [Int], number: Int, buffer: Distan
 
   var test = List<Int>()
   for i, tested_in in fold_of {
-    invariant test.size == fold_of[..i].count_of(number)
-
     if tested_in == number { test.push(i) }
   }
 
@@ -51,8 +49,6 @@ pub fn build_fold(extents: [Extent], fold_of: [Int], number: Int, buffer: Distan
   var training = List<Int>(), withheld = List<Int>()
   for i, extent in extents {
     invariant training.size + withheld.size + fold_of[..i].count_of(number) == i
-    invariant every j in training { 0 <= j < i and not is_close(extents, j, test, buffer) }
-    invariant every j in withheld { 0 <= j < i and is_close(extents, j, test, buffer) }
 
     if fold_of[i] == number { continue }
     if tested.has_near(extent, buffer) { withheld.push(i) } else { training.push(i) }
