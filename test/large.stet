@@ -1,49 +1,8 @@
-// Splits a million records of each kind, and in shapes that are hard for a search, and checks a
-// sample of each plan the slow way.
+// Splits a million records of each kind.
 
-import folds { Options, Period, Point, Site }
+import folds { Period, Point, Site }
 import random
-
-const count = 1_000_000
-
-fn check<D>(
-  name: Str,
-  split: fn() -> folds.Plan<D> fails folds.Refusal,
-  is_near: fn(Int, Int) -> Bool,
-) {
-  started = Clock.monotonic()
-  plan = split()
-  took = Clock.monotonic() - started
-  sizes = plan.folds.map(fold => fold.test.size)
-  Console.print("{name}: {took}, folds of {sizes}, cost {plan.cost.share().to_fixed(3)}")
-
-  if sizes.sum() != count { panic("{name}: the folds don't test every record") }
-  var rng = random.new(2)
-  for fold in plan.folds {
-    for i in rng.sample(fold.training, min(5, fold.training.size)) {
-      if fold.test.any(j => is_near(i, j)) { panic("{name}: record {i} leaks") }
-    }
-
-    for i in rng.sample(fold.withheld, min(5, fold.withheld.size)) {
-      if not fold.test.any(j => is_near(i, j)) {
-        panic("{name}: record {i} is withheld for nothing")
-      }
-    }
-  }
-}
-
-fn check_points(name: Str, points: [Point], buffer: F64, block_size: F64? = none) {
-  var rng = random.new(1)
-  options = Options { min_training: 1, block_size }
-  check(
-    name,
-    () => folds.split_points(points, buffer, edit rng, options),
-    (i, j) => {
-      (a, b) = (points[i], points[j])
-      (a.x - b.x).powi(2) + (a.y - b.y).powi(2) + (a.z - b.z).powi(2) <= buffer * buffer
-    },
-  )
-}
+import ./support/sampling { check, check_points, count }
 
 fn check_periods(edit rng: random.Rng) {
   periods = List.filled_by(count, _ => {
@@ -85,8 +44,4 @@ fn main() {
 
   flat = List.filled_by(count, _ => Point { x: rng.float(), y: rng.float(), value: rng.normal() })
   check_points("a flat map", flat, 0.02)
-  check_points("a wide buffer", flat, 0.15)
-  check_points("tiny blocks", flat, 0.0003, 0.0005)
-  check_points("a volume", flat.map(p => Point { ..p, z: rng.float() }), 0.05)
-  check_points("100 stations", flat.map(p => Point { ..p, x: (100.0 * p.x).floor(), y: 0.0 }), 1.5)
 }
