@@ -37,36 +37,36 @@ test "a plan for any periods follows the rules" (starts: List<(i8, u8)>, seed: I
   buffer = rng.below(6)
   options = Options {
     fold_count: rng.between(2, 5),
-    min_training: 1,
     block_size: if rng.chance(0.5) { 1h * rng.between(1, 40) } else { none },
   }
 
-  plan = split(spans.map(((from, to)) => hours(from, to)), 1h * buffer, seed, options) catch e {
-    match e {
-      :too_little_training(shortage) => model.check_shortage(shortage, spans.size)
-      :too_few_blocks(few) => expect few.blocks < options.fold_count
-      else => panic("good input was refused: {e}")
-    }
-
-    return
-  }
-
-  model.check_plan(
-    plan.folds,
-    plan.cost,
-    spans.size,
+  periods = spans.map(((from, to)) => hours(from, to))
+  model.check_split(
+    spans.map(((from, to)) => from + to),
+    options,
+    asked => split(periods, 1h * buffer, seed, asked),
     (i, j) => come_within(spans[i], spans[j], buffer),
+  )
+}
+
+test "a year of days is refused just when a fold is short" {
+  (buffer, seed) = (each(0, 8, 20), each(0..2))
+  model.check_split(
+    List.filled_by(365, day => day),
+    Options { block_size: each(none, some(24h * 30)) },
+    asked => split(days(365), 24h * buffer, seed, asked),
+    (i, j) => (i - j).abs() <= buffer,
   )
 }
 
 test "a year of days is split evenly, and a gap of just the buffer is too near" {
   seed = each(0..10)
   plan = split(days(365), 25h, seed)
-  model.check_plan(plan.folds, plan.cost, 365, (i, j) => (i - j).abs() <= 2)
+  model.check_plan(plan, 365, (i, j) => (i - j).abs() <= 2)
   expect plan.folds.all(fold => 64 <= fold.test.size <= 82)
 
   narrower = split(days(365), 25h - 1us, seed)
-  model.check_plan(narrower.folds, narrower.cost, 365, (i, j) => (i - j).abs() <= 1)
+  model.check_plan(narrower, 365, (i, j) => (i - j).abs() <= 1)
 }
 
 test "the same random numbers give the same plan, and others another" (seed: u32) {

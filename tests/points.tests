@@ -30,24 +30,13 @@ test "a plan for any points follows the rules" (cells: List<(i8, i8, i8)>, seed:
   buffer = rng.below(40)
   options = Options {
     fold_count: rng.between(2, 5),
-    min_training: 1,
     block_size: if rng.chance(0.5) { F64(rng.between(1, 60)) * unit } else { none },
   }
 
-  plan = split(points, F64(buffer) * unit, seed, options) catch e {
-    match e {
-      :too_little_training(shortage) => model.check_shortage(shortage, points.size)
-      :too_few_blocks(few) => expect few.blocks < options.fold_count
-      else => panic("good input was refused: {e}")
-    }
-
-    return
-  }
-
-  model.check_plan(
-    plan.folds,
-    plan.cost,
-    points.size,
+  model.check_split(
+    cells,
+    options,
+    asked => split(points, F64(buffer) * unit, seed, asked),
     (i, j) => squared_distance(cells[i], cells[j]) <= buffer * buffer,
   )
 }
@@ -55,12 +44,7 @@ test "a plan for any points follows the rules" (cells: List<(i8, i8, i8)>, seed:
 test "neighbors on a grid are withheld, however their coordinates were rounded" {
   step = each(0.1, 0.3, 1e-4)
   plan = split(grid(20, step, each(0.0, -0.7, 5_400_000.1)), step, 1)
-  model.check_plan(
-    plan.folds,
-    plan.cost,
-    400,
-    (i, j) => (i / 20 - j / 20).abs() + (i % 20 - j % 20).abs() <= 1,
-  )
+  model.check_plan(plan, 400, (i, j) => (i / 20 - j / 20).abs() + (i % 20 - j % 20).abs() <= 1)
 }
 
 test "a buffer that falls just short withholds nothing" {
@@ -77,9 +61,18 @@ test "repeated readings at a station are tested together" {
   expect plan.folds.all(fold => fold.test.size == 20 and fold.withheld.is_empty())
 }
 
+test "many readings at too few stations are refused, with the number of stations" {
+  stations = each(1..5)
+  points = List.filled_by(40, i => Point { x: F64(i % stations) })
+  expect split(points, 0.0, each(0..3), Options {
+    block_size: each(none, some(0.5)),
+  }) fails :too_few_blocks(few)
+    and few == folds.FewBlocks { records: 40, blocks: stations, folds: 5 }
+}
+
 test "a block size is in the coordinates' unit" {
   plan = split(grid(30, 0.5), 0.0, each(0..5), Options { block_size: 2.5 })
-  expect plan.block_of.group_by(block => block).values().map(block => block.size).max() == 25
+  expect model.block_sizes(plan).max() == 25
 }
 
 test "the largest and smallest floats are no trouble" {

@@ -50,7 +50,25 @@ test "a plan follows the rules at a pole, across the date line and over the whol
 
   plan = split(sites, buffer, 1)
   expect plan.cost.withheld > 0
-  model.check_plan(plan.folds, plan.cost, 200, (i, j) => haversine(sites[i], sites[j]) <= buffer)
+  model.check_plan(plan, 200, (i, j) => haversine(sites[i], sites[j]) <= buffer)
+}
+
+test "a plan for any sites follows the rules" (cells: List<(i8, i8)>, seed: Int) {
+  var rng = random.new(seed)
+  step = rng.choice([0.7, 1e-3]) else panic("there are two")
+  sites = cells.map(((north, east)) => at(F64(north) * step, F64(east) * step))
+  buffer = 3e6 * step * rng.float()
+  options = Options {
+    fold_count: rng.between(2, 5),
+    block_size: if rng.chance(0.5) { 1e5 * step * F64(rng.between(1, 60)) } else { none },
+  }
+
+  model.check_split(
+    cells,
+    options,
+    asked => split(sites, buffer, seed, asked),
+    (i, j) => haversine(sites[i], sites[j]) <= buffer,
+  )
 }
 
 test "two sites at exactly the buffer's distance are near" (seed: Int) {
@@ -83,7 +101,7 @@ test "blocks in one region are squares of the size that was asked for" {
   step = 100.0 / 111_195.0
   sites = List.filled_by(900, i => at(60.0 + step * F64(i / 30), 25.0 + 2.0 * step * F64(i % 30)))
   plan = split(sites, 0.0, each(0..5), Options { block_size: 1000.0 })
-  sizes = plan.block_of.group_by(block => block).values().map(block => block.size)
+  sizes = model.block_sizes(plan)
   expect sizes.size <= 16 and sizes.count(size => 90 <= size <= 110) >= 4
 }
 
