@@ -19,6 +19,28 @@ test "regular blocks have the side that was asked for, and every shift is used" 
   expect first_sizes.keys().sorted() == [1, 2, 3, 4, 5, 6, 7, 8, 9, 10]
 }
 
+// How far a block reaches along each axis, from the record in the middle of a cube of them.
+fn middle_reach(lay: fn([Extent]) -> Blocks) -> List<Int> {
+  cube = List.filled_by(512, i => point(i / 64, i / 8 % 8, i % 8))
+  block_of = lay(cube).block_of
+  middle = 4 * (64 + 8 + 1)
+  [64, 8, 1].map(step => [0, 1, 2, 3].count(i => block_of[middle + i * step] == block_of[middle]))
+}
+
+test "regular blocks are shifted along each axis, by any amount and independently" {
+  var rng = random.new(1)
+  reaches = List.filled_by(300, _ => middle_reach(cube => regular(cube, 3, edit rng)))
+  expect Set.of(reaches).size == 3 * 3 * 3
+}
+
+test "fitted blocks are shifted along each axis independently" {
+  var rng = random.new(1)
+
+  // A quarter of one of 16 folds is a cube of side 2.
+  reaches = List.filled_by(100, _ => middle_reach(cube => fitted(cube, 16, edit rng)))
+  expect Set.of(reaches).size == 2 * 2 * 2
+}
+
 test "regular blocks are cut along every axis" (seed: Int) {
   var rng = random.new(seed)
   corners = [point(0, 0, 0), point(10, 0, 0), point(0, 10, 0), point(0, 0, 10)]

@@ -1,0 +1,76 @@
+// Every kind of split takes its chances from the caller's generator, and from nothing else.
+
+import folds { Fold, Options, Period, Point, Site }
+import random
+
+type Kind = periods | points | sites
+
+type Outcome { folds: List<Fold>, block_of: List<Int> }
+
+// Splits records in a row, which are a step apart. A step is an hour, a unit or about a kilometer.
+fn split_row(kind: Kind, count: Size, block_steps: Int?, edit rng: random.Rng) -> Outcome {
+  match kind {
+    :periods => {
+      moments = List.filled_by(count, i => Moment.epoch() + 1h * i)
+      periods = moments.map(start => Period { start, end: start })
+      options = Options { block_size: block_steps.map(steps => 1h * steps) }
+      outcome_of(folds.split_periods(periods, 0s, edit rng, options))
+    }
+    :points => {
+      points = List.filled_by(count, i => Point { x: F64(i) })
+      options = Options { block_size: block_steps.map(steps => F64(steps)) }
+      outcome_of(folds.split_points(points, 0.0, edit rng, options))
+    }
+    :sites => {
+      sites = List.filled_by(count, i => Site { latitude: 0.0, longitude: 0.009 * F64(i) })
+      options = Options { block_size: block_steps.map(steps => 1000.0 * F64(steps)) }
+      outcome_of(folds.split_sites(sites, 0.0, edit rng, options))
+    }
+  }
+}
+
+fn outcome_of<D>(plan: folds.Plan<D>) -> Outcome {
+  Outcome { folds: plan.folds, block_of: plan.block_of }
+}
+
+fn split_by_seed(kind: Kind, count: Size, block_steps: Int?, seed: Int) -> Outcome {
+  var rng = random.new(seed)
+  split_row(kind, count, block_steps, edit rng)
+}
+
+test "the same seed gives the same plan, and another seed another" (kind: Kind, seed: u32) {
+  for steps in [none, some(10)] {
+    plan = split_by_seed(kind, 200, steps, seed)
+    expect split_by_seed(kind, 200, steps, seed) == plan
+    expect split_by_seed(kind, 200, steps, Int(seed) + 1).folds != plan.folds
+  }
+}
+
+test "one generator gives a new plan each time, as repeated validation needs" {
+  (kind, steps) = (each(Kind.all), each(none, some(10)))
+  var rng = random.new(1)
+  first = split_row(kind, 200, steps, edit rng)
+  expect split_row(kind, 200, steps, edit rng).folds != first.folds
+}
+
+test "the caller's random numbers shift the blocks" {
+  (kind, steps) = (each(Kind.all), each(none, some(10)))
+  first_sizes = List.filled_by(40, seed => {
+    block_of = split_by_seed(kind, 200, steps, seed).block_of
+    block_of.count(block => block == block_of[0])
+  })
+
+  expect Set.of(first_sizes).size >= 5
+}
+
+test "the caller's random numbers deal the blocks, and any two may share a fold" {
+  kind = each(Kind.all)
+
+  // So few records are a block each, wherever the grid lies.
+  var pairs = Set<List<Int>>()
+  for seed in 0..100 {
+    for fold in split_by_seed(kind, 10, none, seed).folds { _ = pairs.add(fold.test) }
+  }
+
+  expect pairs.size == 10 * 9 / 2
+}
