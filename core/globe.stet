@@ -14,6 +14,13 @@ pub fn Degrees.is_valid(self) -> Bool {
   -90.0 <= @latitude <= 90.0 and -180.0 <= @longitude <= 360.0
 }
 
+// A pole has every longitude, and other places have two or three. Each would be rounded its own
+// way, which could part one place into two blocks.
+fn Degrees.canonical(self) -> Degrees {
+  east = if @longitude < 0.0 { @longitude + 360.0 } else { @longitude }
+  Degrees { ..self, longitude: if east == 360.0 or @latitude.abs() == 90.0 { 0.0 } else { east } }
+}
+
 // The axes point east, north and up from the middle of the places. So a grid cuts one region into
 // squares, and not into the slivers that a tilted one would leave.
 pub fn coordinates(places: [Degrees]) -> List<Coordinates> {
@@ -22,7 +29,8 @@ pub fn coordinates(places: [Degrees]) -> List<Coordinates> {
   middle = middle_of(places)
   (middle_sin, middle_cos) =
     (middle.latitude.to_radians().sin(), middle.latitude.to_radians().cos())
-  places.map(place => {
+  places.map(written => {
+    place = written.canonical()
     [out, east, polar] =
       direction(Degrees { ..place, longitude: place.longitude - middle.longitude })
     north = middle_cos * polar - middle_sin * out

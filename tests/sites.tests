@@ -92,6 +92,26 @@ test "one place is near itself, however it's written" {
   expect are_near(at(90.0, 0.0), at(90.0, 123.0), 0.0)
 }
 
+test "one place is tested in one fold, however it's written" {
+  var rng = random.new(1)
+  for _ in 0..200 {
+    (latitude, west) = (180.0 * rng.float() - 90.0, -180.0 * rng.float())
+    pole = if rng.chance(0.5) { 90.0 } else { -90.0 }
+    pairs = [
+      [at(latitude, west), at(latitude, west + 360.0)],
+      [at(latitude, -180.0), at(latitude, 180.0)],
+      [at(latitude, 0.0), at(latitude, 360.0)],
+      [at(pole, west), at(pole, 360.0 * rng.float())],
+    ]
+
+    others = List.filled_by(2, _ => at(160.0 * rng.float() - 80.0, 360.0 * rng.float()))
+    for pair in pairs {
+      plan = split(pair[..] + others, 0.0, 1, Options { fold_count: 2, min_training: 1 })
+      expect plan.block_of[0] == plan.block_of[1]
+    }
+  }
+}
+
 test "a buffer of over half the way round reaches everywhere" {
   expect are_near(at(20.0, 30.0), at(-20.0, -150.0), each(20_016e3, 40_030e3, 1e300))
   expect not are_near(at(20.0, 30.0), at(-20.0, -150.0), 20_015e3)
