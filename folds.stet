@@ -43,8 +43,8 @@ pub data Plan<D> {
   block_of: List<Int>,
 }
 
-// Whether each record is tested once, the folds are of similar size, each has enough to train on,
-// and the cost is what they withhold.
+// Whether each record is tested once, along with the rest of its block, the folds are of similar
+// size, each has enough to train on, and the cost is what they withhold.
 pub spec fn is_sound<D>(plan: Plan<D>, count: Int, options: Options<D>) -> Bool {
   splitting.is_sound(
     plan.folds, plan.block_of, plan.cost, count, options.fold_count, options.min_training,

@@ -16,13 +16,22 @@ pub spec fn is_balanced(fold_of: [Int], block_of: [Int], fold_count: Int) -> Boo
   }
 }
 
+// Whether records that share a block share a fold.
+pub spec fn deals_whole_blocks(fold_of: [Int], block_of: [Int]) -> Bool {
+  fold_of.size == block_of.size and every i in 0..block_of.size {
+    every j in 0..block_of.size {
+      if block_of[i] == block_of[j] { fold_of[i] == fold_of[j] }
+    }
+  }
+}
+
 // Returns the fold that tests each record, or none if too few blocks hold records.
 pub fn deal(blocks: Blocks, fold_count: Int, edit rng: random.Rng) -> List<Int>? {
   require fold_count >= 1
   require every b in blocks.block_of { 0 <= b < blocks.count }
 
   claim if result is some(fold_of) {
-    fold_of.size == blocks.block_of.size
+    deals_whole_blocks(fold_of, blocks.block_of)
       and (every f in fold_of { 0 <= f < fold_count })
       and is_balanced(fold_of, blocks.block_of, fold_count)
   }

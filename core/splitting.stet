@@ -44,6 +44,17 @@ pub spec fn tests_each_once(folds: [Fold], count: Int) -> Bool {
   }
 }
 
+// Whether a fold that tests a record tests the rest of its block too.
+pub spec fn tests_whole_blocks(folds: [Fold], block_of: [Int]) -> Bool {
+  every fold in folds {
+    every i in 0..block_of.size {
+      every j in 0..block_of.size {
+        if block_of[i] == block_of[j] { fold.test.has(i) == fold.test.has(j) }
+      }
+    }
+  }
+}
+
 // Whether every fold tests something, and none tests more than another by over some block's size.
 pub spec fn has_similar_sizes(folds: [Fold], block_of: [Int]) -> Bool {
   every one in folds {
@@ -74,6 +85,7 @@ pub spec fn is_sound(
   folds.size == fold_count
     and block_of.size == count
     and tests_each_once(folds, count)
+    and tests_whole_blocks(folds, block_of)
     and has_similar_sizes(folds, block_of)
     and cost.withheld == folds.sum(fold => fold.withheld.size)
     and cost.training == folds.sum(fold => fold.training.size)
@@ -134,6 +146,10 @@ fn build_folds(extents: [Extent], fold_of: [Int], fold_count: Int, buffer: Dista
   claim result.size == fold_count
   claim tests_each_once(result, extents.size)
   claim every f, fold in result { fold.test.size == fold_of.count_of(f) }
+  claim every f, fold in result {
+    every i in 0..extents.size { fold.test.has(i) == (fold_of[i] == f) }
+  }
+
   claim every fold in result { withholding.is_buffered(fold, extents, buffer) }
 
   var folds = List<Fold>()
