@@ -57,6 +57,27 @@ pub spec fn are_apart(a: Period, b: Period, buffer: Duration) -> Bool {
     or b.start.micros() - a.end.micros() > buffer.micros()
 }
 
+// Whether each fold trains on no record that's within `buffer` of one that it tests, in a straight
+// line, and withholds only those that are, or that miss by a rounding error. It says nothing unless
+// the largest coordinate is from 1e-20 to 1e20, and the buffer is at most 1e20.
+pub spec fn is_buffered(folds: [Fold], coordinates: [Coordinates], buffer: F64) -> Bool {
+  largest = scale.largest_of(coordinates)
+  if not scale.is_in_range(largest, buffer) { return true }
+  every fold in folds {
+    (every i in fold.training { not is_close(coordinates, i, fold.test, buffer) })
+      and every i in fold.withheld {
+        is_close(coordinates, i, fold.test, scale.widened(buffer, largest))
+      }
+  }
+}
+
+// Whether record `i` lies within `distance` of one of the records in `test`.
+pub spec fn is_close(coordinates: [Coordinates], i: Int, test: [Int], distance: F64) -> Bool {
+  0 <= i < coordinates.size and any j in test {
+    0 <= j < coordinates.size and scale.are_within(coordinates[i], coordinates[j], distance)
+  }
+}
+
 // Splits records in time. A fold trains on no record that comes within `buffer` of one that it
 // tests.
 pub fn split_periods(
@@ -99,6 +120,9 @@ pub fn split_points(
   options: Options<F64> = Options {},
 ) -> Plan<F64> fails Refusal {
   claim if succeeds { is_sound(result, points.size, options) }
+  claim if succeeds {
+    is_buffered(result.folds, points.map(p => [p.x, p.y, p.z]), buffer)
+  }
 
   check_distances(buffer, options)
   suggestion = suggest_for_points(points)
@@ -114,6 +138,9 @@ pub fn split_sites(
   options: Options<F64> = Options {},
 ) -> Plan<F64> fails Refusal {
   claim if succeeds { is_sound(result, sites.size, options) }
+  claim if succeeds {
+    is_buffered(result.folds, site_coordinates(sites), globe.chord_of(buffer))
+  }
 
   check_distances(buffer, options)
   suggestion = suggest_for_sites(sites)
@@ -150,6 +177,9 @@ fn split_coordinates(
   options: Options<F64>,
   take suggestion: Suggestion<F64>,
 ) -> Plan<F64> {
+  claim if succeeds { is_sound(result, coordinates.size, options) }
+  claim if succeeds { is_buffered(result.folds, coordinates, buffer) }
+
   (extents, ticks) = scale.place(coordinates)
   in_ticks = splitting.in_ticks(options, side => ticks.block_side(side))
   made = splitting.split(extents, ticks.buffer(buffer), edit rng, in_ticks)
