@@ -43,7 +43,7 @@ pub fn fitted(extents: [Extent], fold_count: Int, edit rng: random.Rng) -> Block
   // A shift that's uniform over the whole lattice is also uniform for every finer grid.
   shift = random_shift(2 * max_tick, edit rng)
   positions = extents.map(extent => z_order.position(extent, shift))
-  order = positions.sorted_indexes(z_order.is_before)
+  order = z_order.sorted_indexes(positions)
   runs = cut_into_runs(order.map(i => positions[i]), fold_count)
 
   var block_of = List.filled(extents.size, 0)

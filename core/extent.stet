@@ -23,6 +23,8 @@ pub fn interval(low: Tick, high: Tick) -> Extent {
   Extent { ..point(0, 0, 0), x: Span { low, high } }
 }
 
+pub spec fn midpoint(span: Span) -> Int { (span.low + span.high).floor_div(2) }
+
 // The least distance from a tick of one span to a tick of the other.
 pub spec fn gap_between(a: Span, b: Span) -> Int {
   if a.high < b.low { b.low - a.high } else if b.high < a.low { a.low - b.high } else { 0 }

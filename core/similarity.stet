@@ -89,7 +89,7 @@ fn standardized(extents: [Extent], values: [F64?]) -> List<Reading>? {
 // plain sample would have almost no close ones. So each reading is paired with those that are 1, 2,
 // 3 and more places on in Z-order, by growing steps, which gives pairs at every scale.
 fn tally_pairs(readings: [Reading]) -> List<Tally> {
-  order = readings.map(r => z_order.position(r.extent)).sorted_indexes(z_order.is_before)
+  order = z_order.sorted_indexes(readings.map(r => z_order.position(r.extent)))
   sorted = order.map(i => readings[i])
 
   // The seed is fixed, so that a suggestion depends only on the records. A regular stride would

@@ -1,7 +1,9 @@
 // Orders extents along a Z-order curve, which visits every block of a grid before it goes on to the
 // next, for grids of side 1, 2, 4 and so on. So each block is one run of the sorted list.
 
-import ./extent { Extent, Span, max_tick }
+import ./extent { Extent, Span, max_tick, midpoint }
+
+part ordering
 
 // Where an extent's center is, counted from the corner of the grids.
 pub data Position { x: u64, y: u64, z: u64 }
@@ -12,6 +14,10 @@ pub type Shift = [u64; 3]
 pub const no_shift: Shift = [0, 0, 0]
 
 pub fn position(extent: Extent, shift: Shift = no_shift) -> Position {
+  claim result.x == midpoint(extent.x) + max_tick + shift[0]
+  claim result.y == midpoint(extent.y) + max_tick + shift[1]
+  claim result.z == midpoint(extent.z) + max_tick + shift[2]
+
   Position {
     x: center(extent.x) + shift[0],
     y: center(extent.y) + shift[1],
@@ -39,10 +45,46 @@ pub fn is_before(a: Position, b: Position) -> Bool {
   }
 }
 
+// Whether equal positions are next to each other, as they are once they're sorted.
+pub spec fn is_grouped(run: [Position]) -> Bool {
+  every k in 0..run.size {
+    every j in 0..k {
+      every i in 0..j {
+        if run[i] == run[k] { run[j] == run[k] }
+      }
+    }
+  }
+}
+
+// The positions' indexes, in the order of the curve.
+pub fn sorted_indexes(positions: [Position]) -> List<Int> {
+  claim result.size == positions.size, result.all_distinct(i => i)
+  claim every i in result { 0 <= i < positions.size }
+  claim every i in 0..positions.size { result.has(i) }
+  claim is_grouped(result.map(i => positions[i]))
+
+  prove every a in positions {
+    every b in positions { Int(is_before(a, b)) + Int(is_before(b, a)) == Int(a != b) }
+  } by {
+    order_is_total(a, b)
+  }
+
+  prove every a in positions {
+    every b in positions {
+      every c in positions { not is_before(a, c) or is_before(a, b) or is_before(b, c) }
+    }
+  } by {
+    order_is_transitive(a, b, c)
+  }
+
+  positions.sorted_indexes(is_before)
+}
+
 // Cuts a sorted run at the coarsest grid line that crosses it, and returns the size of the first
 // part. Neither part is empty. It returns none if all the positions are the same.
 pub fn halve(run: [Position]) -> Int? {
-  claim if result is some(cut) { 0 < cut < run.size }
+  claim if result is some(cut) { 0 < cut < run.size and run[cut - 1] != run[cut] }
+  claim (result is none) == (run.is_empty() or run[0] == run[run.size - 1])
 
   first = try run.first()
   coarsest = separation(first, run[run.size - 1])
