@@ -25,6 +25,15 @@ pub fn interval(low: Tick, high: Tick) -> Extent {
 
 pub spec fn midpoint(span: Span) -> Int { (span.low + span.high).floor_div(2) }
 
+// Whether two centers are less than `side` apart along every axis.
+pub spec fn centers_fit(a: Extent, b: Extent, side: Int) -> Bool {
+  (midpoint(a.x) - midpoint(b.x)).abs() < side
+    and (midpoint(a.y) - midpoint(b.y)).abs() < side
+    and (midpoint(a.z) - midpoint(b.z)).abs() < side
+}
+
+pub spec fn same_center(a: Extent, b: Extent) -> Bool { centers_fit(a, b, 1) }
+
 // The least distance from a tick of one span to a tick of the other.
 pub spec fn gap_between(a: Span, b: Span) -> Int {
   if a.high < b.low { b.low - a.high } else if b.high < a.low { a.low - b.high } else { 0 }
