@@ -9,6 +9,8 @@ import ./z_order { Position, Shift }
 // but have more edge to buffer.
 const blocks_per_fold = 4
 
+const unplaced = -1
+
 // The blocks that hold records are numbered from 0 to `count - 1`.
 pub data Blocks { block_of: List<Int>, count: Size }
 
@@ -38,6 +40,14 @@ pub spec fn block_fits(block_of: [Int], extents: [Extent], block: Int, side: Int
     every j, b in extents {
       if block_of[i] == block and block_of[j] == block { centers_fit(a, b, side) }
     }
+  }
+}
+
+// Whether each block holds at most a quarter of an equal fold, or just one place.
+pub spec fn are_small(block_of: [Int], extents: [Extent], fold_count: Int) -> Bool {
+  every block in block_of {
+    4 * fold_count * block_of.count_of(block) <= extents.size
+      or block_fits(block_of, extents, block, 1)
   }
 }
 
@@ -100,20 +110,140 @@ proof fn cells_have_the_side(a: Extent, b: Extent, shift: Shift, side: Int) {
 pub fn fitted(extents: [Extent], fold_count: Int, edit rng: random.Rng) -> Blocks {
   require fold_count >= 1
 
-  claim result.block_of.size == extents.size
+  claim is_numbered(result.block_of, result.count)
+  claim keeps_places_whole(result.block_of, extents)
+  claim are_small(result.block_of, extents, fold_count)
+  claim result.count >= fold_count
+    or every block in result.block_of { block_fits(result.block_of, extents, block, 1) }
 
   // A shift that's uniform over the whole lattice is also uniform for every finer grid.
   shift = random_shift(2 * max_tick, edit rng)
   positions = extents.map(extent => z_order.position(extent, shift))
   order = z_order.sorted_indexes(positions)
-  runs = cut_into_runs(order.map(i => positions[i]), fold_count)
+  sorted = order.map(i => positions[i])
+  runs = cut_into_runs(sorted, fold_count)
+  block_of = number_runs(runs, order)
 
-  var block_of = List.filled(extents.size, 0)
-  for number, run in runs {
-    for i in order[run.from..run.to] { block_of[i] = number }
+  prove every i, a in extents {
+    every j, b in extents { same_center(a, b) == (positions[i] == positions[j]) }
+  }
+
+  prove every number, run in runs { block_of[order[run.from]] == number }
+  prove every number, run in runs {
+    if is_one_place(run, sorted) { block_fits(block_of, extents, number, 1) }
+  }
+
+  prove every k in 0..order.size {
+    every m in 0..order.size {
+      if sorted[k] == sorted[m] { block_of[order[k]] == block_of[order[m]] }
+    }
   }
 
   Blocks { block_of, count: runs.size }
+}
+
+// Returns the number of each record's run, where `order` lists the records as the runs count them.
+fn number_runs(runs: [Run], order: [Int]) -> List<Int> {
+  proved require order.all_distinct(i => i), every i in order { 0 <= i < order.size }
+  proved require is_partition(runs, order.size)
+
+  claim result.size == order.size
+  claim every k, i in order {
+    0 <= result[i] < runs.size and runs[result[i]].from <= k < runs[result[i]].to
+  }
+
+  claim every number, run in runs {
+    every k in run.from..run.to { result[order[k]] == number }
+  }
+
+  claim every number, run in runs { result.count_of(number) <= run.to - run.from }
+
+  prove are_disjoint(runs) by { runs_are_disjoint(runs, order.size) }
+  var block_of = List.filled(order.size, unplaced)
+  for number, run in runs {
+    invariant block_of.size == order.size
+    invariant every n, done in runs[..number] {
+      every k in done.from..done.to { block_of[order[k]] == n }
+    }
+
+    invariant every n in 0..runs.size {
+      block_of.count_of(n) <= if n < number { runs[n].to - runs[n].from } else { 0 }
+    }
+
+    for at in run.from..run.to {
+      invariant block_of.size == order.size
+      invariant every n, done in runs[..number] {
+        every k in done.from..done.to { block_of[order[k]] == n }
+      }
+
+      invariant every k in run.from..at { block_of[order[k]] == number }
+      invariant every n in 0..runs.size {
+        block_of.count_of(n)
+          <= if n < number {
+            runs[n].to - runs[n].from
+          } else if n == number {
+            at - run.from
+          } else {
+            0
+          }
+      }
+
+      block_of[order[at]] = number
+    }
+  }
+
+  prove every k in 0..order.size {
+    any run in runs { run.from <= k < run.to }
+  }
+
+  block_of
+}
+
+spec fn runs_at(runs: [Run], k: Int) -> Int { runs.count(run => run.from <= k < run.to) }
+
+// Whether each of `size` items is in exactly one run, and no run is empty.
+spec fn is_partition(runs: [Run], size: Int) -> Bool {
+  (every run in runs { 0 <= run.from < run.to <= size })
+    and every k in 0..size { runs_at(runs, k) == 1 }
+}
+
+spec fn are_disjoint(runs: [Run]) -> Bool {
+  every j in 0..runs.size {
+    every i in 0..j { runs[i].to <= runs[j].from or runs[j].to <= runs[i].from }
+  }
+}
+
+proof fn runs_are_disjoint(runs: [Run], size: Int) {
+  require is_partition(runs, size)
+
+  claim are_disjoint(runs)
+
+  prove every j in 0..runs.size {
+    every i in 0..j { runs[i].to <= runs[j].from or runs[j].to <= runs[i].from }
+  } by {
+    two_are_counted(runs, i, j, max(runs[i].from, runs[j].from))
+  }
+}
+
+proof fn two_are_counted(runs: [Run], i: Int, j: Int, k: Int) {
+  require 0 <= i < j < runs.size
+
+  claim if runs[i].from <= k < runs[i].to and runs[j].from <= k < runs[j].to {
+    runs_at(runs, k) >= 2
+  }
+
+  prove runs_at(runs, k) == runs_at(runs[..j], k) + runs_at(runs[j..], k)
+}
+
+// Whether a run isn't empty, and neither of its ends parts equal positions.
+spec fn is_whole(run: Run, sorted: [Position]) -> Bool {
+  0 <= run.from < run.to <= sorted.size
+    and (run.from == 0 or sorted[run.from - 1] != sorted[run.from])
+    and (run.to == sorted.size or sorted[run.to - 1] != sorted[run.to])
+}
+
+spec fn is_one_place(run: Run, sorted: [Position]) -> Bool {
+  0 <= run.from < run.to <= sorted.size and sorted[run.from] == sorted[run.to - 1]
 }
 
 fn random_shift(side: Int, edit rng: random.Rng) -> Shift {
@@ -127,12 +257,30 @@ fn random_shift(side: Int, edit rng: random.Rng) -> Shift {
 fn cut_into_runs(sorted: [Position], fold_count: Int) -> List<Run> {
   require fold_count >= 1
 
+  claim is_partition(result, sorted.size)
+  claim every run in result { is_whole(run, sorted) }
+  claim every run in result {
+    4 * fold_count * (run.to - run.from) <= sorted.size or is_one_place(run, sorted)
+  }
+
+  claim result.size >= fold_count or every run in result { is_one_place(run, sorted) }
+
   most = sorted.size / fold_count / blocks_per_fold
   var done = List<Run>(), pending = Heap<Run>()
   if not sorted.is_empty() { pending.push(Run { from: 0, to: sorted.size }, is_longer) }
 
   // Each pass makes a cut or finishes a run, and there can't be more of either than of records.
-  for _ in 0..2 * sorted.size {
+  for pass in 0..2 * sorted.size {
+    invariant every run in pending.items() { is_whole(run, sorted) }
+    invariant every run in done {
+      is_whole(run, sorted) and (run.to - run.from <= most or is_one_place(run, sorted))
+    }
+
+    invariant every k in 0..sorted.size { runs_at(done, k) + runs_at(pending.items(), k) == 1 }
+    invariant pending.items().sum(run => 2 * (run.to - run.from) - 1) <= 2 * sorted.size - pass
+    invariant done.size + pending.size >= fold_count
+      or every run in done { is_one_place(run, sorted) }
+
     run = pending.pop(is_longer) else break
     needs_cut = run.to - run.from > most or done.size + pending.size + 1 < fold_count
     if needs_cut and z_order.halve(sorted[run.from..run.to]) is some(cut) {
@@ -143,6 +291,8 @@ fn cut_into_runs(sorted: [Position], fold_count: Int) -> List<Run> {
     }
   }
 
+  prove pending.size == 0
+  prove 4 * fold_count * most <= sorted.size
   done
 }
 
