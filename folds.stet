@@ -51,6 +51,22 @@ pub spec fn is_sound<D>(plan: Plan<D>, count: Int, options: Options<D>) -> Bool 
   )
 }
 
+// Whether each block holds at most a quarter of an equal fold, or just one place, as it does unless
+// a size is asked for. `is_one_place` takes the positions of two records.
+pub spec fn has_small_blocks<D>(plan: Plan<D>, is_one_place: fn(Int, Int) -> Bool) -> Bool {
+  every i, block in plan.block_of {
+    4 * plan.folds.size * plan.block_of.count_of(block) <= plan.block_of.size
+      or every j, other in plan.block_of {
+        if other == block { is_one_place(i, j) }
+      }
+  }
+}
+
+// In microseconds, rounded down.
+pub spec fn midpoint(period: Period) -> Int {
+  (period.start.micros() + period.end.micros()).floor_div(2)
+}
+
 // Whether more than `buffer` passes between the end of one period and the start of the other.
 pub spec fn are_apart(a: Period, b: Period, buffer: Duration) -> Bool {
   a.start.micros() - b.end.micros() > buffer.micros()
@@ -69,6 +85,14 @@ pub spec fn is_buffered(folds: [Fold], coordinates: [Coordinates], buffer: F64) 
         is_close(coordinates, i, fold.test, scale.widened(buffer, largest))
       }
   }
+}
+
+// Whether the default blocks are small, taking records that only differ by a rounding error as one
+// place. It covers the same coordinates as `is_buffered`.
+pub spec fn is_fitted(plan: Plan<F64>, coordinates: [Coordinates], options: Options<F64>) -> Bool {
+  largest = scale.largest_of(coordinates)
+  if options.block_size is not none or not scale.is_in_range(largest, 0.0) { return true }
+  has_small_blocks(plan, (i, j) => is_close(coordinates, i, [j], scale.widened(0.0, largest)))
 }
 
 // Whether record `i` lies within `distance` of one of the records in `test`.
@@ -103,6 +127,18 @@ pub fn split_periods(
     }
   }
 
+  claim if succeeds and options.block_size is none {
+    has_small_blocks(result, (i, j) => midpoint(periods[i]) == midpoint(periods[j]))
+  }
+
+  claim if succeeds and options.block_size is some(side) {
+    every i, a in periods {
+      every j, b in periods {
+        if result.block_of[i] == result.block_of[j] { midpoint(a) - midpoint(b) < side.micros() }
+      }
+    }
+  }
+
   if buffer < 0s { fail Refusal.bad_buffer }
   suggestion = suggest_for_periods(periods)
   extents = period_extents(periods)
@@ -124,6 +160,8 @@ pub fn split_points(
     is_buffered(result.folds, points.map(p => [p.x, p.y, p.z]), buffer)
   }
 
+  claim if succeeds { is_fitted(result, points.map(p => [p.x, p.y, p.z]), options) }
+
   check_distances(buffer, options)
   suggestion = suggest_for_points(points)
   split_coordinates(point_coordinates(points), buffer, edit rng, options, suggestion)
@@ -141,6 +179,8 @@ pub fn split_sites(
   claim if succeeds {
     is_buffered(result.folds, site_coordinates(sites), globe.chord_of(buffer))
   }
+
+  claim if succeeds { is_fitted(result, site_coordinates(sites), options) }
 
   check_distances(buffer, options)
   suggestion = suggest_for_sites(sites)
@@ -179,10 +219,24 @@ fn split_coordinates(
 ) -> Plan<F64> {
   claim if succeeds { is_sound(result, coordinates.size, options) }
   claim if succeeds { is_buffered(result.folds, coordinates, buffer) }
+  claim if succeeds { is_fitted(result, coordinates, options) }
 
   (extents, ticks) = scale.place(coordinates)
   in_ticks = splitting.in_ticks(options, side => ticks.block_side(side))
   made = splitting.split(extents, ticks.buffer(buffer), edit rng, in_ticks)
+
+  // Points with the same center are within any buffer, so they differ only by rounding.
+  spec largest = scale.largest_of(coordinates)
+  prove if scale.is_in_range(largest, 0.0) {
+    every i, a in extents {
+      every j, b in extents {
+        if extent.same_center(a, b) { is_close(coordinates, i, [j], scale.widened(0.0, largest)) }
+      }
+    }
+  } by {
+    prove scale.errs_toward_near(coordinates, 0.0, extents, ticks.buffer(0.0))
+  }
+
   Plan { folds: made.folds, cost: made.cost, suggestion, block_of: made.block_of }
 }
 
@@ -214,6 +268,10 @@ fn site_coordinates(sites: [Site]) -> List<Coordinates> {
 // A tick is a microsecond, as in a Moment, so nothing is rounded.
 fn period_extents(periods: [Period]) -> List<Extent> {
   claim if succeeds { result.size == periods.size }
+  claim if succeeds {
+    every i, period in periods { extent.midpoint(result[i].x) == midpoint(period) }
+  }
+
   claim if succeeds {
     every i, a in periods {
       every j, b in periods {

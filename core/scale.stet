@@ -62,6 +62,7 @@ pub spec fn errs_toward_near(
 // The coordinates have to be finite.
 pub fn place(points: [Coordinates]) -> (List<Extent>, Scale) {
   claim result.0.size == points.size
+  claim every e in result.0 { e == extent.point(e.x.low, e.y.low, e.z.low) }
   claim every buffer: F64 {
     if is_in_range(largest_of(points), buffer) {
       errs_toward_near(points, buffer, result.0, result.1.buffer(buffer))

@@ -94,6 +94,17 @@ pub spec fn is_sound(
     }
 }
 
+// Whether the blocks part no place, and are no larger than the options ask for. Without this, one
+// block for each fold would meet `has_similar_sizes` whatever the sizes.
+pub spec fn is_laid(block_of: [Int], extents: [Extent], options: Options<Int>) -> Bool {
+  blocks.keeps_places_whole(block_of, extents)
+    and if options.block_size is some(side) {
+      every block in block_of { blocks.block_fits(block_of, extents, block, side) }
+    } else {
+      blocks.are_small(block_of, extents, options.fold_count)
+    }
+}
+
 pub fn split(
   extents: [Extent],
   buffer: Distance,
@@ -110,6 +121,8 @@ pub fn split(
   claim if succeeds {
     every fold in result.folds { withholding.is_buffered(fold, extents, buffer) }
   }
+
+  claim if succeeds { is_laid(result.block_of, extents, options) }
 
   fold_count = options.fold_count
   if fold_count < 2 { fail Refusal.bad_fold_count }
