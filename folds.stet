@@ -9,7 +9,7 @@ import ./core/globe
 import ./core/refusal
 import ./core/scale { Coordinates }
 import ./core/similarity
-import ./core/splitting
+import ./core/splitting { is_short }
 import ./core/withholding
 
 pub type Options<D> = splitting.Options<D>
@@ -95,10 +95,32 @@ pub spec fn is_fitted(plan: Plan<F64>, coordinates: [Coordinates], options: Opti
   has_small_blocks(plan, (i, j) => is_close(coordinates, i, [j], scale.widened(0.0, largest)))
 }
 
+// Whether the records fill fewer blocks than there are folds, once they're rounded to ticks.
+pub spec fn is_too_few(few: FewBlocks, coordinates: [Coordinates], options: Options<F64>) -> Bool {
+  (extents, ticks) = scale.place(coordinates)
+  side = options.block_size.map(size => ticks.block_side(size)) else 1
+  splitting.is_too_few(few, extents, options.fold_count, side)
+}
+
 // Whether record `i` lies within `distance` of one of the records in `test`.
 pub spec fn is_close(coordinates: [Coordinates], i: Int, test: [Int], distance: F64) -> Bool {
   0 <= i < coordinates.size and any j in test {
     0 <= j < coordinates.size and scale.are_within(coordinates[i], coordinates[j], distance)
+  }
+}
+
+// Whether each fold trains on no period that comes within `buffer` of one that it tests, and
+// withholds only those that do.
+pub spec fn is_buffered_in_time(folds: [Fold], periods: [Period], buffer: Duration) -> Bool {
+  every fold in folds {
+    (every i in fold.training { not is_close_in_time(periods, i, fold.test, buffer) })
+      and every i in fold.withheld { is_close_in_time(periods, i, fold.test, buffer) }
+  }
+}
+
+pub spec fn is_close_in_time(periods: [Period], i: Int, test: [Int], buffer: Duration) -> Bool {
+  0 <= i < periods.size and any j in test {
+    0 <= j < periods.size and not are_apart(periods[i], periods[j], buffer)
   }
 }
 
@@ -139,6 +161,15 @@ pub fn split_periods(
     }
   }
 
+  claim if fails :too_little_training(shortage) {
+    is_short(shortage, periods.size, options, folds => is_buffered_in_time(folds, periods, buffer))
+  }
+
+  claim if fails :too_few_blocks(few) {
+    side = options.block_size.map(size => size.micros()) else 1
+    splitting.is_too_few(few, period_extents(periods), options.fold_count, side)
+  }
+
   if buffer < 0s { fail Refusal.bad_buffer }
   suggestion = suggest_for_periods(periods)
   extents = period_extents(periods)
@@ -161,6 +192,16 @@ pub fn split_points(
   }
 
   claim if succeeds { is_fitted(result, points.map(p => [p.x, p.y, p.z]), options) }
+  claim if fails :too_little_training(shortage) {
+    is_short(
+      shortage,
+      points.size,
+      options,
+      folds => is_buffered(folds, points.map(p => [p.x, p.y, p.z]), buffer),
+    )
+  }
+
+  claim if fails :too_few_blocks(few) { is_too_few(few, points.map(p => [p.x, p.y, p.z]), options) }
 
   check_distances(buffer, options)
   suggestion = suggest_for_points(points)
@@ -181,6 +222,16 @@ pub fn split_sites(
   }
 
   claim if succeeds { is_fitted(result, site_coordinates(sites), options) }
+  claim if fails :too_little_training(shortage) {
+    is_short(
+      shortage,
+      sites.size,
+      options,
+      folds => is_buffered(folds, site_coordinates(sites), globe.chord_of(buffer)),
+    )
+  }
+
+  claim if fails :too_few_blocks(few) { is_too_few(few, site_coordinates(sites), options) }
 
   check_distances(buffer, options)
   suggestion = suggest_for_sites(sites)
@@ -220,8 +271,21 @@ fn split_coordinates(
   claim if succeeds { is_sound(result, coordinates.size, options) }
   claim if succeeds { is_buffered(result.folds, coordinates, buffer) }
   claim if succeeds { is_fitted(result, coordinates, options) }
+  claim if fails Refusal.too_little_training(shortage) {
+    is_short(shortage, coordinates.size, options, folds => is_buffered(folds, coordinates, buffer))
+  }
+
+  claim if fails Refusal.too_few_blocks(few) { is_too_few(few, coordinates, options) }
 
   (extents, ticks) = scale.place(coordinates)
+
+  // A plan's folds and a refusal's both need this.
+  prove every folds: List<Fold> {
+    if every fold in folds { withholding.is_buffered(fold, extents, ticks.buffer(buffer)) } {
+      is_buffered(folds, coordinates, buffer)
+    }
+  }
+
   in_ticks = splitting.in_ticks(options, side => ticks.block_side(side))
   made = splitting.split(extents, ticks.buffer(buffer), edit rng, in_ticks)
 

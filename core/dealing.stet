@@ -1,7 +1,7 @@
 // Deals whole blocks into folds of similar size.
 
 import random
-import ./blocks { Blocks }
+import ./blocks { Blocks, is_numbered }
 
 const undealt = -1
 
@@ -29,6 +29,10 @@ pub spec fn deals_whole_blocks(fold_of: [Int], block_of: [Int]) -> Bool {
 pub fn deal(blocks: Blocks, fold_count: Int, edit rng: random.Rng) -> List<Int>? {
   require fold_count >= 1
   require every b in blocks.block_of { 0 <= b < blocks.count }
+
+  claim if is_numbered(blocks.block_of, blocks.count) {
+    (result is none) == (blocks.count < fold_count)
+  }
 
   claim if result is some(fold_of) {
     deals_whole_blocks(fold_of, blocks.block_of)
@@ -90,6 +94,7 @@ fn dealing_order(sizes: [Int], edit rng: random.Rng) -> List<Int> {
   }
 
   claim result.all_distinct(b => b)
+  claim result.size == sizes.count(size => size > 0)
 
   var order = List<Int>()
   for block, size in sizes {

@@ -4,7 +4,7 @@ import random
 import ./blocks
 import ./dealing
 import ./extent { Distance, Extent }
-import ./refusal { Counts, Refusal }
+import ./refusal { Counts, FewBlocks, Refusal, Shortage }
 import ./withholding { Fold }
 
 // `D` is the type of a distance.
@@ -105,6 +105,48 @@ pub spec fn is_laid(block_of: [Int], extents: [Extent], options: Options<Int>) -
     }
 }
 
+pub spec fn has_counts(shortage: Shortage, folds: [Fold]) -> Bool {
+  shortage.folds.size == folds.size and every f, counts in shortage.folds {
+    counts.test == folds[f].test.size
+      and counts.training == folds[f].training.size
+      and counts.withheld == folds[f].withheld.size
+  }
+}
+
+// Whether `needed` is just what the options ask for, a fold has less, and the counts are those of
+// folds that test each record once and are buffered.
+pub spec fn is_short<D>(
+  shortage: Shortage,
+  count: Int,
+  options: Options<D>,
+  is_buffered: fn([Fold]) -> Bool,
+) -> Bool {
+  (every training: Size {
+    (training >= shortage.needed)
+      == is_enough(training, count, options.fold_count, options.min_training)
+  })
+    and (any counts in shortage.folds { counts.training < shortage.needed })
+    and any folds: List<Fold> {
+      folds.size == options.fold_count
+        and has_counts(shortage, folds)
+        and tests_each_once(folds, count)
+        and is_buffered(folds)
+    }
+}
+
+// Whether the records fill just `few.blocks` blocks of this side, and that's fewer than the folds.
+// With a side of 1, it's the number of different places.
+pub spec fn is_too_few(few: FewBlocks, extents: [Extent], fold_count: Int, side: Int) -> Bool {
+  few.records == extents.size
+    and few.folds == fold_count
+    and few.blocks < fold_count
+    and any block_of: List<Int> {
+      blocks.is_numbered(block_of, few.blocks)
+        and blocks.keeps_places_whole(block_of, extents)
+        and every block in block_of { blocks.block_fits(block_of, extents, block, side) }
+    }
+}
+
 pub fn split(
   extents: [Extent],
   buffer: Distance,
@@ -123,6 +165,15 @@ pub fn split(
   }
 
   claim if succeeds { is_laid(result.block_of, extents, options) }
+  claim if fails Refusal.too_little_training(shortage) {
+    is_short(shortage, extents.size, options, folds => every fold in folds {
+      withholding.is_buffered(fold, extents, buffer)
+    })
+  }
+
+  claim if fails Refusal.too_few_blocks(few) {
+    is_too_few(few, extents, options.fold_count, options.block_size else 1)
+  }
 
   fold_count = options.fold_count
   if fold_count < 2 { fail Refusal.bad_fold_count }
@@ -135,12 +186,11 @@ pub fn split(
     blocks.fitted(extents, fold_count, edit rng)
   }
 
-  fold_of = dealing.deal(laid, fold_count, edit rng)
-    else fail Refusal.too_few_blocks(refusal.FewBlocks {
-      records: extents.size,
-      blocks: laid.count,
-      folds: fold_count,
-    })
+  fold_of = dealing.deal(laid, fold_count, edit rng) else fail Refusal.too_few_blocks(FewBlocks {
+    records: extents.size,
+    blocks: laid.count,
+    folds: fold_count,
+  })
 
   folds = build_folds(extents, fold_of, fold_count, buffer)
   check_training(folds, training_needed(extents.size, fold_count, options.min_training))
@@ -195,13 +245,7 @@ fn training_needed(count: Size, fold_count: Int, min_training: Int?) -> Int {
 fn check_training(folds: [Fold], needed: Int) {
   claim fails == any fold in folds { fold.training.size < needed }
   claim if fails Refusal.too_little_training(shortage) {
-    shortage.needed == needed
-      and shortage.folds.size == folds.size
-      and every f, counts in shortage.folds {
-        counts.test == folds[f].test.size
-          and counts.training == folds[f].training.size
-          and counts.withheld == folds[f].withheld.size
-      }
+    shortage.needed == needed and has_counts(shortage, folds)
   }
 
   if folds.all(fold => fold.training.size >= needed) { return }
@@ -211,5 +255,5 @@ fn check_training(folds: [Fold], needed: Int) {
     withheld: fold.withheld.size,
   })
 
-  fail Refusal.too_little_training(refusal.Shortage { needed, folds: counts })
+  fail Refusal.too_little_training(Shortage { needed, folds: counts })
 }
