@@ -67,6 +67,17 @@ pub spec fn midpoint(period: Period) -> Int {
   (period.start.micros() + period.end.micros()).floor_div(2)
 }
 
+// Whether the settings and values that every kind of split shares are valid.
+pub spec fn is_valid<D>(options: Options<D>, values: [F64?]) -> Bool {
+  options.fold_count >= 2
+    and (options.min_training else 1) >= 1
+    and every known in values { (known else 0.0).is_finite() }
+}
+
+pub spec fn are_valid_distances(buffer: F64, block_size: F64?) -> Bool {
+  0.0 <= buffer < F64.infinity() and 0.0 < (block_size else 1.0) < F64.infinity()
+}
+
 // Whether more than `buffer` passes between the end of one period and the start of the other.
 pub spec fn are_apart(a: Period, b: Period, buffer: Duration) -> Bool {
   a.start.micros() - b.end.micros() > buffer.micros()
@@ -132,6 +143,12 @@ pub fn split_periods(
   edit rng: random.Rng,
   options: Options<Duration> = Options {},
 ) -> Plan<Duration> fails Refusal {
+  spec is_good = is_valid(options, periods.map(period => period.value))
+    and buffer >= 0s
+    and (options.block_size else 1us) > 0s
+    and every period in periods { period.start <= period.end }
+  claim is_good == (succeeds or fails :too_little_training(_) or fails :too_few_blocks(_))
+
   claim if succeeds { is_sound(result, periods.size, options) }
   claim if succeeds {
     every fold in result.folds {
@@ -186,6 +203,11 @@ pub fn split_points(
   edit rng: random.Rng,
   options: Options<F64> = Options {},
 ) -> Plan<F64> fails Refusal {
+  spec is_good = is_valid(options, points.map(point => point.value))
+    and are_valid_distances(buffer, options.block_size)
+    and every p in points { p.x.is_finite() and p.y.is_finite() and p.z.is_finite() }
+  claim is_good == (succeeds or fails :too_little_training(_) or fails :too_few_blocks(_))
+
   claim if succeeds { is_sound(result, points.size, options) }
   claim if succeeds {
     is_buffered(result.folds, points.map(p => [p.x, p.y, p.z]), buffer)
@@ -216,6 +238,14 @@ pub fn split_sites(
   edit rng: random.Rng,
   options: Options<F64> = Options {},
 ) -> Plan<F64> fails Refusal {
+  spec is_good = is_valid(options, sites.map(site => site.value))
+    and are_valid_distances(buffer, options.block_size)
+    and every site in sites {
+      -90.0 <= site.latitude <= 90.0 and -180.0 <= site.longitude <= 360.0
+    }
+
+  claim is_good == (succeeds or fails :too_little_training(_) or fails :too_few_blocks(_))
+
   claim if succeeds { is_sound(result, sites.size, options) }
   claim if succeeds {
     is_buffered(result.folds, site_coordinates(sites), globe.chord_of(buffer))
