@@ -1,0 +1,30 @@
+import folds { Period, Point, Refusal, Site }
+import random
+
+test "of several bad records, the first is named" {
+  var rng = random.new(1)
+  now = Moment.epoch()
+  periods = [0h, 1h, -1h, 1h, -1h].map(length => Period { start: now, end: now + length })
+  expect folds.split_periods(periods, 0s, edit rng) fails :ends_before_start(2)
+
+  numbers = [0.0, 1.0, F64.nan(), 1.0, F64.infinity()]
+  points = numbers.map(x => Point { x })
+  expect folds.split_points(points, 0.0, edit rng) fails :bad_coordinate(2)
+  sites = numbers.map(latitude => Site { latitude, longitude: 0.0 })
+  expect folds.split_sites(sites, 0.0, edit rng) fails :off_the_globe(2)
+  readings = numbers.map(value => Point { x: 0.0, value })
+  expect folds.split_points(readings, 0.0, edit rng) fails :bad_value(2)
+}
+
+fn message(refusal: Refusal) -> Text { "{refusal}" }
+
+test message {
+  :ends_before_start(7) => "record 7 ends before it starts"
+  :bad_coordinate(7)    => "record 7 has a coordinate that isn't finite"
+  :off_the_globe(7)     => "record 7 needs a latitude from -90 to 90, and a longitude from -180 to 360"
+  :bad_value(7)         => "record 7 has a value that isn't finite; use none if it's missing"
+  :bad_buffer           => "the buffer has to be finite, and not negative"
+  :bad_fold_count       => "fold_count has to be at least 2"
+  :bad_min_training     => "min_training has to be at least 1"
+  :bad_block_size       => "block_size has to be finite, and more than 0"
+}
