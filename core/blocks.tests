@@ -53,10 +53,12 @@ test "a span goes to the block of its midpoint" (seed: Int) {
   expect blocks.block_of == [0, 0, 1]
 }
 
-test "fitted blocks are unbroken, and every shift is used" {
+test "fitted blocks are unbroken, and every shift is used, at any scale" {
+  step = each(1, 1 << 20, 1 << 52)
+  records = List.filled_by(160, i => point((i - 50) * step, 0, 0))
   var rng = random.new(1), first_sizes = Set<Int>()
   for _ in 0..200 {
-    runs = fitted(line(160), 5, edit rng).block_of.chunks_by(b => b).map(run => run.size)
+    runs = fitted(records, 5, edit rng).block_of.chunks_by(b => b).map(run => run.size)
     expect runs[1..runs.size - 1].all(size => size == 8)
     _ = first_sizes.add(runs[0])
   }

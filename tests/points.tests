@@ -75,6 +75,14 @@ test "a block size is in the coordinates' unit" {
   expect model.block_sizes(plan).max() == 25
 }
 
+test "every block between the first and the last is just as wide as was asked" {
+  unit = each(0.001, 1.0, 7e9)
+  row = List.filled_by(2000, i => Point { x: F64(i) * unit })
+  plan = split(row, 0.0, each(0..3), Options { block_size: 200.0 * unit })
+  sizes = model.block_sizes(plan)
+  expect plan.block_of.is_sorted() and sizes[1..sizes.size - 1].all(size => size == 200)
+}
+
 test "the largest and smallest floats are no trouble" {
   far = each(F64.max_value(), 5e-324)
   ends = [Point { x: -far }, Point { x: far }]
