@@ -63,3 +63,20 @@ test "one band that dips doesn't end the reach" {
   expect reach([band(1.0, 0.9), band(2.0, 0.0)]) == 1.0
   expect reach([band(1.0, 0.9), band(2.0, 0.5)]) is none
 }
+
+test "similarity has faded at 0.05" {
+  expect reach([band(1.0, 0.9), band(2.0, 0.049), band(3.0, 0.0)]) == 1.0
+  expect reach([band(1.0, 0.9), band(2.0, 0.051), band(3.0, 0.0)]) == 2.0
+}
+
+test "repeated readings at one place have a band of their own" {
+  extents = List.filled_by(100, i => point(i / 2, 0, 0))
+  bands = suggest(extents, List.filled_by(100, i => some(F64(i / 2))), ticks => ticks).bands
+  expect bands[0] == Band { up_to: 0.0, pairs: 50, similarity: 1.0 }
+}
+
+test "the sample of pairs doesn't keep step with a cycle" {
+  // The values go 0, 0, 1, 1, so half of all neighbors are equal. Every second pair is sampled.
+  bands = suggest_on_line(List.filled_by(20_000, i => some(F64(i / 2 % 2)))).bands
+  expect bands[0].similarity.is_near(0.0, 0.05)
+}
