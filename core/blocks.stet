@@ -81,8 +81,6 @@ pub fn regular(extents: [Extent], side: Int, edit rng: random.Rng) -> Blocks {
         not same_center(a, b)
       }
     }
-  } by {
-    cells_have_the_side(a, b, shift, side)
   }
 
   Blocks { block_of, count: numbers.size }
@@ -93,16 +91,6 @@ fn cell_of(extent: Extent, shift: Shift, side: Int) -> Cell {
 
   at = z_order.position(extent, shift)
   (at.x / u64(side), at.y / u64(side), at.z / u64(side))
-}
-
-proof fn cells_have_the_side(a: Extent, b: Extent, shift: Shift, side: Int) {
-  require 1 <= side <= Int.max_value(), every s in shift { s < side }
-
-  claim if cell_of(a, shift, side) == cell_of(b, shift, side) {
-    centers_fit(a, b, side)
-  } else {
-    not same_center(a, b)
-  }
 }
 
 // Blocks that are halved where the records are dense, until each is a small part of a fold and
@@ -158,20 +146,9 @@ fn number_runs(runs: [Run], order: [Int]) -> List<Int> {
 
   claim every number, run in runs { result.count_of(number) <= run.to - run.from }
 
-  prove are_disjoint(runs) by { runs_are_disjoint(runs, order.size) }
   var block_of = List.filled(order.size, unplaced)
   for number, run in runs {
-    invariant block_of.size == order.size
-    invariant every n, done in runs[..number] {
-      every k in done.from..done.to { block_of[order[k]] == n }
-    }
-
-    invariant every n in 0..runs.size {
-      block_of.count_of(n) <= if n < number { runs[n].to - runs[n].from } else { 0 }
-    }
-
     for at in run.from..run.to {
-      invariant block_of.size == order.size
       invariant every n, done in runs[..number] {
         every k in done.from..done.to { block_of[order[k]] == n }
       }
@@ -192,10 +169,6 @@ fn number_runs(runs: [Run], order: [Int]) -> List<Int> {
     }
   }
 
-  prove every k in 0..order.size {
-    any run in runs { run.from <= k < run.to }
-  }
-
   block_of
 }
 
@@ -205,34 +178,6 @@ spec fn runs_at(runs: [Run], k: Int) -> Int { runs.count(run => run.from <= k < 
 spec fn is_partition(runs: [Run], size: Int) -> Bool {
   (every run in runs { 0 <= run.from < run.to <= size })
     and every k in 0..size { runs_at(runs, k) == 1 }
-}
-
-spec fn are_disjoint(runs: [Run]) -> Bool {
-  every j in 0..runs.size {
-    every i in 0..j { runs[i].to <= runs[j].from or runs[j].to <= runs[i].from }
-  }
-}
-
-proof fn runs_are_disjoint(runs: [Run], size: Int) {
-  require is_partition(runs, size)
-
-  claim are_disjoint(runs)
-
-  prove every j in 0..runs.size {
-    every i in 0..j { runs[i].to <= runs[j].from or runs[j].to <= runs[i].from }
-  } by {
-    two_are_counted(runs, i, j, max(runs[i].from, runs[j].from))
-  }
-}
-
-proof fn two_are_counted(runs: [Run], i: Int, j: Int, k: Int) {
-  require 0 <= i < j < runs.size
-
-  claim if runs[i].from <= k < runs[i].to and runs[j].from <= k < runs[j].to {
-    runs_at(runs, k) >= 2
-  }
-
-  prove runs_at(runs, k) == runs_at(runs[..j], k) + runs_at(runs[j..], k)
 }
 
 // Whether a run isn't empty, and neither of its ends parts equal positions.
@@ -292,7 +237,6 @@ fn cut_into_runs(sorted: [Position], fold_count: Int) -> List<Run> {
   }
 
   prove pending.size == 0
-  prove 4 * fold_count * most <= sorted.size
   done
 }
 

@@ -39,6 +39,8 @@ proof fn nearer_pair_agrees(a: u64, b: u64, c: u64) {
   if is_nearer {
     higher_bit_stays(a ^ b, a ^ c)
     prove ((a ^ b) ^ (a ^ c)) == (b ^ c)
+
+    // Above the bits where `a` and `b` differ, they compare with `c` alike.
     low_bits = 64 - (a ^ b).leading_zeros()
     high_bits_decide(a, b, low_bits)
     high_bits_decide(a, c, low_bits)

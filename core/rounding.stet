@@ -159,7 +159,6 @@ proof fn buffer_is_padded(scale: Scale, largest: F64, buffer: F64) {
 
   largest_fills_the_precision(largest)
   scaling_multiplies(buffer, scale.exponent)
-  prove buffer * factor_for(largest) >= 0.0
 }
 
 // One axis.
@@ -174,16 +173,8 @@ proof fn axis_is_close(a: F64, b: F64, a_tick: Tick, b_tick: Tick, scale: Scale,
   largest_fills_the_precision(largest)
   scaling_multiplies(a, scale.exponent)
   scaling_multiplies(b, scale.exponent)
-  stays_within(a, largest, factor)
-  stays_within(b, largest, factor)
   gap_scales(a, b, factor)
   ticks_follow(a * factor, b * factor, (a - b).abs() * factor, a_tick, b_tick)
-}
-
-proof fn stays_within(a: F64, largest: F64, factor: F64) {
-  require a.abs() <= largest <= 1e20, 1e-7 <= factor <= 1e36, largest * factor <= 2.82e14
-
-  claim (a * factor).abs() <= 2.83e14
 }
 
 proof fn gap_scales(a: F64, b: F64, factor: F64) {
@@ -194,7 +185,6 @@ proof fn gap_scales(a: F64, b: F64, factor: F64) {
   claim ((a * factor - b * factor).abs() - (a - b).abs() * factor).abs() <= 0.4 by {
     cases a >= 0.0
     cases b >= 0.0
-    cases a >= b
   }
 }
 
@@ -273,7 +263,6 @@ proof fn small_step(i: Int, j: Int, k: Int, r: Int) {
 
   claim (i + 2) * (i + 2) + (j + 2) * (j + 2) + (k + 2) * (k + 2) <= (r + 4) * (r + 4)
 
-  prove (i + j + k) * (i + j + k) <= 3 * (i * i + j * j + k * k)
   prove i + j + k <= 2 * r
 }
 
