@@ -12,6 +12,8 @@ import ./core/similarity
 import ./core/splitting { is_short }
 import ./core/withholding
 
+part terms
+
 pub type Options<D> = splitting.Options<D>
 pub type Fold = withholding.Fold
 pub type Cost = splitting.Cost
@@ -43,98 +45,6 @@ pub data Plan<D> {
   block_of: List<Int>,
 }
 
-// Whether each record is tested once, along with the rest of its block, the folds are of similar
-// size, each has enough to train on, and the cost is what they withhold.
-pub spec fn is_sound<D>(plan: Plan<D>, count: Int, options: Options<D>) -> Bool {
-  splitting.is_sound(
-    plan.folds, plan.block_of, plan.cost, count, options.fold_count, options.min_training,
-  )
-}
-
-// Whether each block holds at most a quarter of an equal fold, or just one place, as it does unless
-// a size is asked for. `is_one_place` takes the positions of two records.
-pub spec fn has_small_blocks<D>(plan: Plan<D>, is_one_place: fn(Int, Int) -> Bool) -> Bool {
-  every i, block in plan.block_of {
-    4 * plan.folds.size * plan.block_of.count_of(block) <= plan.block_of.size
-      or every j, other in plan.block_of {
-        if other == block { is_one_place(i, j) }
-      }
-  }
-}
-
-// In microseconds, rounded down.
-pub spec fn midpoint(period: Period) -> Int {
-  (period.start.micros() + period.end.micros()).floor_div(2)
-}
-
-// Whether the settings and values that every kind of split shares are valid.
-pub spec fn is_valid<D>(options: Options<D>, values: [F64?]) -> Bool {
-  options.fold_count >= 2
-    and (options.min_training else 1) >= 1
-    and every known in values { (known else 0.0).is_finite() }
-}
-
-pub spec fn are_valid_distances(buffer: F64, block_size: F64?) -> Bool {
-  0.0 <= buffer < F64.infinity() and 0.0 < (block_size else 1.0) < F64.infinity()
-}
-
-// Whether more than `buffer` passes between the end of one period and the start of the other.
-pub spec fn are_apart(a: Period, b: Period, buffer: Duration) -> Bool {
-  a.start.micros() - b.end.micros() > buffer.micros()
-    or b.start.micros() - a.end.micros() > buffer.micros()
-}
-
-// Whether each fold trains on no record that's within `buffer` of one that it tests, in a straight
-// line, and withholds only those that are, or that miss by a rounding error. It says nothing unless
-// the largest coordinate is from 1e-20 to 1e20, and the buffer is at most 1e20.
-pub spec fn is_buffered(folds: [Fold], coordinates: [Coordinates], buffer: F64) -> Bool {
-  largest = scale.largest_of(coordinates)
-  if not scale.is_in_range(largest, buffer) { return true }
-  every fold in folds {
-    (every i in fold.training { not is_close(coordinates, i, fold.test, buffer) })
-      and every i in fold.withheld {
-        is_close(coordinates, i, fold.test, scale.widened(buffer, largest))
-      }
-  }
-}
-
-// Whether the default blocks are small, taking records that only differ by a rounding error as one
-// place. It covers the same coordinates as `is_buffered`.
-pub spec fn is_fitted(plan: Plan<F64>, coordinates: [Coordinates], options: Options<F64>) -> Bool {
-  largest = scale.largest_of(coordinates)
-  if options.block_size is not none or not scale.is_in_range(largest, 0.0) { return true }
-  has_small_blocks(plan, (i, j) => is_close(coordinates, i, [j], scale.widened(0.0, largest)))
-}
-
-// Whether the records fill fewer blocks than there are folds, once they're rounded to ticks.
-pub spec fn is_too_few(few: FewBlocks, coordinates: [Coordinates], options: Options<F64>) -> Bool {
-  (extents, ticks) = scale.place(coordinates)
-  side = options.block_size.map(size => ticks.block_side(size)) else 1
-  splitting.is_too_few(few, extents, options.fold_count, side)
-}
-
-// Whether record `i` lies within `distance` of one of the records in `test`.
-pub spec fn is_close(coordinates: [Coordinates], i: Int, test: [Int], distance: F64) -> Bool {
-  0 <= i < coordinates.size and any j in test {
-    0 <= j < coordinates.size and scale.are_within(coordinates[i], coordinates[j], distance)
-  }
-}
-
-// Whether each fold trains on no period that comes within `buffer` of one that it tests, and
-// withholds only those that do.
-pub spec fn is_buffered_in_time(folds: [Fold], periods: [Period], buffer: Duration) -> Bool {
-  every fold in folds {
-    (every i in fold.training { not is_close_in_time(periods, i, fold.test, buffer) })
-      and every i in fold.withheld { is_close_in_time(periods, i, fold.test, buffer) }
-  }
-}
-
-pub spec fn is_close_in_time(periods: [Period], i: Int, test: [Int], buffer: Duration) -> Bool {
-  0 <= i < periods.size and any j in test {
-    0 <= j < periods.size and not are_apart(periods[i], periods[j], buffer)
-  }
-}
-
 // Splits records in time. A fold trains on no record that comes within `buffer` of one that it
 // tests.
 pub fn split_periods(
@@ -143,10 +53,10 @@ pub fn split_periods(
   edit rng: random.Rng,
   options: Options<Duration> = Options {},
 ) -> Plan<Duration> fails Refusal {
-  spec is_good = is_valid(options, periods.map(period => period.value))
+  spec is_good = are_valid_periods(periods)
+    and are_valid_counts(options)
     and buffer >= 0s
     and (options.block_size else 1us) > 0s
-    and every period in periods { period.start <= period.end }
   claim is_good == (succeeds or fails :too_little_training(_) or fails :too_few_blocks(_))
 
   claim if succeeds { is_sound(result, periods.size, options) }
@@ -203,9 +113,9 @@ pub fn split_points(
   edit rng: random.Rng,
   options: Options<F64> = Options {},
 ) -> Plan<F64> fails Refusal {
-  spec is_good = is_valid(options, points.map(point => point.value))
+  spec is_good = are_valid_points(points)
+    and are_valid_counts(options)
     and are_valid_distances(buffer, options.block_size)
-    and every p in points { p.x.is_finite() and p.y.is_finite() and p.z.is_finite() }
   claim is_good == (succeeds or fails :too_little_training(_) or fails :too_few_blocks(_))
 
   claim if succeeds { is_sound(result, points.size, options) }
@@ -238,12 +148,9 @@ pub fn split_sites(
   edit rng: random.Rng,
   options: Options<F64> = Options {},
 ) -> Plan<F64> fails Refusal {
-  spec is_good = is_valid(options, sites.map(site => site.value))
+  spec is_good = are_valid_sites(sites)
+    and are_valid_counts(options)
     and are_valid_distances(buffer, options.block_size)
-    and every site in sites {
-      -90.0 <= site.latitude <= 90.0 and -180.0 <= site.longitude <= 360.0
-    }
-
   claim is_good == (succeeds or fails :too_little_training(_) or fails :too_few_blocks(_))
 
   claim if succeeds { is_sound(result, sites.size, options) }
@@ -270,6 +177,9 @@ pub fn split_sites(
 
 // Suggests a buffer for `split_periods`, from how far apart the values still resemble each other.
 pub fn suggest_for_periods(periods: [Period]) -> Suggestion<Duration> fails Refusal {
+  claim succeeds == are_valid_periods(periods)
+  claim if fails refusal { refusal is :ends_before_start(_) | :bad_value(_) }
+
   similarity.suggest(period_extents(periods), periods.map(period => period.value), micros => {
     1us * (micros.round().to_int() else panic("a gap is finite"))
   })
@@ -277,12 +187,18 @@ pub fn suggest_for_periods(periods: [Period]) -> Suggestion<Duration> fails Refu
 
 // The same, for `split_points`.
 pub fn suggest_for_points(points: [Point]) -> Suggestion<F64> fails Refusal {
+  claim succeeds == are_valid_points(points)
+  claim if fails refusal { refusal is :bad_coordinate(_) | :bad_value(_) }
+
   (extents, ticks) = scale.place(point_coordinates(points))
   similarity.suggest(extents, points.map(point => point.value), gap => ticks.distance(gap))
 }
 
 // The same, for `split_sites`.
 pub fn suggest_for_sites(sites: [Site]) -> Suggestion<F64> fails Refusal {
+  claim succeeds == are_valid_sites(sites)
+  claim if fails refusal { refusal is :off_the_globe(_) | :bad_value(_) }
+
   (extents, ticks) = scale.place(site_coordinates(sites))
   similarity.suggest(
     extents,

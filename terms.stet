@@ -1,0 +1,114 @@
+// The terms that the package's claims are stated in. Callers can use them in their own proofs.
+
+part of folds
+
+// Whether each record is tested once, along with the rest of its block, the folds are of similar
+// size, each has enough to train on, and the cost is what they withhold.
+pub spec fn is_sound<D>(plan: Plan<D>, count: Int, options: Options<D>) -> Bool {
+  splitting.is_sound(
+    plan.folds, plan.block_of, plan.cost, count, options.fold_count, options.min_training,
+  )
+}
+
+// Whether each block holds at most a quarter of an equal fold, or just one place, as it does unless
+// a size is asked for. `is_one_place` takes the positions of two records.
+pub spec fn has_small_blocks<D>(plan: Plan<D>, is_one_place: fn(Int, Int) -> Bool) -> Bool {
+  every i, block in plan.block_of {
+    4 * plan.folds.size * plan.block_of.count_of(block) <= plan.block_of.size
+      or every j, other in plan.block_of {
+        if other == block { is_one_place(i, j) }
+      }
+  }
+}
+
+// In microseconds, rounded down.
+pub spec fn midpoint(period: Period) -> Int {
+  (period.start.micros() + period.end.micros()).floor_div(2)
+}
+
+// Whether more than `buffer` passes between the end of one period and the start of the other.
+pub spec fn are_apart(a: Period, b: Period, buffer: Duration) -> Bool {
+  a.start.micros() - b.end.micros() > buffer.micros()
+    or b.start.micros() - a.end.micros() > buffer.micros()
+}
+
+// Whether each fold trains on no record that's within `buffer` of one that it tests, in a straight
+// line, and withholds only those that are, or that miss by a rounding error. It says nothing unless
+// the largest coordinate is from 1e-20 to 1e20, and the buffer is at most 1e20.
+pub spec fn is_buffered(folds: [Fold], coordinates: [Coordinates], buffer: F64) -> Bool {
+  largest = scale.largest_of(coordinates)
+  if not scale.is_in_range(largest, buffer) { return true }
+  every fold in folds {
+    (every i in fold.training { not is_close(coordinates, i, fold.test, buffer) })
+      and every i in fold.withheld {
+        is_close(coordinates, i, fold.test, scale.widened(buffer, largest))
+      }
+  }
+}
+
+// Whether the default blocks are small, taking records that only differ by a rounding error as one
+// place. It covers the same coordinates as `is_buffered`.
+pub spec fn is_fitted(plan: Plan<F64>, coordinates: [Coordinates], options: Options<F64>) -> Bool {
+  largest = scale.largest_of(coordinates)
+  if options.block_size is not none or not scale.is_in_range(largest, 0.0) { return true }
+  has_small_blocks(plan, (i, j) => is_close(coordinates, i, [j], scale.widened(0.0, largest)))
+}
+
+// Whether the records fill fewer blocks than there are folds, once they're rounded to ticks.
+pub spec fn is_too_few(few: FewBlocks, coordinates: [Coordinates], options: Options<F64>) -> Bool {
+  (extents, ticks) = scale.place(coordinates)
+  side = options.block_size.map(size => ticks.block_side(size)) else 1
+  splitting.is_too_few(few, extents, options.fold_count, side)
+}
+
+// Whether record `i` lies within `distance` of one of the records in `test`.
+pub spec fn is_close(coordinates: [Coordinates], i: Int, test: [Int], distance: F64) -> Bool {
+  0 <= i < coordinates.size and any j in test {
+    0 <= j < coordinates.size and scale.are_within(coordinates[i], coordinates[j], distance)
+  }
+}
+
+// Whether each fold trains on no period that comes within `buffer` of one that it tests, and
+// withholds only those that do.
+pub spec fn is_buffered_in_time(folds: [Fold], periods: [Period], buffer: Duration) -> Bool {
+  every fold in folds {
+    (every i in fold.training { not is_close_in_time(periods, i, fold.test, buffer) })
+      and every i in fold.withheld { is_close_in_time(periods, i, fold.test, buffer) }
+  }
+}
+
+pub spec fn is_close_in_time(periods: [Period], i: Int, test: [Int], buffer: Duration) -> Bool {
+  0 <= i < periods.size and any j in test {
+    0 <= j < periods.size and not are_apart(periods[i], periods[j], buffer)
+  }
+}
+
+// These say what good input is.
+
+pub spec fn are_valid_periods(periods: [Period]) -> Bool {
+  every period in periods {
+    period.start <= period.end and (period.value else 0.0).is_finite()
+  }
+}
+
+pub spec fn are_valid_points(points: [Point]) -> Bool {
+  every p in points {
+    p.x.is_finite() and p.y.is_finite() and p.z.is_finite() and (p.value else 0.0).is_finite()
+  }
+}
+
+pub spec fn are_valid_sites(sites: [Site]) -> Bool {
+  every site in sites {
+    -90.0 <= site.latitude <= 90.0
+      and -180.0 <= site.longitude <= 360.0
+      and (site.value else 0.0).is_finite()
+  }
+}
+
+pub spec fn are_valid_counts<D>(options: Options<D>) -> Bool {
+  options.fold_count >= 2 and (options.min_training else 1) >= 1
+}
+
+pub spec fn are_valid_distances(buffer: F64, block_size: F64?) -> Bool {
+  0.0 <= buffer < F64.infinity() and 0.0 < (block_size else 1.0) < F64.infinity()
+}
