@@ -10,8 +10,8 @@
 1. Every record is tested in exactly one fold.
 2. No training record lies within the buffer of a test record in its fold, counting the whole of any time span.
 3. A record is withheld only if it's within the buffer of a test record, and the cost that's reported is what was withheld.
-4. A plan that leaves any fold too little training data is refused, with the true counts.
-5. Folds are of similar size: none is empty, and no two differ by more than the largest block.
+4. A plan that leaves any fold too little training data is refused, with the true counts. Good input is refused only for that, or for having fewer blocks than folds.
+5. Folds are made of whole blocks, and are of similar size: none is empty, and no two differ by more than the largest block.
 6. The same records, settings and random numbers give the same plan.
 
 ## Other rules that a user would notice
