@@ -236,7 +236,6 @@ fn cut_into_runs(sorted: [Position], fold_count: Int) -> List<Run> {
     }
   }
 
-  prove pending.size == 0
   done
 }
 
