@@ -1,4 +1,5 @@
 import folds { Period, Point, Site }
+import math { tau }
 import random
 
 // A square field of 100 by 100 values. Each is the sum of a patch of 6 by 6 random numbers, so
@@ -125,4 +126,26 @@ test "a suggestion for periods is exact to the microsecond" {
 
   ends = folds.suggest_for_periods(instants).bands.map(band => band.up_to)
   expect ends.first_items(3) == [1us, 2us, 3us]
+}
+
+// A row of 200 stations, each with a year of daily readings in date order. Stations that are up to
+// 4 apart resemble each other, but the seasons account for most of the variance.
+fn weather() -> List<Point> {
+  var rng = random.new(1)
+  noise = List.filled_by(205, _ => rng.normal())
+  List.filled_by(200 * 365, i => {
+    (station, day) = (i / 365, i % 365)
+    season = 10.5 * (tau * F64(day) / 365.0).sin()
+    Point { x: F64(station), value: noise[station..station + 5].sum() + season }
+  })
+}
+
+test "stations are compared over all of their readings, and not just those that are listed close" {
+  suggestion = folds.suggest_for_points(weather())
+  expect suggestion.buffer == 2.0
+
+  // These are the similarities over every pair.
+  for apart, similarity in [0.084, 0.073, 0.059, 0.043] {
+    expect suggestion.bands[apart].similarity.is_near(similarity, 0.01)
+  }
 }
