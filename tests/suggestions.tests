@@ -149,3 +149,62 @@ test "stations are compared over all of their readings, and not just those that 
     expect suggestion.bands[apart].similarity.is_near(similarity, 0.01)
   }
 }
+
+// Adding the same values in another order may change a similarity's last digits.
+fn expect_alike<D: Equal + Copy>(a: folds.Suggestion<D>, b: folds.Suggestion<D>) {
+  expect a.buffer == b.buffer and a.bands.size == b.bands.size
+  for i, band in a.bands {
+    expect band.up_to == b.bands[i].up_to and band.pairs == b.bands[i].pairs
+    expect band.similarity.is_near(b.bands[i].similarity, 1e-9)
+  }
+}
+
+fn shuffled<T: Copy>(take records: List<T>, edit rng: random.Rng) -> List<T> {
+  rng.shuffle(edit records)
+  records
+}
+
+test "the order of periods makes no difference, even if they share midpoints" (seed: Int) {
+  var rng = random.new(seed)
+  hours = rng.between(1, 100)
+  periods = List.filled_by(100, _ => {
+    (middle, half) = (Moment.epoch() + 1h * rng.below(hours), 1h * rng.below(3))
+    Period {
+      start: middle - half,
+      end: middle + half + 1us * rng.below(2),
+      value: F64(rng.below(4)),
+    }
+  })
+
+  expect_alike(
+    folds.suggest_for_periods(periods),
+    folds.suggest_for_periods(shuffled(periods, edit rng)),
+  )
+}
+
+test "the order of points makes no difference, even if they share places" (seed: Int) {
+  var rng = random.new(seed)
+  side = rng.between(1, 20)
+  points = List.filled_by(100, _ => Point {
+    x: F64(rng.below(side)),
+    y: F64(rng.below(side)),
+    value: if rng.chance(0.9) { rng.normal() } else { none },
+  })
+
+  expect_alike(
+    folds.suggest_for_points(points),
+    folds.suggest_for_points(shuffled(points, edit rng)),
+  )
+}
+
+test "the order of sites makes no difference, even if they cover the Earth evenly" (seed: Int) {
+  var rng = random.new(seed)
+  step = if rng.chance(0.5) { 30.0 } else { 30.0 * rng.float() }
+  sites = List.filled_by(6 * 12, i => Site {
+    latitude: step * (F64(i / 12) - 2.5),
+    longitude: step * F64(i % 12),
+    value: rng.normal(),
+  })
+
+  expect_alike(folds.suggest_for_sites(sites), folds.suggest_for_sites(shuffled(sites, edit rng)))
+}
