@@ -39,10 +39,12 @@ pub fn coordinates(places: [Degrees]) -> List<Coordinates> {
   })
 }
 
+// This adds whole millionths, whose sum is exact in any order. Where places cover the Earth evenly
+// their directions cancel, and rounding errors would choose the middle.
 fn middle_of(places: [Degrees]) -> Degrees {
   var total = [0.0, 0.0, 0.0]
   for place in places {
-    for axis, part in direction(place) { total[axis] += part }
+    for axis, part in direction(place) { total[axis] += (1e6 * part).round() }
   }
 
   [x, y, z] = total

@@ -89,12 +89,10 @@ fn standardized(extents: [Extent], values: [F64?]) -> List<Reading>? {
 // plain sample would have almost no close ones. So each reading is paired with those that are 1, 2,
 // 3 and more places on in Z-order, by growing steps, which gives pairs at every scale.
 fn tally_pairs(readings: [Reading]) -> List<Tally> {
-  order = z_order.sorted_indexes(readings.map(r => z_order.position(r.extent)))
-  sorted = order.map(i => readings[i])
-
   // The seed is fixed, so that a suggestion depends only on the records. A regular stride would
   // keep step with a daily cycle or a grid.
   var rng = random.new(0), bins = List<Tally>(), offset = 1
+  sorted = in_z_order(readings, edit rng)
   while offset < sorted.size {
     starts = sorted.size - offset
     stride = starts.ceil_div(pairs_per_offset)
@@ -107,6 +105,22 @@ fn tally_pairs(readings: [Reading]) -> List<Tally> {
   }
 
   bins
+}
+
+// The sample favors pairs that are close in this list. So readings that share a center are
+// shuffled, or one station's last readings would mostly meet the next one's first. They're sorted
+// before that, so that the caller's order leaves no trace.
+fn in_z_order(readings: [Reading], edit rng: random.Rng) -> List<Reading> {
+  positions = readings.map(r => z_order.position(r.extent))
+  var sorted = List<Reading>()
+  for place in z_order.sorted_indexes(positions).chunks_by(i => positions[i]) {
+    var here = place.map(i => readings[i])
+    here.sort_by(r => (r.extent.x.low, r.extent.x.high, r.value))
+    rng.shuffle(edit here)
+    sorted.append(here)
+  }
+
+  sorted
 }
 
 fn tally_pair(edit bins: List<Tally>, a: Reading, b: Reading) {
