@@ -80,3 +80,8 @@ test "the sample of pairs doesn't keep step with a cycle" {
   bands = suggest_on_line(List.filled_by(20_000, i => some(F64(i / 2 % 2)))).bands
   expect bands[0].similarity.is_near(0.0, 0.05)
 }
+
+test "a clock's frequency, which only varies in its last digits, gets a suggestion" {
+  hertz = moving_sums(20_000, 5, 1).map(value => value.map(v => 9_192_631_770.1 + 0.001 * v))
+  expect suggest_on_line(hertz).buffer == 4.0
+}
