@@ -85,3 +85,19 @@ test "a clock's frequency, which only varies in its last digits, gets a suggesti
   hertz = moving_sums(20_000, 5, 1).map(value => value.map(v => 9_192_631_770.1 + 0.001 * v))
   expect suggest_on_line(hertz).buffer == 4.0
 }
+
+test "where the values' zero lies makes no difference" (seed: Int) {
+  var rng = random.new(seed)
+
+  // These are whole numbers under 2^53, so adding the constant loses nothing.
+  values = moving_sums(100, 5, seed).map(value => value.map(v => (10.0 * v).round()))
+  farthest = 1 << rng.between(0, 52)
+  constant = F64(rng.between(-farthest, farthest))
+
+  plain = suggest_on_line(values)
+  moved = suggest_on_line(values.map(value => value.map(v => v + constant)))
+  expect moved.buffer == plain.buffer and moved.bands.size == plain.bands.size
+  for i, band in moved.bands {
+    expect band.similarity.is_near(plain.bands[i].similarity, 1e-12)
+  }
+}
