@@ -76,9 +76,11 @@ fn standardized(extents: [Extent], values: [F64?]) -> List<Reading>? {
 
   if readings.size < min_sample or readings.all(r => r.value == readings[0].value) { return none }
 
-  // Values are brought near 1 first, so that their squares neither overflow nor vanish.
+  // Values are brought near 1 first, so that their squares neither overflow nor vanish. They're
+  // measured from one of them, so that their sum's rounding error is small beside their spread.
   exponent = largest.frexp().1
-  for edit reading in readings { reading.value = reading.value.ldexp(-exponent) }
+  origin = readings[0].value.ldexp(-exponent)
+  for edit reading in readings { reading.value = reading.value.ldexp(-exponent) - origin }
   mean = readings.sum(r => r.value) / F64(readings.size)
   variance = readings.sum(r => (r.value - mean).powi(2)) / F64(readings.size - 1)
   for edit reading in readings { reading.value = (reading.value - mean) / variance.sqrt() }
