@@ -138,3 +138,9 @@ test "a site that's off the globe, or a bad buffer, is refused" {
   expect split([at(0.0, 0.0)], each(-1.0, F64.infinity(), F64.nan()), 1) fails :bad_buffer
   expect split([], 1.0, 1) fails :too_few_blocks(_)
 }
+
+test "a station that's typed as 68.66 west and as 291.34 east is one place" {
+  sites = [at(31.0, -68.66), at(31.0, 291.34), at(51.5, 0.0)]
+  plan = split(sites, 0.0, each(0..10), Options { fold_count: 2 })
+  expect plan.folds.map(fold => fold.test).sorted() == [[0, 1], [2]]
+}
