@@ -36,3 +36,20 @@ test "a chord is that of the arc along the equator" {
   expect chord_of(arc).is_near(chord_between(ends[0], ends[1]), 1e-8)
   expect arc_of(chord_of(arc)).is_near(arc, 1e-6)
 }
+
+test "longitudes that differ by 360 as decimals have the same coordinates" (seed: Int) {
+  var rng = random.new(seed)
+  for decimals in 0..=13 {
+    // Dividing whole numbers gives the same float as reading the decimal does.
+    degree = 10.pow(decimals)
+    west = -rng.between(0, 180 * degree)
+    place = anywhere(edit rng)
+    [a, b] = [west, west + 360 * degree].map(n => Degrees {
+      ..place,
+      longitude: F64(n) / F64(degree),
+    }) else panic("there are two")
+
+    points = coordinates([a, b, anywhere(edit rng)])
+    expect points[0] == points[1]
+  }
+}
