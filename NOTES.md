@@ -17,7 +17,7 @@
 ## Other rules that a user would notice
 - A period belongs to the block that holds its midpoint. Records with the same place or midpoint are always tested in the same fold, so if many share one, the folds are uneven. An uneven plan is refused only if it leaves too little training data.
 - For points, a pair that's beyond the buffer by less than about 1e-13 of the largest coordinate may count as within it, so that rounding can't let a neighbor through. For sites that's under a micrometer, growing to some meters for a buffer of half the Earth's circumference.
-- The Earth is a sphere of radius 6,371,008.8 m, as in the haversine formula. Distances on the true ellipsoid differ by up to 0.6%. A longitude may be from -180 to 360. Two that differ by 360 are the same place, and so are all of those at a pole. Blocks of sites are cubes in space, so they're square only near the middle of the data.
+- The Earth is a sphere of radius 6,371,008.8 m, as in the haversine formula. Distances on the true ellipsoid differ by up to 0.6%. A longitude may be from -180 to 360, and counts to 13 decimal places. Two that differ by 360 are the same place, and so are all of those at a pole. Blocks of sites are cubes in space, so they're square only near the middle of the data.
 - The suggested buffer is where similarity (1 less the semivariance over the variance) falls to 0.05 and stays there for the next band too. It's 0 if even the nearest records aren't similar. It's none for under 30 values, for equal values, and if similarity never falls that far.
 - Trends and cycles aren't removed from the values. A trend gives a long suggestion, and a cycle gives about a quarter of its length, so pass a model's residuals if it accounts for those.
 - The suggestion uses a fixed sample of pairs, and none of the caller's random numbers. The order of the records makes no difference to it.

@@ -17,8 +17,14 @@ pub fn Degrees.is_valid(self) -> Bool {
 // A pole has every longitude, and other places have two or three. Each would be rounded its own
 // way, which could part one place into two blocks.
 fn Degrees.canonical(self) -> Degrees {
+  if @latitude.abs() == 90.0 { return Degrees { ..self, longitude: 0.0 } }
+
+  // Going by way of the larger number loses the same digits as a caller who added 360.
   east = if @longitude < 0.0 { @longitude + 360.0 } else { @longitude }
-  Degrees { ..self, longitude: if east == 360.0 or @latitude.abs() == 90.0 { 0.0 } else { east } }
+  signed = if east > 180.0 { east - 360.0 } else { east }
+
+  // Either form of a decimal is now within 4e-14 of it, so both round to it at 13 places.
+  Degrees { ..self, longitude: (signed * 1e13).round() / 1e13 }
 }
 
 // The axes point east, north and up from the middle of the places. So a grid cuts one region into
