@@ -76,20 +76,11 @@ pub fn split_periods(
     }
   }
 
-  claim if succeeds and options.block_size is none {
-    has_small_blocks(result, (i, j) => midpoint(periods[i]) == midpoint(periods[j]))
-  }
-
-  claim if succeeds and options.block_size is some(side) {
-    every i, a in periods {
-      every j, b in periods {
-        if result.block_of[i] == result.block_of[j] { midpoint(a) - midpoint(b) < side.micros() }
-      }
-    }
-  }
-
+  claim if succeeds { is_fitted_in_time(result.block_of, periods, options) }
   claim if fails :too_little_training(shortage) {
-    is_short(shortage, periods.size, options, folds => is_buffered_in_time(folds, periods, buffer))
+    is_short(shortage, periods.size, options, (folds, block_of) => {
+      is_buffered_in_time(folds, periods, buffer) and is_fitted_in_time(block_of, periods, options)
+    })
   }
 
   claim if fails :too_few_blocks(few) {
@@ -123,14 +114,15 @@ pub fn split_points(
     is_buffered(result.folds, points.map(p => [p.x, p.y, p.z]), buffer)
   }
 
-  claim if succeeds { is_fitted(result, points.map(p => [p.x, p.y, p.z]), options) }
+  claim if succeeds {
+    is_fitted(result.block_of, points.map(p => [p.x, p.y, p.z]), options)
+  }
+
   claim if fails :too_little_training(shortage) {
-    is_short(
-      shortage,
-      points.size,
-      options,
-      folds => is_buffered(folds, points.map(p => [p.x, p.y, p.z]), buffer),
-    )
+    coordinates = points.map(p => [p.x, p.y, p.z])
+    is_short(shortage, points.size, options, (folds, block_of) => {
+      is_buffered(folds, coordinates, buffer) and is_fitted(block_of, coordinates, options)
+    })
   }
 
   claim if fails :too_few_blocks(few) { is_too_few(few, points.map(p => [p.x, p.y, p.z]), options) }
@@ -158,14 +150,13 @@ pub fn split_sites(
     is_buffered(result.folds, site_coordinates(sites), globe.chord_of(buffer))
   }
 
-  claim if succeeds { is_fitted(result, site_coordinates(sites), options) }
+  claim if succeeds { is_fitted(result.block_of, site_coordinates(sites), options) }
   claim if fails :too_little_training(shortage) {
-    is_short(
-      shortage,
-      sites.size,
-      options,
-      folds => is_buffered(folds, site_coordinates(sites), globe.chord_of(buffer)),
-    )
+    coordinates = site_coordinates(sites)
+    is_short(shortage, sites.size, options, (folds, block_of) => {
+      is_buffered(folds, coordinates, globe.chord_of(buffer))
+        and is_fitted(block_of, coordinates, options)
+    })
   }
 
   claim if fails :too_few_blocks(few) { is_too_few(few, site_coordinates(sites), options) }
@@ -216,14 +207,17 @@ fn split_coordinates(
 ) -> Plan<F64> {
   claim if succeeds { is_sound(result, coordinates.size, options) }
   claim if succeeds { is_buffered(result.folds, coordinates, buffer) }
-  claim if succeeds { is_fitted(result, coordinates, options) }
+  claim if succeeds { is_fitted(result.block_of, coordinates, options) }
   claim if fails Refusal.too_little_training(shortage) {
-    is_short(shortage, coordinates.size, options, folds => is_buffered(folds, coordinates, buffer))
+    is_short(shortage, coordinates.size, options, (folds, block_of) => {
+      is_buffered(folds, coordinates, buffer) and is_fitted(block_of, coordinates, options)
+    })
   }
 
   claim if fails Refusal.too_few_blocks(few) { is_too_few(few, coordinates, options) }
 
   (extents, ticks) = scale.place(coordinates)
+  in_ticks = splitting.in_ticks(options, side => ticks.block_side(side))
 
   // A plan's folds and a refusal's both need this.
   prove every folds: List<Fold> {
@@ -231,9 +225,6 @@ fn split_coordinates(
       is_buffered(folds, coordinates, buffer)
     }
   }
-
-  in_ticks = splitting.in_ticks(options, side => ticks.block_side(side))
-  made = splitting.split(extents, ticks.buffer(buffer), edit rng, in_ticks)
 
   // Points with the same center are within any buffer, so they differ only by rounding.
   spec largest = scale.largest_of(coordinates)
@@ -247,6 +238,11 @@ fn split_coordinates(
     prove scale.errs_toward_near(coordinates, 0.0, extents, ticks.buffer(0.0))
   }
 
+  prove every block_of: List<Int> {
+    if splitting.is_laid(block_of, extents, in_ticks) { is_fitted(block_of, coordinates, options) }
+  }
+
+  made = splitting.split(extents, ticks.buffer(buffer), edit rng, in_ticks)
   Plan { folds: made.folds, cost: made.cost, suggestion, block_of: made.block_of }
 }
 

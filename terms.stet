@@ -12,12 +12,15 @@ pub spec fn is_sound<D>(plan: Plan<D>, count: Int, options: Options<D>) -> Bool 
 
 // Whether each block holds at most a quarter of an equal fold, or just one place, as it does unless
 // a size is asked for. `is_one_place` takes the positions of two records.
-pub spec fn has_small_blocks<D>(plan: Plan<D>, is_one_place: fn(Int, Int) -> Bool) -> Bool {
-  every i, block in plan.block_of {
-    4 * plan.folds.size * plan.block_of.count_of(block) <= plan.block_of.size
-      or every j, other in plan.block_of {
-        if other == block { is_one_place(i, j) }
-      }
+pub spec fn has_small_blocks(
+  block_of: [Int],
+  fold_count: Int,
+  is_one_place: fn(Int, Int) -> Bool,
+) -> Bool {
+  every i, block in block_of {
+    4 * fold_count * block_of.count_of(block) <= block_of.size or every j, other in block_of {
+      if other == block { is_one_place(i, j) }
+    }
   }
 }
 
@@ -48,10 +51,37 @@ pub spec fn is_buffered(folds: [Fold], coordinates: [Coordinates], buffer: F64) 
 
 // Whether the default blocks are small, taking records that only differ by a rounding error as one
 // place. It covers the same coordinates as `is_buffered`.
-pub spec fn is_fitted(plan: Plan<F64>, coordinates: [Coordinates], options: Options<F64>) -> Bool {
+pub spec fn is_fitted(block_of: [Int], coordinates: [Coordinates], options: Options<F64>) -> Bool {
   largest = scale.largest_of(coordinates)
   if options.block_size is not none or not scale.is_in_range(largest, 0.0) { return true }
-  has_small_blocks(plan, (i, j) => is_close(coordinates, i, [j], scale.widened(0.0, largest)))
+  has_small_blocks(
+    block_of,
+    options.fold_count,
+    (i, j) => is_close(coordinates, i, [j], scale.widened(0.0, largest)),
+  )
+}
+
+// Whether each block's midpoints are less than `block_size` apart, or by default, the blocks are
+// small.
+pub spec fn is_fitted_in_time(
+  block_of: [Int],
+  periods: [Period],
+  options: Options<Duration>,
+) -> Bool {
+  block_of.size == periods.size
+    and if options.block_size is some(side) {
+      every i, a in periods {
+        every j, b in periods {
+          if block_of[i] == block_of[j] { midpoint(a) - midpoint(b) < side.micros() }
+        }
+      }
+    } else {
+      has_small_blocks(
+        block_of,
+        options.fold_count,
+        (i, j) => midpoint(periods[i]) == midpoint(periods[j]),
+      )
+    }
 }
 
 // Whether the records fill fewer blocks than there are folds, once they're rounded to ticks.

@@ -64,6 +64,15 @@ pub spec fn has_similar_sizes(folds: [Fold], block_of: [Int]) -> Bool {
   }
 }
 
+// Whether the folds test each record once, are made of whole blocks, and are of similar size.
+pub spec fn is_dealt(folds: [Fold], block_of: [Int], count: Int, fold_count: Int) -> Bool {
+  folds.size == fold_count
+    and block_of.size == count
+    and tests_each_once(folds, count)
+    and tests_whole_blocks(folds, block_of)
+    and has_similar_sizes(folds, block_of)
+}
+
 // Whether a fold of `count` records has as much training data as the options ask for.
 pub spec fn is_enough(training: Int, count: Int, fold_count: Int, min_training: Int?) -> Bool {
   if min_training is some(least) {
@@ -82,11 +91,7 @@ pub spec fn is_sound(
   fold_count: Int,
   min_training: Int?,
 ) -> Bool {
-  folds.size == fold_count
-    and block_of.size == count
-    and tests_each_once(folds, count)
-    and tests_whole_blocks(folds, block_of)
-    and has_similar_sizes(folds, block_of)
+  is_dealt(folds, block_of, count, fold_count)
     and cost.withheld == folds.sum(fold => fold.withheld.size)
     and cost.training == folds.sum(fold => fold.training.size)
     and every fold in folds {
@@ -114,12 +119,12 @@ pub spec fn has_counts(shortage: Shortage, folds: [Fold]) -> Bool {
 }
 
 // Whether `needed` is just what the options ask for, a fold has less, and the counts are those of
-// folds that test each record once and are buffered.
+// a plan that breaks no other rule. `suits_records` judges its folds and its blocks.
 pub spec fn is_short<D>(
   shortage: Shortage,
   count: Int,
   options: Options<D>,
-  is_buffered: fn([Fold]) -> Bool,
+  suits_records: fn([Fold], [Int]) -> Bool,
 ) -> Bool {
   (every training: Size {
     (training >= shortage.needed)
@@ -127,10 +132,11 @@ pub spec fn is_short<D>(
   })
     and (any counts in shortage.folds { counts.training < shortage.needed })
     and any folds: List<Fold> {
-      folds.size == options.fold_count
-        and has_counts(shortage, folds)
-        and tests_each_once(folds, count)
-        and is_buffered(folds)
+      any block_of: List<Int> {
+        has_counts(shortage, folds)
+          and is_dealt(folds, block_of, count, options.fold_count)
+          and suits_records(folds, block_of)
+      }
     }
 }
 
@@ -166,8 +172,9 @@ pub fn split(
 
   claim if succeeds { is_laid(result.block_of, extents, options) }
   claim if fails Refusal.too_little_training(shortage) {
-    is_short(shortage, extents.size, options, folds => every fold in folds {
-      withholding.is_buffered(fold, extents, buffer)
+    is_short(shortage, extents.size, options, (folds, block_of) => {
+      is_laid(block_of, extents, options)
+        and every fold in folds { withholding.is_buffered(fold, extents, buffer) }
     })
   }
 
@@ -193,6 +200,8 @@ pub fn split(
   })
 
   folds = build_folds(extents, fold_of, fold_count, buffer)
+  prove is_dealt(folds, laid.block_of, extents.size, fold_count)
+  prove is_laid(laid.block_of, extents, options)
   check_training(folds, training_needed(extents.size, fold_count, options.min_training))
   cost = Cost {
     withheld: folds.sum(fold => fold.withheld.size),
