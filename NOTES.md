@@ -11,7 +11,7 @@
 2. No training record lies within the buffer of a test record in its fold, counting the whole of any time span.
 3. A record is withheld only if it's within the buffer of a test record, and the cost that's reported is what was withheld.
 4. A plan that leaves any fold too little training data is refused, with the true counts. Good input is refused only for that, or for having fewer blocks than folds.
-5. Folds are made of whole blocks, and are of similar size: none is empty, and no two differ by more than the largest block.
+5. Folds are made of whole blocks, and are of similar size: none is empty, and none is larger than another by more than one of its own blocks.
 6. The same records, settings and random numbers give the same plan.
 
 ## Other rules that a user would notice

@@ -57,7 +57,7 @@ A million records take about 4 seconds in five folds. Time and memory grow with 
 ## What's proved, and what's tested
 Proved, for every plan that's returned:
 - Every record is tested in exactly one fold, along with the rest of its block. Each fold lists every record once, as test, training or withheld.
-- No fold is empty, and no two differ in size by more than the largest block. Unless you set `block_size`, a block holds at most a quarter of an equal fold, or just one place. If you set it for periods, a block's midpoints are less than that far apart.
+- No fold is empty, and none is larger than another by more than one of its own blocks. Unless you set `block_size`, a block holds at most a quarter of an equal fold, or just one place. If you set it for periods, a block's midpoints are less than that far apart.
 - Every fold has at least `min_training` training records, and the cost's totals are those of the folds.
 - For periods, no training record comes within the buffer of a test record in its fold, counting the whole of both, and every withheld record does.
 - For points, no training record is within the buffer of a test record in its fold, by the usual formula in floats. Every withheld record is, once the buffer is widened by 2e-13 of the largest coordinate. Points within that margin of each other may also count as one place.

@@ -5,12 +5,12 @@ import ./blocks { Blocks, is_numbered }
 
 const undealt = -1
 
-// Whether no fold is empty, and no fold is larger than another by more than some block's size.
+// Whether no fold is empty, and none is larger than another by more than one of its own blocks.
 pub spec fn is_balanced(fold_of: [Int], block_of: [Int], fold_count: Int) -> Bool {
-  every f in 0..fold_count {
+  fold_of.size == block_of.size and every f in 0..fold_count {
     fold_of.count_of(f) > 0 and every g in 0..fold_count {
-      any b in block_of {
-        fold_of.count_of(f) - fold_of.count_of(g) <= block_of.count_of(b)
+      any i, b in block_of {
+        fold_of[i] == f and fold_of.count_of(f) - fold_of.count_of(g) <= block_of.count_of(b)
       }
     }
   }
@@ -44,7 +44,8 @@ pub fn deal(blocks: Blocks, fold_count: Int, edit rng: random.Rng) -> List<Int>?
   order = dealing_order(sizes, edit rng)
   if order.size < fold_count { return none }
 
-  spec largest = sizes.max() else 0
+  // A fold was the lightest when it got its latest block.
+  spec var latest = List.filled(fold_count, undealt)
   var fold_of_block = List.filled(blocks.count, undealt), loads = List.filled(fold_count, 0)
   for done, block in order {
     invariant every b in order[..done] { 0 <= fold_of_block[b] < fold_count }
@@ -54,21 +55,26 @@ pub fn deal(blocks: Blocks, fold_count: Int, edit rng: random.Rng) -> List<Int>?
       if f < done { loads[f] > 0 } else { loads[f] == 0 }
     }
 
-    invariant every f in 0..fold_count {
-      every g in 0..fold_count { loads[f] - loads[g] <= largest }
+    invariant latest.size == fold_count
+    invariant every f in 0..min(done, fold_count) {
+      0 <= latest[f] < blocks.count
+        and sizes[latest[f]] > 0
+        and fold_of_block[latest[f]] == f
+        and every g in 0..fold_count { loads[f] - loads[g] <= sizes[latest[f]] }
     }
 
     lightest = loads.find_min_by(load => load) else panic("there's at least one fold")
 
     fold_of_block[block] = lightest
     loads[lightest] += sizes[block]
+    spec latest[lightest] = block
   }
 
   prove every b in blocks.block_of { sizes[b] > 0 and order.has(b) }
   fold_of = blocks.block_of.map(block => fold_of_block[block])
   prove every f in 0..fold_count { fold_of.count_of(f) == loads[f] }
 
-  prove any b in blocks.block_of { blocks.block_of.count_of(b) == largest }
+  prove every f in 0..fold_count { blocks.block_of.has(latest[f]) }
 
   fold_of
 }

@@ -55,11 +55,14 @@ pub spec fn tests_whole_blocks(folds: [Fold], block_of: [Int]) -> Bool {
   }
 }
 
-// Whether every fold tests something, and none tests more than another by over some block's size.
+// Whether every fold tests something, and none tests more than another by over one of its own
+// blocks.
 pub spec fn has_similar_sizes(folds: [Fold], block_of: [Int]) -> Bool {
   every one in folds {
     one.test.size > 0 and every other in folds {
-      any b in block_of { one.test.size - other.test.size <= block_of.count_of(b) }
+      any i, b in block_of {
+        one.test.has(i) and one.test.size - other.test.size <= block_of.count_of(b)
+      }
     }
   }
 }

@@ -16,8 +16,12 @@ pub fn check_plan<D>(plan: Plan<D>, count: Size, is_near: fn(Int, Int) -> Bool) 
     expect others.all(i => not blocks.has(plan.block_of[i]))
   }
 
-  sizes = plan.folds.map(fold => fold.test.size).sorted()
-  expect block_sizes(plan).any(size => sizes[sizes.size - 1] - sizes[0] <= size)
+  smallest = plan.folds.map(fold => fold.test.size).sorted()[0]
+  for fold in plan.folds {
+    own_blocks = fold.test.group_by(i => plan.block_of[i]).values()
+    expect own_blocks.any(block => fold.test.size - smallest <= block.size)
+  }
+
   expect plan.cost.withheld == plan.folds.sum(fold => fold.withheld.size)
   expect plan.cost.withheld + plan.cost.training == count * (plan.folds.size - 1)
 }
