@@ -70,7 +70,7 @@ Proved, for refusals:
 Where the proofs stop:
 - For points, what's said of the buffer and of a block's size is proved if the largest coordinate is from 1e-20 to 1e20, and the buffer is at most 1e20. Beyond that it's only tested.
 - For sites, the same is proved of their coordinates in space, with the buffer turned into a chord. That conversion, and that it gives numbers in that range, is only tested, against the haversine formula.
-- The proofs don't rule out a panic. Indexes and sums are checked at run time.
+- No index is out of range and no arithmetic overflows, except that six calls of `panic` check at run time that a count or a rounded float fits. Running out of memory or stack isn't ruled out.
 
 Only tested:
 - That every kind of split takes its random numbers from your generator and repeats with them, that the grid is shifted along each axis, and that blocks are dealt at random.

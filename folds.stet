@@ -3,6 +3,8 @@
 
 pub module
 
+must only panic explicitly
+
 import random
 import ./core/extent { Extent }
 import ./core/globe

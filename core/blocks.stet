@@ -18,7 +18,7 @@ pub data Blocks { block_of: List<Int>, count: Size }
 type Cell = (u64, u64, u64)
 
 // Part of a list that's in Z-order.
-type Run { from: Int, to: Int }
+type Run { from: Size, to: Size }
 
 // Whether the numbers from 0 to `count - 1` are all used, and no others.
 pub spec fn is_numbered(block_of: [Int], count: Int) -> Bool {
@@ -196,7 +196,7 @@ fn random_shift(side: Int, edit rng: random.Rng) -> Shift {
 
   claim every s in result { s < side }
 
-  [u64(rng.below(side)), u64(rng.below(side)), u64(rng.below(side))]
+  [rng.below(side), rng.below(side), rng.below(side)]
 }
 
 fn cut_into_runs(sorted: [Position], fold_count: Int) -> List<Run> {

@@ -28,7 +28,7 @@ pub spec fn deals_whole_blocks(fold_of: [Int], block_of: [Int]) -> Bool {
 // Returns the fold that tests each record, or none if too few blocks hold records.
 pub fn deal(blocks: Blocks, fold_count: Int, edit rng: random.Rng) -> List<Int>? {
   require fold_count >= 1
-  require every b in blocks.block_of { 0 <= b < blocks.count }
+  proved require every b in blocks.block_of { 0 <= b < blocks.count }
 
   claim if is_numbered(blocks.block_of, blocks.count) {
     (result is none) == (blocks.count < fold_count)
@@ -80,7 +80,7 @@ pub fn deal(blocks: Blocks, fold_count: Int, edit rng: random.Rng) -> List<Int>?
 }
 
 fn sizes_of(blocks: Blocks) -> List<Int> {
-  require every b in blocks.block_of { 0 <= b < blocks.count }
+  proved require every b in blocks.block_of { 0 <= b < blocks.count }
 
   claim result.size == blocks.count
   claim every b in 0..blocks.count { result[b] == blocks.block_of.count_of(b) }

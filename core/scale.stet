@@ -18,7 +18,7 @@ const slack = 8
 const beyond_all = 4 * max_tick
 
 // A unit of the caller's is 2^exponent ticks.
-pub type Scale { exponent: Int }
+pub type Scale { exponent: i16 }
 
 // Whether the straight line between two points is no longer than `distance`, by the usual formula.
 pub spec fn are_within(a: Coordinates, b: Coordinates, distance: F64) -> Bool {
@@ -78,7 +78,7 @@ pub fn place(points: [Coordinates]) -> (List<Extent>, Scale) {
     for coordinate in point { largest = max(largest, coordinate.abs()) }
   }
 
-  scale = Scale { exponent: precision - largest.frexp().1 }
+  scale = Scale { exponent: i16(precision - largest.frexp().1) }
   (points.map(point => scale.extent_of(point)), scale)
 }
 

@@ -36,7 +36,7 @@ type Reading { extent: Extent, value: F64 }
 type Tally { pairs: Int = 0, squared_differences: F64 = 0.0, farthest: F64 = 0.0 }
 
 fn Tally.add(edit self, other: Tally) {
-  @pairs += other.pairs
+  @pairs = @pairs.checked_add(other.pairs) else panic("the sample has only millions of pairs")
   @squared_differences += other.squared_differences
   @farthest = max(@farthest, other.farthest)
 }
@@ -66,6 +66,8 @@ pub fn suggest<D: Copy>(
 
 // Returns none if the values are too few, or all equal.
 fn standardized(extents: [Extent], values: [F64?]) -> List<Reading>? {
+  require values.size == extents.size
+
   var readings = List<Reading>(), largest = 0.0
   for i, known in values {
     value = known else continue
@@ -137,9 +139,10 @@ fn tally_pair(edit bins: List<Tally>, a: Reading, b: Reading) {
 }
 
 // A distance in ticks is either 0, which has a bin of its own, or at least 1.
-fn bin_of(distance: F64) -> Int {
+fn bin_of(distance: F64) -> Size {
   if distance == 0.0 { return 0 }
-  1 + ((distance.log2() * F64(bins_per_doubling)).to_int() else panic("a distance is finite"))
+  steps = distance.log2() * F64(bins_per_doubling)
+  1 + (steps.to_int(0, 64 * bins_per_doubling) else panic("a distance is from 1 to 2^64 ticks"))
 }
 
 // Joins neighboring bins until each has at least `band_size` pairs.

@@ -206,12 +206,15 @@ pub fn split(
   prove is_dealt(folds, laid.block_of, extents.size, fold_count)
   prove is_laid(laid.block_of, extents, options)
   check_training(folds, training_needed(extents.size, fold_count, options.min_training))
-  cost = Cost {
-    withheld: folds.sum(fold => fold.withheld.size),
-    training: folds.sum(fold => fold.training.size),
-  }
-
+  cost = cost_of(folds)
   Split { folds, block_of: laid.block_of, cost }
+}
+
+fn cost_of(folds: [Fold]) -> Cost {
+  Cost {
+    withheld: Int.of(folds.sum(fold => i128(fold.withheld.size))) else panic("they fit in memory"),
+    training: Int.of(folds.sum(fold => i128(fold.training.size))) else panic("they fit in memory"),
+  }
 }
 
 fn build_folds(extents: [Extent], fold_of: [Int], fold_count: Int, buffer: Distance) -> List<Fold> {

@@ -1,7 +1,7 @@
 // Orders extents along a Z-order curve, which visits every block of a grid before it goes on to the
 // next, for grids of side 1, 2, 4 and so on. So each block is one run of the sorted list.
 
-import ./extent { Extent, Span, max_tick, midpoint }
+import ./extent { Distance, Extent, Span, max_tick, midpoint }
 
 part ordering
 
@@ -9,7 +9,7 @@ part ordering
 pub data Position { x: u64, y: u64, z: u64 }
 
 // How far the grids are moved along each axis.
-pub type Shift = [u64; 3]
+pub type Shift = [Distance; 3]
 
 pub const no_shift: Shift = [0, 0, 0]
 
@@ -19,9 +19,9 @@ pub fn position(extent: Extent, shift: Shift = no_shift) -> Position {
   claim result.z == midpoint(extent.z) + max_tick + shift[2]
 
   Position {
-    x: center(extent.x) + shift[0],
-    y: center(extent.y) + shift[1],
-    z: center(extent.z) + shift[2],
+    x: center(extent.x) + u64(shift[0]),
+    y: center(extent.y) + u64(shift[1]),
+    z: center(extent.z) + u64(shift[2]),
   }
 }
 
@@ -33,7 +33,7 @@ fn separation(a: Position, b: Position) -> Int {
   max(line_rank(a.x ^ b.x, 2), max(line_rank(a.y ^ b.y, 1), line_rank(a.z ^ b.z, 0)))
 }
 
-fn line_rank(differing_bits: u64, axis_rank: Int) -> Int {
+fn line_rank(differing_bits: u64, axis_rank: u8) -> Int {
   if differing_bits == 0 { 0 } else { 3 * (64 - differing_bits.leading_zeros()) + axis_rank }
 }
 
