@@ -57,25 +57,25 @@ A million records take about 4 seconds in five folds. Time and memory grow with 
 ## What's proved, and what's tested
 Proved, for every plan that's returned:
 - Every record is tested in exactly one fold, along with the rest of its block. Each fold lists every record once, as test, training or withheld.
-- No fold is empty, and none is larger than another by more than one of its own blocks. Unless you set `block_size`, a block holds at most a quarter of an equal fold, or just one place. If you set it for periods, a block's midpoints are less than that far apart.
+- No fold is empty, and none is larger than another by more than one of its own blocks. Unless you set `block_size`, a block holds at most a quarter of an equal fold, or just one place. If you set it, a block's midpoints are less than that far apart, or its points fit in a cube of that side, with the margin below. Periods with the same midpoint share a block.
 - Every fold has at least `min_training` training records, and the cost's totals are those of the folds.
 - For periods, no training record comes within the buffer of a test record in its fold, counting the whole of both, and every withheld record does.
 - For points, no training record is within the buffer of a test record in its fold, by the usual formula in floats. Every withheld record is, once the buffer is widened by 2e-13 of the largest coordinate. Points within that margin of each other may also count as one place.
 
 Proved, for refusals:
 - Good input is refused only for too little training data or too few blocks. Bad input is always refused, and with another reason.
-- `:too_little_training` has exactly the number that the options ask for, and some fold has less. Its counts are those of buffered folds that test every record once.
+- `:too_little_training` has exactly the number that the options ask for, and some fold has less. Its counts are those of some plan that follows all the other rules above. Other random numbers may give a plan that isn't short.
 - `:too_few_blocks` has the true numbers of records and folds, and fewer blocks than folds. Unless you set `block_size`, its number of blocks is the number of different places, after rounding.
 
 Where the proofs stop:
-- For points, what's said of the buffer and of a block's size is proved if the largest coordinate is from 1e-20 to 1e20, and the buffer is at most 1e20. Beyond that it's only tested.
+- For points, what's said of the buffer and of a block's size is proved if the largest coordinate is from 1e-20 to 1e20, and the buffer or `block_size` is at most 1e20. Beyond that it's only tested.
 - For sites, the same is proved of their coordinates in space, with the buffer turned into a chord. That conversion, and that it gives numbers in that range, is only tested, against the haversine formula.
 - No index is out of range and no arithmetic overflows, except that six calls of `panic` check at run time that a count or a rounded float fits. Running out of memory or stack isn't ruled out.
 
 Only tested:
 - That every kind of split takes its random numbers from your generator and repeats with them, that the grid is shifted along each axis, and that blocks are dealt at random.
 - That a refusal's counts are those of the very plan that the same random numbers would have given, which bad record or setting it names, and its wording.
-- The blocks' shapes, that they're no smaller than they should be, and their width for points and sites. Also that equal midpoints or coordinates, or one site written in two ways, always share a block. That's proved only of the rounded centers, inside the package.
+- The default blocks' shapes, and that blocks are no smaller than they should be. Also that equal coordinates, or one site written in two ways, always share a block. That's proved only of the rounded centers, inside the package.
 - That a fold's lists are in rising order, `cost.share()`, and the suggestion's buffer and bands.
 
 The claims are on the functions in folds.stet, and terms.stet defines their terms.

@@ -79,6 +79,14 @@ pub fn split_periods(
   }
 
   claim if succeeds { is_fitted_in_time(result.block_of, periods, options) }
+  claim if succeeds {
+    every i, a in periods {
+      every j, b in periods {
+        if midpoint(a) == midpoint(b) { result.block_of[i] == result.block_of[j] }
+      }
+    }
+  }
+
   claim if fails :too_little_training(shortage) {
     is_short(shortage, periods.size, options, (folds, block_of) => {
       is_buffered_in_time(folds, periods, buffer) and is_fitted_in_time(block_of, periods, options)

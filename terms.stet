@@ -49,11 +49,19 @@ pub spec fn is_buffered(folds: [Fold], coordinates: [Coordinates], buffer: F64) 
   }
 }
 
-// Whether the default blocks are small, taking records that only differ by a rounding error as one
-// place. It covers the same coordinates as `is_buffered`.
+// Whether each block fits in a cube of `block_size`, or by default, the blocks are small. Both
+// allow for a rounding error. It covers the same sizes as `is_buffered`.
 pub spec fn is_fitted(block_of: [Int], coordinates: [Coordinates], options: Options<F64>) -> Bool {
   largest = scale.largest_of(coordinates)
-  if options.block_size is not none or not scale.is_in_range(largest, 0.0) { return true }
+  if not scale.is_in_range(largest, options.block_size else 0.0) { return true }
+  if options.block_size is some(side) {
+    return block_of.size == coordinates.size and every i, a in coordinates {
+      every j, b in coordinates {
+        if block_of[i] == block_of[j] { scale.fit_in_cube(a, b, scale.widened(side, largest)) }
+      }
+    }
+  }
+
   has_small_blocks(
     block_of,
     options.fold_count,

@@ -115,6 +115,73 @@ proof fn pair_is_judged_well(
   }
 }
 
+// The width of a block.
+
+proof fn all_blocks_keep_width(points: [Coordinates], extents: [Extent], scale: Scale, side: F64) {
+  require fits(scale, largest_of(points)), 0.0 <= side <= 1e20, extents.size == points.size
+  require every i, point in points { is_placed(extents[i], point, scale) }
+
+  claim keeps_width(points, side, extents, scale.block_side(side))
+
+  largest = largest_of(points)
+  largest_is_a_bound(points)
+  prove every i, a in points {
+    every j, b in points {
+      if extent.centers_fit(extents[i], extents[j], scale.block_side(side)) {
+        fit_in_cube(a, b, widened(side, largest))
+      }
+    }
+  } by {
+    axis_fits(a[0], b[0], extents[i].x.low, extents[j].x.low, scale, largest, side)
+    axis_fits(a[1], b[1], extents[i].y.low, extents[j].y.low, scale, largest, side)
+    axis_fits(a[2], b[2], extents[i].z.low, extents[j].z.low, scale, largest, side)
+  }
+}
+
+proof fn axis_fits(
+  a: F64,
+  b: F64,
+  a_tick: Tick,
+  b_tick: Tick,
+  scale: Scale,
+  largest: F64,
+  side: F64,
+) {
+  require fits(scale, largest), a.abs() <= largest, b.abs() <= largest, 0.0 <= side <= 1e20
+  require is_nearest(a_tick, a.ldexp(scale.exponent)), is_nearest(b_tick, b.ldexp(scale.exponent))
+  require (a_tick - b_tick).abs() < scale.block_side(side)
+
+  claim (a - b).abs() <= widened(side, largest)
+
+  largest_fills_the_precision(largest)
+  scaling_multiplies(side, scale.exponent)
+  axis_is_close(a, b, a_tick, b_tick, scale, largest)
+  is_under_side((a_tick - b_tick).abs(), side * factor_for(largest))
+  gap_fits((a_tick - b_tick).abs(), (a - b).abs(), side, largest, factor_for(largest))
+}
+
+proof fn is_under_side(ticks: Int, side: F64) {
+  require 0 <= ticks <= 1 << 50, 0.0 <= side, ticks < side.round().to_int_clamped(1, beyond_all)
+
+  claim F64(ticks - 1) <= side
+}
+
+proof fn gap_fits(ticks: Int, gap: F64, side: F64, largest: F64, factor: F64) {
+  require 1e-7 <= factor <= 1e36, is_in_range(largest, side), 1.4e14 <= largest * factor <= 2.82e14
+  require is_close(ticks, gap, factor), F64(ticks - 1) <= side * factor
+
+  claim gap <= widened(side, largest)
+
+  wide = widened(side, largest)
+  if side * factor <= 1e15 {
+    prove side * factor + 26.0 <= wide * factor
+  } else {
+    prove 0.999e15 <= wide * factor
+  }
+
+  prove gap * factor < wide * factor
+}
+
 // The scale.
 
 proof fn largest_fills_the_precision(largest: F64) {

@@ -59,6 +59,22 @@ pub spec fn errs_toward_near(
   }
 }
 
+// Whether two points are no more than `side` apart along every axis.
+pub spec fn fit_in_cube(a: Coordinates, b: Coordinates, side: F64) -> Bool {
+  (a[0] - b[0]).abs() <= side and (a[1] - b[1]).abs() <= side and (a[2] - b[2]).abs() <= side
+}
+
+// Whether a block that's `ticks` wide is no wider than `side`, apart from rounding.
+pub spec fn keeps_width(points: [Coordinates], side: F64, extents: [Extent], ticks: Int) -> Bool {
+  extents.size == points.size and every i, a in points {
+    every j, b in points {
+      if extent.centers_fit(extents[i], extents[j], ticks) {
+        fit_in_cube(a, b, widened(side, largest_of(points)))
+      }
+    }
+  }
+}
+
 // The coordinates have to be finite.
 pub fn place(points: [Coordinates]) -> (List<Extent>, Scale) {
   claim result.0.size == points.size
@@ -69,6 +85,14 @@ pub fn place(points: [Coordinates]) -> (List<Extent>, Scale) {
     }
   } by {
     all_pairs_are_judged_well(points, result.0, result.1, buffer)
+  }
+
+  claim every side: F64 {
+    if is_in_range(largest_of(points), side) {
+      keeps_width(points, side, result.0, result.1.block_side(side))
+    }
+  } by {
+    all_blocks_keep_width(points, result.0, result.1, side)
   }
 
   var largest = 0.0
