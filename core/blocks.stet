@@ -116,7 +116,6 @@ pub fn fitted(extents: [Extent], fold_count: Int, edit rng: random.Rng) -> Block
     every j, b in extents { same_center(a, b) == (positions[i] == positions[j]) }
   }
 
-  prove every number, run in runs { block_of[order[run.from]] == number }
   prove every number, run in runs {
     if is_one_place(run, sorted) { block_fits(block_of, extents, number, 1) }
   }

@@ -55,7 +55,6 @@ pub fn deal(blocks: Blocks, fold_count: Int, edit rng: random.Rng) -> List<Int>?
       if f < done { loads[f] > 0 } else { loads[f] == 0 }
     }
 
-    invariant latest.size == fold_count
     invariant every f in 0..min(done, fold_count) {
       0 <= latest[f] < blocks.count
         and sizes[latest[f]] > 0

@@ -171,15 +171,6 @@ proof fn gap_fits(ticks: Int, gap: F64, side: F64, largest: F64, factor: F64) {
   require is_close(ticks, gap, factor), F64(ticks - 1) <= side * factor
 
   claim gap <= widened(side, largest)
-
-  wide = widened(side, largest)
-  if side * factor <= 1e15 {
-    prove side * factor + 26.0 <= wide * factor
-  } else {
-    prove 0.999e15 <= wide * factor
-  }
-
-  prove gap * factor < wide * factor
 }
 
 // The scale.

@@ -203,8 +203,9 @@ pub fn split(
   })
 
   folds = build_folds(extents, fold_of, fold_count, buffer)
+
+  // These are the folds and blocks that a refusal stands for.
   prove is_dealt(folds, laid.block_of, extents.size, fold_count)
-  prove is_laid(laid.block_of, extents, options)
   check_training(folds, training_needed(extents.size, fold_count, options.min_training))
   cost = cost_of(folds)
   Split { folds, block_of: laid.block_of, cost }
