@@ -41,7 +41,7 @@ A record may also have a `value`, which only the suggestion uses. A record at ex
 A **plan** has:
 - `folds`, each with `test`, `training` and `withheld`, which are positions in your list.
 - `cost`, with the totals `withheld` and `training`, and `share()`, the part of the training data that was given up.
-- `suggestion`, whose `buffer` is how far apart the values still resemble each other, or none if they can't tell. Its `bands` show the similarity at each distance. It's an estimate, and the folds always use the buffer that you passed.
+- `suggestion`, whose `buffer` is how far apart the values still resemble each other, or none if they can't tell. Its `bands` show the similarity at each distance. It's an estimate, which stops where similarity first fades, so look at the bands if it may come back, as with a daily cycle or readings down boreholes. The folds always use the buffer that you passed.
 - `block_of`, the number of each record's block.
 
 | Option | Default |
@@ -50,9 +50,9 @@ A **plan** has:
 | `min_training`, the fewest training records that a fold may have | half of what an ordinary split into equal folds would train on |
 | `block_size`, the side of every block | blocks are halved until each holds at most a quarter of a fold, or just one place |
 
-A call fails with a `Refusal`, which prints as a sentence. `:too_little_training` has the number needed and each fold's counts, and `:too_few_blocks` has the numbers of records, blocks and folds. The other cases name a bad record or setting. If a buffer costs too much, try more folds, or larger blocks, which have less edge.
+A call fails with a `Refusal`, which prints as a sentence. `:too_little_training` has the number needed and each fold's counts, and `:too_few_blocks` has the numbers of records, blocks and folds. The other cases name a bad record or setting. If a buffer costs too much, try more folds, or larger blocks, which have less edge. With only a few blocks for each fold, the folds can be very uneven.
 
-A million records take about 4 seconds in five folds. Time and memory grow with records times folds. demo/main.stet scores a model with and without buffers, and draws a fold.
+A million records take about 4 seconds in five folds. Time and memory usually grow with records times folds. But if most pairs are only just beyond the buffer, as between a dense ring and its center, time can grow with the square of the records. demo/main.stet scores a model with and without buffers, and draws a fold.
 
 ## What's proved, and what's tested
 Proved, for every plan that's returned:
@@ -64,7 +64,7 @@ Proved, for every plan that's returned:
 
 Proved, for refusals:
 - Good input is refused only for too little training data or too few blocks. Bad input is always refused, and with another reason.
-- `:too_little_training` has exactly the number that the options ask for, and some fold has less. Its counts are those of some plan that follows all the other rules above. Other random numbers may give a plan that isn't short.
+- `:too_little_training` has exactly the number that the options ask for, and some fold has less. Its counts are those of some buffered folds that test every record once, with folds and blocks of the sizes given above. Other random numbers may give a plan that isn't short.
 - `:too_few_blocks` has the true numbers of records and folds, and fewer blocks than folds. Unless you set `block_size`, its number of blocks is the number of different places, after rounding.
 
 Where the proofs stop:
