@@ -23,6 +23,7 @@ pub type Suggestion<D> = similarity.Suggestion<D>
 pub type Band<D> = similarity.Band<D>
 pub type Refusal = refusal.Refusal
 pub type Shortage = refusal.Shortage
+pub type Imbalance = refusal.Imbalance
 pub type Counts = refusal.Counts
 pub type FewBlocks = refusal.FewBlocks
 

@@ -6,6 +6,10 @@ pub data Counts { test: Int, training: Int, withheld: Int }
 // `folds` has the counts for every fold, and at least one has less training than `needed`.
 pub data Shortage { needed: Int, folds: List<Counts> }
 
+// `folds` has the counts for every fold, and the largest tests more than `limit` times as many
+// records as the smallest.
+pub data Imbalance { limit: F64, folds: List<Counts> }
+
 // The records fell into fewer blocks than there are folds.
 pub data FewBlocks { records: Int, blocks: Int, folds: Int }
 
@@ -13,6 +17,7 @@ pub data FewBlocks { records: Int, blocks: Int, folds: Int }
 pub type Refusal =
   | too_little_training(Shortage)
   | too_few_blocks(FewBlocks)
+  | uneven_folds(Imbalance)
   | ends_before_start(Int)
   | bad_coordinate(Int)
   | off_the_globe(Int)
@@ -21,6 +26,7 @@ pub type Refusal =
   | bad_fold_count
   | bad_min_training
   | bad_block_size
+  | bad_max_fold_ratio
 
 Refusal is Shown {
   fn text(self) -> Text {
@@ -30,6 +36,7 @@ Refusal is Shown {
         records = few.records.with_noun("record")
         "{records} fell into {few.blocks.with_noun("block")}, too few for {few.folds} folds"
       }
+      :uneven_folds(imbalance) => imbalance.describe()
       :ends_before_start(record) => "record {record} ends before it starts"
       :bad_coordinate(record) => "record {record} has a coordinate that isn't finite"
       :off_the_globe(record) =>
@@ -40,6 +47,7 @@ Refusal is Shown {
       :bad_fold_count => "fold_count has to be at least 2"
       :bad_min_training => "min_training has to be at least 1"
       :bad_block_size => "block_size has to be finite, and more than 0"
+      :bad_max_fold_ratio => "max_fold_ratio has to be at least 1, or infinity for no limit"
     }
   }
 }
@@ -49,6 +57,16 @@ fn Shortage.describe(self) -> Text {
   for number, fold in @folds {
     if fold.training >= @needed { continue }
     text.add("; fold {number} keeps {fold.training} (tests {fold.test}, withholds {fold.withheld})")
+  }
+
+  text
+}
+
+fn Imbalance.describe(self) -> Text {
+  var text = "uneven folds: max_fold_ratio is {@limit}"
+  sizes = @folds.map(fold => fold.test)
+  if sizes.max() is some(largest) and sizes.min() is some(smallest) {
+    text.add(", but the largest fold tests {largest} records and the smallest {smallest}")
   }
 
   text

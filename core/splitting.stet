@@ -4,7 +4,7 @@ import random
 import ./blocks
 import ./dealing
 import ./extent { Distance, Extent }
-import ./refusal { Counts, FewBlocks, Refusal, Shortage }
+import ./refusal { Counts, FewBlocks, Imbalance, Refusal, Shortage }
 import ./withholding { Fold }
 
 // `D` is the type of a distance.
@@ -16,6 +16,9 @@ pub data Options<D> {
   // The side of every block. By default blocks are fitted to the records, and are smaller where
   // those are dense.
   block_size: D? = none,
+  // The largest fold may test up to this many times as many records as the smallest. It has to be
+  // at least 1, and infinity means no limit.
+  max_fold_ratio: F64 = 3.0,
 }
 
 // The same options, with the block size in ticks.
@@ -24,6 +27,7 @@ pub fn in_ticks<D: Copy>(options: Options<D>, to_ticks: fn(D) -> Int) -> Options
     fold_count: options.fold_count,
     min_training: options.min_training,
     block_size: options.block_size.map(side => to_ticks(side)),
+    max_fold_ratio: options.max_fold_ratio,
   }
 }
 
@@ -189,6 +193,8 @@ pub fn split(
   if fold_count < 2 { fail Refusal.bad_fold_count }
   if options.min_training is some(least) and least < 1 { fail Refusal.bad_min_training }
   if options.block_size is some(side) and side < 1 { fail Refusal.bad_block_size }
+  limit = options.max_fold_ratio
+  if limit.is_nan() or limit < 1.0 { fail Refusal.bad_max_fold_ratio }
 
   laid = if options.block_size is some(side) {
     blocks.regular(extents, side, edit rng)
@@ -207,6 +213,7 @@ pub fn split(
   // These are the folds and blocks that a refusal stands for.
   prove is_dealt(folds, laid.block_of, extents.size, fold_count)
   check_training(folds, training_needed(extents.size, fold_count, options.min_training))
+  check_evenness(folds, limit)
   cost = cost_of(folds)
   Split { folds, block_of: laid.block_of, cost }
 }
@@ -265,11 +272,25 @@ fn check_training(folds: [Fold], needed: Int) {
   }
 
   if folds.all(fold => fold.training.size >= needed) { return }
-  counts = folds.map(fold => Counts {
+  fail Refusal.too_little_training(Shortage { needed, folds: counts_of(folds) })
+}
+
+fn check_evenness(folds: [Fold], limit: F64) {
+  require not folds.is_empty()
+
+  sizes = folds.map(fold => fold.test.size).sorted()
+  (smallest, largest) = (sizes[0], sizes[sizes.size - 1])
+
+  // A quotient is rounded just as the limit was. A product would refuse some folds that are exactly
+  // at the limit, since in floats 1.4 * 45 is under 63.
+  if F64(largest) / F64(smallest) <= limit { return }
+  fail Refusal.uneven_folds(Imbalance { limit, folds: counts_of(folds) })
+}
+
+fn counts_of(folds: [Fold]) -> List<Counts> {
+  folds.map(fold => Counts {
     test: fold.test.size,
     training: fold.training.size,
     withheld: fold.withheld.size,
   })
-
-  fail Refusal.too_little_training(Shortage { needed, folds: counts })
 }

@@ -1,8 +1,20 @@
 // A plan is refused if its folds are lopsided, and is otherwise left as it was dealt.
 
 import crc
-import folds { Options, Period, Plan, Point, Site }
+import folds { Imbalance, Options, Period, Plan, Point, Site }
 import random
+import ./model
+
+const no_limit = F64.infinity()
+
+// Splits stations that are 1,000 apart on a line, and have so many readings each.
+fn split_stations(readings: [Size], seed: Int, options: Options<F64> = Options {}) -> Plan<F64> {
+  var rng = random.new(seed), points = List<Point>()
+  for station, count in readings { points.grow_by(count, Point { x: 1000.0 * F64(station) }) }
+  folds.split_points(points, 10.0, edit rng, options)
+}
+
+fn test_sizes<D>(plan: Plan<D>) -> List<Int> { plan.folds.map(fold => fold.test.size).sorted() }
 
 fn split_year(seed: Int, options: Options<Duration>) -> Plan<Duration> {
   var rng = random.new(seed)
@@ -21,11 +33,83 @@ fn checksum<D>(plans: [Plan<D>]) -> u32 {
 
 // The checksums were taken before there was a limit on the folds' ratio.
 test "a seed gives the plan that it always has" {
-  expect checksum(List.filled_by(200, seed => split_year(seed, Options {}))) == 4230124797
+  years = List.filled_by(200, seed => split_year(seed, Options { max_fold_ratio: no_limit }))
+  expect checksum(years) == 4230124797
 
   var rng = random.new(1)
   points = List.filled_by(500, _ => Point { x: rng.float(), y: rng.float() })
   sites = points.map(point => Site { latitude: point.y, longitude: point.x })
   expect checksum(List.filled_by(5, _ => folds.split_points(points, 0.02, edit rng))) == 1640328874
   expect checksum(List.filled_by(5, _ => folds.split_sites(sites, 2000.0, edit rng))) == 260384672
+}
+
+test "by default, a fold may test exactly three times as many as another" (seed: Int) {
+  expect test_sizes(split_stations([30, 30, 30, 30, 10], seed)) == [10, 30, 30, 30, 30]
+}
+
+test "one record more is refused, with the limit and every fold's counts" (seed: Int) {
+  expect split_stations([31, 30, 30, 30, 10], seed) fails :uneven_folds(imbalance)
+    and imbalance.limit == 3.0
+    and imbalance.folds.map(fold => (fold.test, fold.training, fold.withheld)).sorted()
+      == [(10, 121, 0), (30, 101, 0), (30, 101, 0), (30, 101, 0), (31, 100, 0)]
+}
+
+test "the refusal's message has the largest and smallest folds, and names the option" {
+  expect split_stations([30, 10, 31, 30, 30], each(0..5)) fails refusal
+    and "{refusal}"
+      == "uneven folds: max_fold_ratio is 3, but the largest fold tests 31 records and the smallest 10"
+}
+
+test "a higher limit, or none, lets the plan through" (seed: Int) {
+  for max_fold_ratio in [3.5, F64.max_value(), no_limit] {
+    plan = split_stations([31, 30, 30, 30, 10], seed, Options { max_fold_ratio })
+    expect test_sizes(plan) == [10, 30, 30, 30, 31]
+  }
+}
+
+test "too little training data, and too few blocks, are reported first" (seed: Int) {
+  options = Options<F64> { min_training: 101 }
+  expect split_stations([31, 30, 30, 30, 10], seed, options) fails :too_little_training(_)
+  expect split_stations([31, 30, 30, 10], seed) fails :too_few_blocks(_)
+}
+
+test "a limit of 1 asks for equal folds" (seed: Int) {
+  equal = Options<F64> { max_fold_ratio: 1.0 }
+  expect test_sizes(split_stations([1; 10], seed, equal)) == [2, 2, 2, 2, 2]
+  expect split_stations([1; 11], seed, equal) fails :uneven_folds(imbalance)
+    and imbalance.folds.map(fold => fold.test).sorted() == [2, 2, 2, 2, 3]
+}
+
+test "folds that are exactly at a limit are allowed, even if a float can't hold it" {
+  (largest, smallest, limit) = each((63, 45, 1.4), (115, 50, 2.3), (4, 3, 4.0 / 3.0))
+  options = Options<F64> { fold_count: 2, max_fold_ratio: limit }
+  expect test_sizes(split_stations([largest, smallest], 1, options)) == [smallest, largest]
+
+  just_under = Options { ..options, max_fold_ratio: limit.nextafter(0.0) }
+  expect split_stations([largest, smallest], 1, just_under) fails :uneven_folds(_)
+}
+
+test "a limit that's under 1, or isn't a number, is a bad setting" {
+  max_fold_ratio = each(0.9, 0.0, -3.0, -no_limit, F64.nan())
+  expect split_stations([1; 10], each(0..3), Options { max_fold_ratio }) fails :bad_max_fold_ratio
+  expect split_year(1, Options { max_fold_ratio }) fails :bad_max_fold_ratio
+
+  var rng = random.new(1)
+  expect folds.split_sites([], 0.0, edit rng, Options { max_fold_ratio }) fails :bad_max_fold_ratio
+}
+
+test "a year in 90-day blocks is refused just when a fold would test fewer than 30" {
+  var refused = 0
+  for seed in 0..200 {
+    dealt = split_year(seed, Options { max_fold_ratio: no_limit })
+    if dealt.folds.any(fold => fold.test.size < 30) {
+      expect split_year(seed, Options {}) fails :uneven_folds(imbalance)
+        and imbalance == Imbalance { limit: 3.0, folds: model.counts_of(dealt) }
+      refused += 1
+    } else {
+      expect split_year(seed, Options {}) == dealt
+    }
+  }
+
+  expect refused == 117
 }

@@ -1,6 +1,6 @@
 // The spec's rules, checked the slow and obvious way, with none of the package's own code.
 
-import folds { Counts, FewBlocks, Options, Plan, Refusal, Shortage }
+import folds { Counts, FewBlocks, Imbalance, Options, Plan, Refusal, Shortage }
 
 // `is_near` says whether two records, given by position, are within the buffer of each other.
 pub fn check_plan<D>(plan: Plan<D>, count: Size, is_near: fn(Int, Int) -> Bool) {
@@ -48,7 +48,7 @@ pub fn check_split<D: Copy + Owned, Place: Key + Copy>(
   expect all.records == count and all.folds == too_many and all.blocks <= place_count
   if options.block_size is none { expect all.blocks == place_count }
 
-  lenient = Options { ..options, min_training: 1 }
+  lenient = Options { ..options, min_training: 1, max_fold_ratio: F64.infinity() }
   if all.blocks < fold_count {
     expect refusal_of(() => split(lenient))
       == :too_few_blocks(FewBlocks { ..all, folds: fold_count })
@@ -65,17 +65,25 @@ pub fn check_split<D: Copy + Owned, Place: Key + Copy>(
   expect plan.folds.size == fold_count
   check_plan(plan, count, is_near)
   if options.block_size is not none { expect block_sizes(plan).size == all.blocks }
-  check_minimum(plan, min_training => split(Options { ..options, min_training }))
+  check_minimum(plan, min_training => split(Options { ..lenient, min_training }))
+  check_ratio(plan, max_fold_ratio => split(Options { ..lenient, max_fold_ratio }))
+
+  // A shortage is reported first, however uneven the folds are.
+  expect refusal_of(() => split(Options { ..options, min_training: count, max_fold_ratio: 1.0 }))
+    == :too_little_training(Shortage { needed: count, folds: counts_of(plan) })
 }
 
-// The minimum decides only whether `plan` is returned, or is refused with its own counts.
-fn check_minimum<D: Owned>(plan: Plan<D>, split: fn(Int?) -> Plan<D> fails Refusal) {
-  counts = plan.folds.map(fold => Counts {
+pub fn counts_of<D>(plan: Plan<D>) -> List<Counts> {
+  plan.folds.map(fold => Counts {
     test: fold.test.size,
     training: fold.training.size,
     withheld: fold.withheld.size,
   })
+}
 
+// The minimum decides only whether `plan` is returned, or is refused with its own counts.
+fn check_minimum<D: Owned>(plan: Plan<D>, split: fn(Int?) -> Plan<D> fails Refusal) {
+  counts = counts_of(plan)
   fewest = counts.map(fold => fold.training).sorted()[0]
   ordinary = F64(plan.block_of.size * (counts.size - 1)) / F64(counts.size)
   var by_default = 0
@@ -90,6 +98,23 @@ fn check_minimum<D: Owned>(plan: Plan<D>, split: fn(Int?) -> Plan<D> fails Refus
         == :too_little_training(Shortage { needed, folds: counts })
     }
   }
+}
+
+// So does the limit on the folds' ratio. It's tried in tenths, on both sides of the plan's own
+// ratio.
+fn check_ratio<D: Owned>(plan: Plan<D>, split: fn(F64) -> Plan<D> fails Refusal) {
+  counts = counts_of(plan)
+  var tenths = 10
+  while counts.any(a => counts.any(b => 10 * a.test > tenths * b.test)) { tenths += 1 }
+
+  expect split(F64(tenths) / 10.0).folds == plan.folds
+  limit = F64(tenths - 1) / 10.0
+  expect refusal_of(() => split(limit))
+    == if tenths == 10 {
+      :bad_max_fold_ratio
+    } else {
+      :uneven_folds(Imbalance { limit, folds: counts })
+    }
 }
 
 fn refusal_of<D: Owned>(split: fn() -> Plan<D> fails Refusal) -> Refusal {

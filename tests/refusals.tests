@@ -27,4 +27,5 @@ test message {
   :bad_fold_count       => "fold_count has to be at least 2"
   :bad_min_training     => "min_training has to be at least 1"
   :bad_block_size       => "block_size has to be finite, and more than 0"
+  :bad_max_fold_ratio   => "max_fold_ratio has to be at least 1, or infinity for no limit"
 }
