@@ -206,6 +206,7 @@ pub fn suggest_for_sites(sites: [Site]) -> Suggestion<F64> fails Refusal {
     extents,
     sites.map(site => site.value),
     gap => globe.arc_of(ticks.distance(gap)),
+    path_length: gap => globe.arc_of(ticks.distance(gap)),
   )
 }
 

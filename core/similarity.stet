@@ -9,6 +9,9 @@ import ./z_order
 // A variogram's usual "practical range" is where it reaches 95% of the variance.
 const faded = 0.05
 
+// Similarity that has faded counts as back once it's this high.
+const similar_again = 0.5
+
 // Fewer values than this can't tell similarity from chance, and nor can fewer pairs in a band.
 const min_sample = 30
 
@@ -28,6 +31,9 @@ pub data Suggestion<D> {
   buffer: D?,
   // The evidence, nearest first.
   bands: List<Band<D>>,
+  // The distance at which similarity comes back beyond the buffer, as it does with a daily cycle.
+  // If this is set, the buffer may be too short.
+  similar_again_at: D? = none,
 }
 
 // A value is in standard deviations from the mean.
@@ -43,11 +49,13 @@ fn Tally.add(edit self, other: Tally) {
 
 fn Tally.similarity(self) -> F64 { 1.0 - @squared_differences / (2.0 * F64(@pairs)) }
 
-// `from_ticks` turns a distance into the caller's unit.
+// `from_ticks` turns a distance into the caller's unit. If the caller measures along a curve,
+// `path_length` gives that curve's length, in any unit, for a straight distance in ticks.
 pub fn suggest<D: Copy>(
   extents: [Extent],
   values: [F64?],
   from_ticks: fn(F64) -> D,
+  path_length: fn(F64) -> F64 = straight,
 ) -> Suggestion<D> {
   require values.size == extents.size
 
@@ -61,8 +69,12 @@ pub fn suggest<D: Copy>(
       pairs: band.pairs,
       similarity: band.similarity(),
     }),
+    similar_again_at: comeback(bands, path_length).map(distance => from_ticks(distance)),
   }
 }
+
+// The path length where distances are measured in a straight line.
+pub fn straight(gap: F64) -> F64 { gap }
 
 // Returns none if the values are too few, or all equal.
 fn standardized(extents: [Extent], values: [F64?]) -> List<Reading>? {
@@ -157,12 +169,29 @@ fn merge_bins(bins: [Tally], band_size: Int) -> List<Tally> {
   bands
 }
 
-// How far records are still similar. One band can dip by chance, so the next has to agree with it.
-fn reach(bands: [Tally]) -> F64? {
+// The band where similarity has faded. One can dip by chance, so the next has to agree with it.
+fn find_fade(bands: [Tally]) -> Int? {
   for i in 0..bands.size {
-    if bands[i..].first_items(2).all(band => band.similarity() <= faded) {
-      return if i == 0 { 0.0 } else { bands[i - 1].farthest }
-    }
+    if bands[i..].first_items(2).all(band => band.similarity() <= faded) { return i }
+  }
+
+  none
+}
+
+// How far records are still similar.
+fn reach(bands: [Tally]) -> F64? {
+  fade = try find_fade(bands)
+  if fade == 0 { 0.0 } else { bands[fade - 1].farthest }
+}
+
+// Where similarity comes back after it has faded, for two bands in a row. The far bands are left
+// out, since their pairs come only from the edges of the data.
+fn comeback(bands: [Tally], path_length: fn(F64) -> F64) -> F64? {
+  fade = try find_fade(bands)
+  halfway = path_length(bands[bands.size - 1].farthest) / 2.0
+  later = bands[fade + 1..].filter(band => path_length(band.farthest) <= halfway)
+  for i in 0..later.size - 1 {
+    if later[i..i + 2].all(band => band.similarity() >= similar_again) { return later[i].farthest }
   }
 
   none

@@ -101,3 +101,26 @@ test "where the values' zero lies makes no difference" (seed: Int) {
     expect band.similarity.is_near(plain.bands[i].similarity, 1e-12)
   }
 }
+
+// The bands reach to 1, 2, 3 and so on, and then a last one that isn't similar reaches to `end`.
+fn comeback_among(similarities: [F64], end: F64) -> F64? {
+  near = List.filled_by(similarities.size, i => band(F64(i + 1), similarities[i]))
+  comeback(near + [band(end, 0.0)], straight)
+}
+
+test "similarity is back at the first two bands in a row that have 0.5" {
+  expect comeback_among([0.9, 0.0, 0.0, 0.5, 0.5, 0.0, 0.9, 0.9], 99.0) == 4.0
+  expect comeback_among([0.9, 0.0, 0.0, 0.499, 0.9, 0.499, 0.9, 0.9], 99.0) == 7.0
+  expect comeback_among([0.9, 0.0, 0.0, 0.9, 0.0, 0.9], 99.0) is none
+}
+
+test "similarity can only come back after it has faded, which may be at once" {
+  expect comeback_among([0.9, 0.0, 0.9, 0.9, 0.0, 0.0], 99.0) is none
+  expect comeback_among([0.0, 0.0, 0.9, 0.9], 99.0) == 3.0
+  expect comeback(List.filled_by(each(0, 9), i => band(F64(i), 0.9)), straight) is none
+}
+
+test "both bands may reach half as far as the last one, and no farther" {
+  expect comeback_among([0.9, 0.0, 0.0, 0.9, 0.9], 10.0) == 4.0
+  expect comeback_among([0.9, 0.0, 0.0, 0.9, 0.9], 9.999) is none
+}
