@@ -11,7 +11,7 @@ import ./core/globe
 import ./core/refusal
 import ./core/scale { Coordinates }
 import ./core/similarity
-import ./core/splitting { is_short }
+import ./core/splitting { is_short, is_uneven }
 import ./core/withholding
 
 part terms
@@ -60,7 +60,11 @@ pub fn split_periods(
     and are_valid_counts(options)
     and buffer >= 0s
     and (options.block_size else 1us) > 0s
-  claim is_good == (succeeds or fails :too_little_training(_) or fails :too_few_blocks(_))
+  claim is_good
+    == (succeeds
+      or fails :too_little_training(_)
+      or fails :too_few_blocks(_)
+      or fails :uneven_folds(_))
 
   claim if succeeds { is_sound(result, periods.size, options) }
   claim if succeeds {
@@ -94,6 +98,12 @@ pub fn split_periods(
     })
   }
 
+  claim if fails :uneven_folds(imbalance) {
+    is_uneven(imbalance, periods.size, options, (folds, block_of) => {
+      is_buffered_in_time(folds, periods, buffer) and is_fitted_in_time(block_of, periods, options)
+    })
+  }
+
   claim if fails :too_few_blocks(few) {
     side = options.block_size.map(size => size.micros()) else 1
     splitting.is_too_few(few, period_extents(periods), options.fold_count, side)
@@ -103,6 +113,20 @@ pub fn split_periods(
   suggestion = suggest_for_periods(periods)
   extents = period_extents(periods)
   in_ticks = splitting.in_ticks(options, side => side.micros())
+
+  // A plan's folds and a refusal's both need these.
+  prove every folds: List<Fold> {
+    if every fold in folds { withholding.is_buffered(fold, extents, buffer.micros()) } {
+      is_buffered_in_time(folds, periods, buffer)
+    }
+  }
+
+  prove every block_of: List<Int> {
+    if splitting.is_laid(block_of, extents, in_ticks) {
+      is_fitted_in_time(block_of, periods, options)
+    }
+  }
+
   made = splitting.split(extents, buffer.micros(), edit rng, in_ticks)
   Plan { folds: made.folds, cost: made.cost, suggestion, block_of: made.block_of }
 }
@@ -118,7 +142,11 @@ pub fn split_points(
   spec is_good = are_valid_points(points)
     and are_valid_counts(options)
     and are_valid_distances(buffer, options.block_size)
-  claim is_good == (succeeds or fails :too_little_training(_) or fails :too_few_blocks(_))
+  claim is_good
+    == (succeeds
+      or fails :too_little_training(_)
+      or fails :too_few_blocks(_)
+      or fails :uneven_folds(_))
 
   claim if succeeds { is_sound(result, points.size, options) }
   claim if succeeds {
@@ -132,6 +160,13 @@ pub fn split_points(
   claim if fails :too_little_training(shortage) {
     coordinates = points.map(p => [p.x, p.y, p.z])
     is_short(shortage, points.size, options, (folds, block_of) => {
+      is_buffered(folds, coordinates, buffer) and is_fitted(block_of, coordinates, options)
+    })
+  }
+
+  claim if fails :uneven_folds(imbalance) {
+    coordinates = points.map(p => [p.x, p.y, p.z])
+    is_uneven(imbalance, points.size, options, (folds, block_of) => {
       is_buffered(folds, coordinates, buffer) and is_fitted(block_of, coordinates, options)
     })
   }
@@ -154,7 +189,11 @@ pub fn split_sites(
   spec is_good = are_valid_sites(sites)
     and are_valid_counts(options)
     and are_valid_distances(buffer, options.block_size)
-  claim is_good == (succeeds or fails :too_little_training(_) or fails :too_few_blocks(_))
+  claim is_good
+    == (succeeds
+      or fails :too_little_training(_)
+      or fails :too_few_blocks(_)
+      or fails :uneven_folds(_))
 
   claim if succeeds { is_sound(result, sites.size, options) }
   claim if succeeds {
@@ -165,6 +204,14 @@ pub fn split_sites(
   claim if fails :too_little_training(shortage) {
     coordinates = site_coordinates(sites)
     is_short(shortage, sites.size, options, (folds, block_of) => {
+      is_buffered(folds, coordinates, globe.chord_of(buffer))
+        and is_fitted(block_of, coordinates, options)
+    })
+  }
+
+  claim if fails :uneven_folds(imbalance) {
+    coordinates = site_coordinates(sites)
+    is_uneven(imbalance, sites.size, options, (folds, block_of) => {
       is_buffered(folds, coordinates, globe.chord_of(buffer))
         and is_fitted(block_of, coordinates, options)
     })
@@ -222,6 +269,12 @@ fn split_coordinates(
   claim if succeeds { is_fitted(result.block_of, coordinates, options) }
   claim if fails Refusal.too_little_training(shortage) {
     is_short(shortage, coordinates.size, options, (folds, block_of) => {
+      is_buffered(folds, coordinates, buffer) and is_fitted(block_of, coordinates, options)
+    })
+  }
+
+  claim if fails Refusal.uneven_folds(imbalance) {
+    is_uneven(imbalance, coordinates.size, options, (folds, block_of) => {
       is_buffered(folds, coordinates, buffer) and is_fitted(block_of, coordinates, options)
     })
   }

@@ -3,11 +3,12 @@
 part of folds
 
 // Whether each record is tested once, along with the rest of its block, the folds are of similar
-// size, each has enough to train on, and the cost is what they withhold.
+// size and within `max_fold_ratio`, each has enough to train on, and the cost is what they
+// withhold.
 pub spec fn is_sound<D>(plan: Plan<D>, count: Int, options: Options<D>) -> Bool {
   splitting.is_sound(
     plan.folds, plan.block_of, plan.cost, count, options.fold_count, options.min_training,
-  )
+  ) and splitting.is_even(plan.folds, options.max_fold_ratio)
 }
 
 // Whether each block holds at most a quarter of an equal fold, or just one place, as it does unless
@@ -144,7 +145,7 @@ pub spec fn are_valid_sites(sites: [Site]) -> Bool {
 }
 
 pub spec fn are_valid_counts<D>(options: Options<D>) -> Bool {
-  options.fold_count >= 2 and (options.min_training else 1) >= 1
+  options.fold_count >= 2 and (options.min_training else 1) >= 1 and options.max_fold_ratio >= 1.0
 }
 
 pub spec fn are_valid_distances(buffer: F64, block_size: F64?) -> Bool {

@@ -71,6 +71,13 @@ pub spec fn has_similar_sizes(folds: [Fold], block_of: [Int]) -> Bool {
   }
 }
 
+// Whether no fold tests more than `limit` times as many records as another.
+pub spec fn is_even(folds: [Fold], limit: F64) -> Bool {
+  every one in folds {
+    every other in folds { F64(one.test.size) / F64(other.test.size) <= limit }
+  }
+}
+
 // Whether the folds test each record once, are made of whole blocks, and are of similar size.
 pub spec fn is_dealt(folds: [Fold], block_of: [Int], count: Int, fold_count: Int) -> Bool {
   folds.size == fold_count
@@ -117,8 +124,8 @@ pub spec fn is_laid(block_of: [Int], extents: [Extent], options: Options<Int>) -
     }
 }
 
-pub spec fn has_counts(shortage: Shortage, folds: [Fold]) -> Bool {
-  shortage.folds.size == folds.size and every f, counts in shortage.folds {
+pub spec fn has_counts(reported: [Counts], folds: [Fold]) -> Bool {
+  reported.size == folds.size and every f, counts in reported {
     counts.test == folds[f].test.size
       and counts.training == folds[f].training.size
       and counts.withheld == folds[f].withheld.size
@@ -140,7 +147,30 @@ pub spec fn is_short<D>(
     and (any counts in shortage.folds { counts.training < shortage.needed })
     and any folds: List<Fold> {
       any block_of: List<Int> {
-        has_counts(shortage, folds)
+        has_counts(shortage.folds, folds)
+          and is_dealt(folds, block_of, count, options.fold_count)
+          and suits_records(folds, block_of)
+      }
+    }
+}
+
+// Whether `limit` is the one in the options, and the counts are those of a plan that's over it and
+// breaks no other rule. `suits_records` judges its folds and its blocks.
+pub spec fn is_uneven<D>(
+  imbalance: Imbalance,
+  count: Int,
+  options: Options<D>,
+  suits_records: fn([Fold], [Int]) -> Bool,
+) -> Bool {
+  imbalance.limit == options.max_fold_ratio
+    and imbalance.limit.is_finite()
+    and (every counts in imbalance.folds {
+      is_enough(counts.training, count, options.fold_count, options.min_training)
+    })
+    and any folds: List<Fold> {
+      any block_of: List<Int> {
+        has_counts(imbalance.folds, folds)
+          and not is_even(folds, options.max_fold_ratio)
           and is_dealt(folds, block_of, count, options.fold_count)
           and suits_records(folds, block_of)
       }
@@ -177,9 +207,17 @@ pub fn split(
     every fold in result.folds { withholding.is_buffered(fold, extents, buffer) }
   }
 
+  claim if succeeds { is_even(result.folds, options.max_fold_ratio) }
   claim if succeeds { is_laid(result.block_of, extents, options) }
   claim if fails Refusal.too_little_training(shortage) {
     is_short(shortage, extents.size, options, (folds, block_of) => {
+      is_laid(block_of, extents, options)
+        and every fold in folds { withholding.is_buffered(fold, extents, buffer) }
+    })
+  }
+
+  claim if fails Refusal.uneven_folds(imbalance) {
+    is_uneven(imbalance, extents.size, options, (folds, block_of) => {
       is_laid(block_of, extents, options)
         and every fold in folds { withholding.is_buffered(fold, extents, buffer) }
     })
@@ -268,7 +306,7 @@ fn training_needed(count: Size, fold_count: Int, min_training: Int?) -> Int {
 fn check_training(folds: [Fold], needed: Int) {
   claim fails == any fold in folds { fold.training.size < needed }
   claim if fails Refusal.too_little_training(shortage) {
-    shortage.needed == needed and has_counts(shortage, folds)
+    shortage.needed == needed and has_counts(shortage.folds, folds)
   }
 
   if folds.all(fold => fold.training.size >= needed) { return }
@@ -277,6 +315,12 @@ fn check_training(folds: [Fold], needed: Int) {
 
 fn check_evenness(folds: [Fold], limit: F64) {
   require not folds.is_empty()
+  proved require limit >= 1.0, every fold in folds { fold.test.size > 0 }
+
+  claim succeeds == is_even(folds, limit)
+  claim if fails Refusal.uneven_folds(imbalance) {
+    imbalance.limit == limit and limit.is_finite() and has_counts(imbalance.folds, folds)
+  }
 
   sizes = folds.map(fold => fold.test.size).sorted()
   (smallest, largest) = (sizes[0], sizes[sizes.size - 1])
