@@ -151,3 +151,14 @@ pub spec fn are_valid_counts<D>(options: Options<D>) -> Bool {
 pub spec fn are_valid_distances(buffer: F64, block_size: F64?) -> Bool {
   0.0 <= buffer < F64.infinity() and 0.0 < (block_size else 1.0) < F64.infinity()
 }
+
+// The ratio in `is_sound` is a float, but its rounding never lets a fold past a whole-number limit,
+// such as the default, by even one record.
+pub proof fn whole_limit_is_exact(folds: [Fold], times: Int) {
+  require 1 <= times <= 1 << 48, splitting.is_even(folds, F64(times))
+  require every fold in folds { fold.test.size > 0 }
+
+  claim every one in folds {
+    every other in folds { one.test.size <= times * other.test.size }
+  }
+}
