@@ -17,7 +17,12 @@ fn main() {
     folds.Period { start, end: start + 8h, value: (F64(day) / 3.0).sin() + (F64(day) / 7.0).sin() }
   })
 
-  buffer = folds.suggest_for_periods(readings).buffer else panic("choose a buffer by hand")
+  suggestion = folds.suggest_for_periods(readings)
+  buffer = suggestion.buffer else panic("choose a buffer by hand")
+  if suggestion.similar_again_at is some(gap) {
+    Console.print("the buffer may be too short: readings are similar again at {gap / 1h} hours")
+  }
+
   var rng = random.new(1)
   plan = folds.split_periods(readings, buffer, edit rng, folds.Options { fold_count: 4 })
 
@@ -41,7 +46,7 @@ A record may also have a `value`, which only the suggestion uses. A record at ex
 A **plan** has:
 - `folds`, each with `test`, `training` and `withheld`, which are positions in your list.
 - `cost`, with the totals `withheld` and `training`, and `share()`, the part of the training data that was given up.
-- `suggestion`, whose `buffer` is how far apart the values still resemble each other, or none if they can't tell. Its `bands` show the similarity at each distance. It's an estimate, which stops where similarity first fades, so look at the bands if it may come back, as with a daily cycle or readings down boreholes. The folds always use the buffer that you passed.
+- `suggestion`, whose `buffer` is how far apart the values still resemble each other, or none if they can't tell. Its `bands` show the similarity at each distance. It's an estimate, which stops where similarity first fades, so check `similar_again_at` (below). The folds always use the buffer that you passed.
 - `block_of`, the number of each record's block.
 
 | Option | Default |
@@ -49,22 +54,32 @@ A **plan** has:
 | `fold_count` | 5 |
 | `min_training`, the fewest training records that a fold may have | half of what an ordinary split into equal folds would train on |
 | `block_size`, the side of every block | blocks are halved until each holds at most a quarter of a fold, or just one place |
+| `max_fold_ratio`, how many times as many records the largest fold may test as the smallest. It's from 1 up, and `F64.infinity()` is no limit | 3 |
 
-A call fails with a `Refusal`, which prints as a sentence. `:too_little_training` has the number needed and each fold's counts, and `:too_few_blocks` has the numbers of records, blocks and folds. The other cases name a bad record or setting. If a buffer costs too much, try more folds, or larger blocks, which have less edge. With only a few blocks for each fold, the folds can be very uneven.
+A call fails with a `Refusal`, which prints as a sentence. `:too_little_training` has the number needed and each fold's counts, and `:too_few_blocks` has the numbers of records, blocks and folds. If neither applies, a plan that's over `max_fold_ratio` gets `:uneven_folds`, with the `limit` and each fold's counts. Exactly that ratio is allowed. The other cases name a bad record or setting. If a buffer costs too much, try more folds, or larger blocks, which have less edge. If the folds are uneven, try smaller blocks, fewer folds or other random numbers.
 
 A million records take about 4 seconds in five folds. Time and memory usually grow with records times folds. But if most pairs are only just beyond the buffer, as between a dense ring and its center, time can grow with the square of the records. demo/main.stet scores a model with and without buffers, and draws a fold.
+
+## When similarity comes back
+A daily cycle can cut the suggested buffer to 6 hours, though readings a day apart are nearly the same. So a suggestion also has `similar_again_at`, a distance or none. It's where two bands in a row first have a similarity of at least 0.5 after it has faded. Bands that reach more than half as far as the last one don't count.
+
+If it's set, the suggested buffer may be too short. Take the cycle or trend out of the values and ask again, or choose a buffer from the bands yourself.
+
+This can miss a weak return, so none doesn't show that the buffer is enough. A few tight clusters can also set it by chance.
 
 ## What's proved, and what's tested
 Proved, for every plan that's returned:
 - Every record is tested in exactly one fold, along with the rest of its block. Each fold lists every record once, as test, training or withheld.
 - No fold is empty, and none is larger than another by more than one of its own blocks. Unless you set `block_size`, a block holds at most a quarter of an equal fold, or just one place. If you set it, a block's midpoints are less than that far apart, or its points fit in a cube of that side, with the margin below. Periods with the same midpoint share a block.
+- No fold tests more than `max_fold_ratio` times as many records as another. Their ratio is rounded to a float, so that 63 and 45 are within a limit of 1.4. That lets nothing past a whole-number limit.
 - Every fold has at least `min_training` training records, and the cost's totals are those of the folds.
 - For periods, no training record comes within the buffer of a test record in its fold, counting the whole of both, and every withheld record does.
 - For points, no training record is within the buffer of a test record in its fold, by the usual formula in floats. Every withheld record is, once the buffer is widened by 2e-13 of the largest coordinate. Points within that margin of each other may also count as one place.
 
 Proved, for refusals:
-- Good input is refused only for too little training data or too few blocks. Bad input is always refused, and with another reason.
+- Good input is refused only for too little training data, too few blocks or uneven folds. Bad input is always refused, and with another reason.
 - `:too_little_training` has exactly the number that the options ask for, and some fold has less. Its counts are those of some buffered folds that test every record once, with folds and blocks of the sizes given above. Other random numbers may give a plan that isn't short.
+- `:uneven_folds` has the limit from the options. Its counts are also those of some such folds, which all have enough training data, and two of which are over the limit.
 - `:too_few_blocks` has the true numbers of records and folds, and fewer blocks than folds. Unless you set `block_size`, its number of blocks is the number of different places, after rounding.
 
 Where the proofs stop:
@@ -74,8 +89,9 @@ Where the proofs stop:
 
 Only tested:
 - That every kind of split takes its random numbers from your generator and repeats with them, that the grid is shifted along each axis, and that blocks are dealt at random.
+- That `max_fold_ratio` makes no difference to a plan that's within it.
 - That a refusal's counts are those of the very plan that the same random numbers would have given, which bad record or setting it names, and its wording.
 - The default blocks' shapes, and that blocks are no smaller than they should be. Also that equal coordinates, or one site written in two ways, always share a block. That's proved only of the rounded centers, inside the package.
-- That a fold's lists are in rising order, `cost.share()`, and the suggestion's buffer and bands.
+- That a fold's lists are in rising order, `cost.share()`, and the suggestion's buffer, bands and `similar_again_at`.
 
 The claims are on the functions in folds.stet, and terms.stet defines their terms.
