@@ -98,6 +98,8 @@ pub proof fn cover_is_no_farther(target: Extent, outer: Extent, inner: Extent, b
   // On each axis, the gap to the outer box is no larger.
   squares_keep_order(gap_between(target.x, outer.x), gap_between(target.x, inner.x))
   squares_keep_order(gap_between(target.y, outer.y), gap_between(target.y, inner.y))
+
+  // The prover can find the third by itself, but the argument needs all three.
   squares_keep_order(gap_between(target.z, outer.z), gap_between(target.z, inner.z))
 }
 

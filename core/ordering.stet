@@ -44,7 +44,7 @@ proof fn nearer_pair_agrees(a: u64, b: u64, c: u64) {
     low_bits = 64 - (a ^ b).leading_zeros()
     high_bits_decide(a, b, low_bits)
     high_bits_decide(a, c, low_bits)
-    high_bits_decide(b, c, low_bits)
+    high_bits_decide(b, c, low_bits)  // The same bits order each of the three pairs.
   }
 }
 
