@@ -1,5 +1,6 @@
 // Every kind of split takes its chances from the caller's generator, and from nothing else.
 
+import crc
 import folds { Fold, Options, Period, Point, Site }
 import random
 
@@ -73,4 +74,20 @@ test "the caller's random numbers deal the blocks, and any two may share a fold"
   }
 
   expect pairs.size == 10 * 9 / 2
+}
+
+// The checksums were taken before a split could make several tries.
+test "plans and refusals use the random numbers that they always have" {
+  (kind, checksum) =
+    each((Kind.periods, 2664252243), (Kind.points, 510048490), (Kind.sites, 2751642505))
+  var rng = random.new(1), log = ""
+  for count in 0..60 {
+    for steps in [none, some(10)] {
+      log.add("{split_row(kind, count, steps, edit rng).folds}" catch refusal { "{refusal}" })
+      log.add(" {rng.next()}\n")
+    }
+  }
+
+  expect log.contains("too few") and log.contains("uneven") and log.contains("withheld")
+  expect crc.crc32(0, log) == checksum
 }
