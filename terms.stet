@@ -11,17 +11,19 @@ pub spec fn is_sound<D>(plan: Plan<D>, count: Int, options: Options<D>) -> Bool 
   ) and splitting.is_even(plan.folds, options.max_fold_ratio)
 }
 
-// Whether each block holds at most a quarter of an equal fold, or just one place, as it does unless
-// a size is asked for. `is_one_place` takes the positions of two records.
+// Whether each block holds at most an equal fold divided by `blocks_per_fold`, or just one place,
+// as it does unless a size is asked for. `is_one_place` takes the positions of two records.
 pub spec fn has_small_blocks(
   block_of: [Int],
   fold_count: Int,
+  blocks_per_fold: Int,
   is_one_place: fn(Int, Int) -> Bool,
 ) -> Bool {
   every i, block in block_of {
-    4 * fold_count * block_of.count_of(block) <= block_of.size or every j, other in block_of {
-      if other == block { is_one_place(i, j) }
-    }
+    blocks_per_fold * fold_count * block_of.count_of(block) <= block_of.size
+      or every j, other in block_of {
+        if other == block { is_one_place(i, j) }
+      }
   }
 }
 
@@ -66,6 +68,7 @@ pub spec fn is_fitted(block_of: [Int], coordinates: [Coordinates], options: Opti
   has_small_blocks(
     block_of,
     options.fold_count,
+    options.blocks_per_fold else 4,
     (i, j) => is_close(coordinates, i, [j], scale.widened(0.0, largest)),
   )
 }
@@ -88,6 +91,7 @@ pub spec fn is_fitted_in_time(
       has_small_blocks(
         block_of,
         options.fold_count,
+        options.blocks_per_fold else 4,
         (i, j) => midpoint(periods[i]) == midpoint(periods[j]),
       )
     }
@@ -145,7 +149,11 @@ pub spec fn are_valid_sites(sites: [Site]) -> Bool {
 }
 
 pub spec fn are_valid_counts<D>(options: Options<D>) -> Bool {
-  options.fold_count >= 2 and (options.min_training else 1) >= 1 and options.max_fold_ratio >= 1.0
+  options.fold_count >= 2
+    and (options.min_training else 1) >= 1
+    and options.max_fold_ratio >= 1.0
+    and (options.blocks_per_fold else 1) >= 1
+    and (options.blocks_per_fold is none or options.block_size is none)
 }
 
 pub spec fn are_valid_distances(buffer: F64, block_size: F64?) -> Bool {

@@ -5,10 +5,6 @@ import random
 import ./extent { Extent, centers_fit, max_tick, same_center }
 import ./z_order { Position, Shift }
 
-// A fitted block holds at most a quarter of a fold. Smaller blocks would balance the folds better,
-// but have more edge to buffer.
-const blocks_per_fold = 4
-
 const unplaced = -1
 
 // The blocks that hold records are numbered from 0 to `count - 1`.
@@ -43,10 +39,15 @@ pub spec fn block_fits(block_of: [Int], extents: [Extent], block: Int, side: Int
   }
 }
 
-// Whether each block holds at most a quarter of an equal fold, or just one place.
-pub spec fn are_small(block_of: [Int], extents: [Extent], fold_count: Int) -> Bool {
+// Whether each block holds at most an equal fold divided by `blocks_per_fold`, or just one place.
+pub spec fn are_small(
+  block_of: [Int],
+  extents: [Extent],
+  fold_count: Int,
+  blocks_per_fold: Int,
+) -> Bool {
   every block in block_of {
-    4 * fold_count * block_of.count_of(block) <= extents.size
+    blocks_per_fold * fold_count * block_of.count_of(block) <= extents.size
       or block_fits(block_of, extents, block, 1)
   }
 }
@@ -93,14 +94,19 @@ fn cell_of(extent: Extent, shift: Shift, side: Int) -> Cell {
   (at.x / u64(side), at.y / u64(side), at.z / u64(side))
 }
 
-// Blocks that are halved where the records are dense, until each is a small part of a fold and
-// there's one for every fold. Records with the same center are never parted.
-pub fn fitted(extents: [Extent], fold_count: Int, edit rng: random.Rng) -> Blocks {
-  require fold_count >= 1
+// Blocks that are halved where the records are dense, until `blocks_per_fold` of them fit in an
+// equal fold and there's one for every fold. Records with the same center are never parted.
+pub fn fitted(
+  extents: [Extent],
+  fold_count: Int,
+  blocks_per_fold: Int,
+  edit rng: random.Rng,
+) -> Blocks {
+  require fold_count >= 1, blocks_per_fold >= 1
 
   claim is_numbered(result.block_of, result.count)
   claim keeps_places_whole(result.block_of, extents)
-  claim are_small(result.block_of, extents, fold_count)
+  claim are_small(result.block_of, extents, fold_count, blocks_per_fold)
   claim result.count >= fold_count
     or every block in result.block_of { block_fits(result.block_of, extents, block, 1) }
 
@@ -109,7 +115,7 @@ pub fn fitted(extents: [Extent], fold_count: Int, edit rng: random.Rng) -> Block
   positions = extents.map(extent => z_order.position(extent, shift))
   order = z_order.sorted_indexes(positions)
   sorted = order.map(i => positions[i])
-  runs = cut_into_runs(sorted, fold_count)
+  runs = cut_into_runs(sorted, fold_count, blocks_per_fold)
   block_of = number_runs(runs, order)
 
   prove every i, a in extents {
@@ -198,13 +204,13 @@ fn random_shift(side: Int, edit rng: random.Rng) -> Shift {
   [rng.below(side), rng.below(side), rng.below(side)]
 }
 
-fn cut_into_runs(sorted: [Position], fold_count: Int) -> List<Run> {
-  require fold_count >= 1
+fn cut_into_runs(sorted: [Position], fold_count: Int, blocks_per_fold: Int) -> List<Run> {
+  require fold_count >= 1, blocks_per_fold >= 1
 
   claim is_partition(result, sorted.size)
   claim every run in result { is_whole(run, sorted) }
   claim every run in result {
-    4 * fold_count * (run.to - run.from) <= sorted.size or is_one_place(run, sorted)
+    blocks_per_fold * fold_count * (run.to - run.from) <= sorted.size or is_one_place(run, sorted)
   }
 
   claim result.size >= fold_count or every run in result { is_one_place(run, sorted) }

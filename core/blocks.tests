@@ -37,7 +37,7 @@ test "fitted blocks are shifted along each axis independently" {
   var rng = random.new(1)
 
   // A quarter of one of 16 folds is a cube of side 2.
-  reaches = List.filled_by(100, _ => middle_reach(cube => fitted(cube, 16, edit rng)))
+  reaches = List.filled_by(100, _ => middle_reach(cube => fitted(cube, 16, 4, edit rng)))
   expect Set.of(reaches).size == 2 * 2 * 2
 }
 
@@ -58,7 +58,7 @@ test "fitted blocks are unbroken, and every shift is used, at any scale" {
   records = List.filled_by(160, i => point((i - 50) * step, 0, 0))
   var rng = random.new(1), first_sizes = Set<Int>()
   for _ in 0..200 {
-    runs = fitted(records, 5, edit rng).block_of.chunks_by(b => b).map(run => run.size)
+    runs = fitted(records, 5, 4, edit rng).block_of.chunks_by(b => b).map(run => run.size)
     expect runs[1..runs.size - 1].all(size => size == 8)
     _ = first_sizes.add(runs[0])
   }
@@ -66,13 +66,13 @@ test "fitted blocks are unbroken, and every shift is used, at any scale" {
   expect first_sizes.size == 8
 }
 
-test "a fitted block is a quarter of a fold at most, or one place" (
+test "a fitted block is its part of a fold at most, or one place" (
   seed: Int,
   points: List<(i8, i8)>,
 ) {
   var rng = random.new(seed)
-  fold_count = rng.between(2, 6)
-  blocks = fitted(points.map(((x, y)) => point(x, y, 0)), fold_count, edit rng)
+  (fold_count, blocks_per_fold) = (rng.between(2, 6), each(1..=5))
+  blocks = fitted(points.map(((x, y)) => point(x, y, 0)), fold_count, blocks_per_fold, edit rng)
   expect blocks.count >= min(fold_count, Set.of(points).size)
   for number, size in sizes_of(blocks) {
     var places = Set<(i8, i8)>()
@@ -80,11 +80,12 @@ test "a fitted block is a quarter of a fold at most, or one place" (
       if blocks.block_of[i] == number { _ = places.add(place) }
     }
 
-    expect places.size == 1 or 0 < size * 4 * fold_count <= points.size
+    expect places.size == 1 or 0 < size * blocks_per_fold * fold_count <= points.size
   }
 }
 
 test "there's a block for each fold even when most records share a place" (seed: Int) {
   var rng = random.new(seed)
-  expect fitted(List.filled(500, point(9000, 0, 0)) + line(4), 5, edit rng).count == 5
+  expect fitted(List.filled(500, point(9000, 0, 0)) + line(4), 5, each(4, 2, 1), edit rng).count
+    == 5
 }

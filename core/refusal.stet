@@ -27,6 +27,8 @@ pub type Refusal =
   | bad_min_training
   | bad_block_size
   | bad_max_fold_ratio
+  | bad_blocks_per_fold
+  | both_block_options
 
 Refusal is Shown {
   fn text(self) -> Text {
@@ -48,6 +50,8 @@ Refusal is Shown {
       :bad_min_training => "min_training has to be at least 1"
       :bad_block_size => "block_size has to be finite, and more than 0"
       :bad_max_fold_ratio => "max_fold_ratio has to be at least 1, or infinity for no limit"
+      :bad_blocks_per_fold => "blocks_per_fold has to be at least 1"
+      :both_block_options => "give block_size or blocks_per_fold, but not both"
     }
   }
 }

@@ -19,6 +19,10 @@ pub data Options<D> {
   // The largest fold may test up to this many times as many records as the smallest. It has to be
   // at least 1, and infinity means no limit.
   max_fold_ratio: F64 = 3.0,
+  // Fitted blocks are halved until each holds at most an equal fold divided by this, or just one
+  // place. Smaller blocks balance the folds better, but have more edge to buffer. It can't be given
+  // along with `block_size`.
+  blocks_per_fold: Int? = none,
 }
 
 // The same options, with the block size in ticks.
@@ -28,6 +32,7 @@ pub fn in_ticks<D: Copy>(options: Options<D>, to_ticks: fn(D) -> Int) -> Options
     min_training: options.min_training,
     block_size: options.block_size.map(side => to_ticks(side)),
     max_fold_ratio: options.max_fold_ratio,
+    blocks_per_fold: options.blocks_per_fold,
   }
 }
 
@@ -120,7 +125,7 @@ pub spec fn is_laid(block_of: [Int], extents: [Extent], options: Options<Int>) -
     and if options.block_size is some(side) {
       every block in block_of { blocks.block_fits(block_of, extents, block, side) }
     } else {
-      blocks.are_small(block_of, extents, options.fold_count)
+      blocks.are_small(block_of, extents, options.fold_count, options.blocks_per_fold else 4)
     }
 }
 
@@ -233,11 +238,15 @@ pub fn split(
   if options.block_size is some(side) and side < 1 { fail Refusal.bad_block_size }
   limit = options.max_fold_ratio
   if limit.is_nan() or limit < 1.0 { fail Refusal.bad_max_fold_ratio }
+  if options.blocks_per_fold is some(blocks_per_fold) {
+    if blocks_per_fold < 1 { fail Refusal.bad_blocks_per_fold }
+    if options.block_size is not none { fail Refusal.both_block_options }
+  }
 
   laid = if options.block_size is some(side) {
     blocks.regular(extents, side, edit rng)
   } else {
-    blocks.fitted(extents, fold_count, edit rng)
+    blocks.fitted(extents, fold_count, options.blocks_per_fold else 4, edit rng)
   }
 
   fold_of = dealing.deal(laid, fold_count, edit rng) else fail Refusal.too_few_blocks(FewBlocks {

@@ -59,6 +59,31 @@ test "a year of days is refused just when a fold is short" {
   )
 }
 
+test "a plan follows the rules with any number of blocks per fold" {
+  (buffer, seed) = (each(0, 8), each(0..2))
+  model.check_split(
+    List.filled_by(100, day => day),
+    Options<Duration> { blocks_per_fold: each(1, 2, 3, 7, Int.max_value()) },
+    asked => split(days(100), 24h * buffer, seed, asked),
+    (i, j) => (i - j).abs() <= buffer,
+  )
+}
+
+test "blocks are halved just until they're within blocks_per_fold, or are one place" {
+  // These are a tick apart, so an inner block holds a power of two. An equal fold is 64.
+  moments = List.filled_by(320, i => Moment.epoch() + 1us * i)
+  instants = moments.map(start => Period { start, end: start })
+  (blocks_per_fold, size) = each((1, 64), (2, 32), (3, 16), (4, 16), (5, 8), (64, 1), (65, 1))
+  sizes = model.block_sizes(split(instants, 0s, each(0..10), Options { blocks_per_fold }))
+  expect sizes.all(block => block <= max(64 / blocks_per_fold, 1))
+  expect sizes[1..sizes.size - 1].all(inner => inner == size)
+}
+
+test "a single split has 4 blocks per fold by default" {
+  seed = each(0..10)
+  expect split(days(365), 25h, seed, Options { blocks_per_fold: 4 }) == split(days(365), 25h, seed)
+}
+
 test "a year of days is split evenly, and a gap of just the buffer is too near" {
   seed = each(0..10)
   plan = split(days(365), 25h, seed)

@@ -28,4 +28,6 @@ test message {
   :bad_min_training     => "min_training has to be at least 1"
   :bad_block_size       => "block_size has to be finite, and more than 0"
   :bad_max_fold_ratio   => "max_fold_ratio has to be at least 1, or infinity for no limit"
+  :bad_blocks_per_fold  => "blocks_per_fold has to be at least 1"
+  :both_block_options   => "give block_size or blocks_per_fold, but not both"
 }
