@@ -10,6 +10,7 @@ import ./core/extent { Extent }
 import ./core/globe
 import ./core/refusal
 import ./core/scale { Coordinates }
+import ./core/search
 import ./core/similarity
 import ./core/splitting { is_short, is_uneven }
 import ./core/withholding
@@ -19,6 +20,8 @@ part terms
 pub type Options<D> = splitting.Options<D>
 pub type Fold = withholding.Fold
 pub type Cost = splitting.Cost
+pub type Try = search.Try
+pub type Outcome = search.Outcome
 pub type Suggestion<D> = similarity.Suggestion<D>
 pub type Band<D> = similarity.Band<D>
 pub type Refusal = refusal.Refusal
@@ -46,6 +49,10 @@ pub data Plan<D> {
   suggestion: Suggestion<D>,
   // The number of each record's block, such as for drawing a map of them.
   block_of: List<Int>,
+  // Every try, in the order that they were made.
+  tries: List<Try>,
+  // This plan's position in `tries`.
+  chosen: Int,
 }
 
 // Splits records in time. A fold trains on no record that comes within `buffer` of one that it
@@ -127,8 +134,7 @@ pub fn split_periods(
     }
   }
 
-  made = splitting.split(extents, buffer.micros(), edit rng, in_ticks)
-  Plan { folds: made.folds, cost: made.cost, suggestion, block_of: made.block_of }
+  plan_of(search.cheapest(extents, buffer.micros(), edit rng, in_ticks), suggestion)
 }
 
 // Splits records in space. A fold trains on no record that's within `buffer` of one that it tests,
@@ -307,8 +313,18 @@ fn split_coordinates(
     if splitting.is_laid(block_of, extents, in_ticks) { is_fitted(block_of, coordinates, options) }
   }
 
-  made = splitting.split(extents, ticks.buffer(buffer), edit rng, in_ticks)
-  Plan { folds: made.folds, cost: made.cost, suggestion, block_of: made.block_of }
+  plan_of(search.cheapest(extents, ticks.buffer(buffer), edit rng, in_ticks), suggestion)
+}
+
+fn plan_of<D>(take choice: search.Choice, take suggestion: Suggestion<D>) -> Plan<D> {
+  Plan {
+    folds: choice.split.folds,
+    cost: choice.split.cost,
+    suggestion,
+    block_of: choice.split.block_of,
+    tries: choice.tries,
+    chosen: choice.chosen,
+  }
 }
 
 fn check_distances(buffer: F64, options: Options<F64>) {

@@ -1,7 +1,7 @@
-// The whole split, for records that are already on the lattice.
+// A single split, for records that are already on the lattice.
 
 import random
-import ./blocks
+import ./blocks { Blocks }
 import ./dealing
 import ./extent { Distance, Extent }
 import ./refusal { Counts, FewBlocks, Imbalance, Refusal, Shortage }
@@ -195,8 +195,30 @@ pub spec fn is_too_few(few: FewBlocks, extents: [Extent], fold_count: Int, side:
     }
 }
 
+pub fn check_options(options: Options<Int>) {
+  if options.fold_count < 2 { fail Refusal.bad_fold_count }
+  if options.min_training is some(least) and least < 1 { fail Refusal.bad_min_training }
+  if options.block_size is some(side) and side < 1 { fail Refusal.bad_block_size }
+  limit = options.max_fold_ratio
+  if limit.is_nan() or limit < 1.0 { fail Refusal.bad_max_fold_ratio }
+  if options.blocks_per_fold is some(blocks_per_fold) {
+    if blocks_per_fold < 1 { fail Refusal.bad_blocks_per_fold }
+    if options.block_size is not none { fail Refusal.both_block_options }
+  }
+}
+
+pub fn lay_blocks(extents: [Extent], edit rng: random.Rng, options: Options<Int>) -> Blocks {
+  if options.block_size is some(side) {
+    blocks.regular(extents, side, edit rng)
+  } else {
+    blocks.fitted(extents, options.fold_count, options.blocks_per_fold else 4, edit rng)
+  }
+}
+
+// Deals the blocks that were laid into folds, and buffers those.
 pub fn split(
   extents: [Extent],
+  take laid: Blocks,
   buffer: Distance,
   edit rng: random.Rng,
   options: Options<Int>,
@@ -233,22 +255,6 @@ pub fn split(
   }
 
   fold_count = options.fold_count
-  if fold_count < 2 { fail Refusal.bad_fold_count }
-  if options.min_training is some(least) and least < 1 { fail Refusal.bad_min_training }
-  if options.block_size is some(side) and side < 1 { fail Refusal.bad_block_size }
-  limit = options.max_fold_ratio
-  if limit.is_nan() or limit < 1.0 { fail Refusal.bad_max_fold_ratio }
-  if options.blocks_per_fold is some(blocks_per_fold) {
-    if blocks_per_fold < 1 { fail Refusal.bad_blocks_per_fold }
-    if options.block_size is not none { fail Refusal.both_block_options }
-  }
-
-  laid = if options.block_size is some(side) {
-    blocks.regular(extents, side, edit rng)
-  } else {
-    blocks.fitted(extents, fold_count, options.blocks_per_fold else 4, edit rng)
-  }
-
   fold_of = dealing.deal(laid, fold_count, edit rng) else fail Refusal.too_few_blocks(FewBlocks {
     records: extents.size,
     blocks: laid.count,
@@ -260,7 +266,7 @@ pub fn split(
   // These are the folds and blocks that a refusal stands for.
   prove is_dealt(folds, laid.block_of, extents.size, fold_count)
   check_training(folds, training_needed(extents.size, fold_count, options.min_training))
-  check_evenness(folds, limit)
+  check_evenness(folds, options.max_fold_ratio)
   cost = cost_of(folds)
   Split { folds, block_of: laid.block_of, cost }
 }
@@ -340,7 +346,7 @@ fn check_evenness(folds: [Fold], limit: F64) {
   fail Refusal.uneven_folds(Imbalance { limit, folds: counts_of(folds) })
 }
 
-fn counts_of(folds: [Fold]) -> List<Counts> {
+pub fn counts_of(folds: [Fold]) -> List<Counts> {
   folds.map(fold => Counts {
     test: fold.test.size,
     training: fold.training.size,

@@ -5,7 +5,9 @@ fn line(count: Size) -> List<Extent> { List.filled_by(count, i => point(i, 0, 0)
 
 fn split_line(count: Size, buffer: Distance, options: Options<Int>) -> Split {
   var rng = random.new(7)
-  split(line(count), buffer, edit rng, options)
+  check_options(options)
+  laid = lay_blocks(line(count), edit rng, options)
+  split(line(count), laid, buffer, edit rng, options)
 }
 
 fn shortage_of(count: Size, buffer: Distance, options: Options<Int>) -> refusal.Shortage? {

@@ -24,6 +24,9 @@ pub fn check_plan<D>(plan: Plan<D>, count: Size, is_near: fn(Int, Int) -> Bool) 
 
   expect plan.cost.withheld == plan.folds.sum(fold => fold.withheld.size)
   expect plan.cost.withheld + plan.cost.training == count * (plan.folds.size - 1)
+
+  chosen = plan.tries[plan.chosen]
+  expect chosen.outcome == :acceptable(counts_of(plan)) and chosen.blocks == block_sizes(plan).size
 }
 
 pub fn block_sizes<D>(plan: Plan<D>) -> List<Int> {
@@ -63,6 +66,13 @@ pub fn check_split<D: Copy + Owned, Place: Key + Copy>(
   }
 
   expect plan.folds.size == fold_count
+  blocks_per_fold = if options.block_size is none {
+    some(options.blocks_per_fold else 4)
+  } else {
+    none
+  }
+
+  expect plan.tries.map(tried => tried.blocks_per_fold) == [blocks_per_fold]
   check_plan(plan, count, is_near)
   if options.block_size is not none { expect block_sizes(plan).size == all.blocks }
   check_minimum(plan, min_training => split(Options { ..lenient, min_training }))
