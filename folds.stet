@@ -8,6 +8,7 @@ must only panic explicitly
 import random
 import ./core/extent { Extent }
 import ./core/globe
+import ./core/ranking
 import ./core/refusal
 import ./core/scale { Coordinates }
 import ./core/search
@@ -21,7 +22,7 @@ pub type Options<D> = splitting.Options<D>
 pub type Fold = withholding.Fold
 pub type Cost = splitting.Cost
 pub type Try = search.Try
-pub type Outcome = search.Outcome
+pub type Outcome = ranking.Outcome
 pub type Suggestion<D> = similarity.Suggestion<D>
 pub type Band<D> = similarity.Band<D>
 pub type Refusal = refusal.Refusal

@@ -154,6 +154,7 @@ pub spec fn are_valid_counts<D>(options: Options<D>) -> Bool {
     and options.max_fold_ratio >= 1.0
     and (options.blocks_per_fold else 1) >= 1
     and (options.blocks_per_fold is none or options.block_size is none)
+    and options.tries >= 1
 }
 
 pub spec fn are_valid_distances(buffer: F64, block_size: F64?) -> Bool {

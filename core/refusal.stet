@@ -29,6 +29,7 @@ pub type Refusal =
   | bad_max_fold_ratio
   | bad_blocks_per_fold
   | both_block_options
+  | bad_tries
 
 Refusal is Shown {
   fn text(self) -> Text {
@@ -52,6 +53,7 @@ Refusal is Shown {
       :bad_max_fold_ratio => "max_fold_ratio has to be at least 1, or infinity for no limit"
       :bad_blocks_per_fold => "blocks_per_fold has to be at least 1"
       :both_block_options => "give block_size or blocks_per_fold, but not both"
+      :bad_tries => "tries has to be at least 1"
     }
   }
 }

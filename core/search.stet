@@ -1,12 +1,10 @@
-// Tries to split the records, and reports how that went.
+// Makes several splits in a row, and keeps the best.
 
 import random
 import ./extent { Distance, Extent }
-import ./refusal { Counts, Refusal }
+import ./ranking { Outcome }
+import ./refusal { Refusal }
 import ./splitting { Options, Split }
-
-// An acceptable try is one that a single split would return. It has the counts of every fold.
-pub type Outcome = acceptable(List<Counts>) | refused(Refusal)
 
 pub data Try {
   // This is none if `block_size` was given.
@@ -22,6 +20,7 @@ pub data Choice { split: Split, tries: List<Try>, chosen: Int }
 // Unlike an outcome, this lists the records of each fold.
 type Made = split(Split) | refused(Refusal)
 
+// If no try is acceptable, it fails with the refusal of the one that came closest.
 pub fn cheapest(
   extents: [Extent],
   buffer: Distance,
@@ -29,9 +28,22 @@ pub fn cheapest(
   options: Options<Int>,
 ) -> Choice {
   splitting.check_options(options)
-  (tried, made) = make_try(extents, buffer, edit rng, options)
-  match take made {
-    :split(split) => Choice { split, tries: [tried], chosen: 0 }
+  (first, first_made) = make_try(extents, buffer, edit rng, options, 0)
+
+  // Only the best try's records are kept, so that memory doesn't grow with the number of tries.
+  var tries: List<Try> = [first], chosen = 0, best = first_made
+  for number in 1..options.tries {
+    (tried, made) = make_try(extents, buffer, edit rng, options, number)
+    if tried.outcome.is_better_than(tries[chosen].outcome) {
+      chosen = number
+      best = made
+    }
+
+    tries.push(tried)
+  }
+
+  match take best {
+    :split(split) => Choice { split, tries, chosen }
     :refused(refusal) => fail refusal
   }
 }
@@ -41,8 +53,9 @@ fn make_try(
   buffer: Distance,
   edit rng: random.Rng,
   options: Options<Int>,
+  number: Int,
 ) -> (Try, Made) {
-  laid = splitting.lay_blocks(extents, edit rng, options)
+  laid = splitting.lay_blocks(extents, edit rng, options, number)
   blocks = laid.count
   made = Made.split(splitting.split(extents, laid, buffer, edit rng, options)) catch refusal {
     Made.refused(refusal)
@@ -54,7 +67,7 @@ fn make_try(
   }
 
   blocks_per_fold = if options.block_size is none {
-    some(options.blocks_per_fold else 4)
+    some(splitting.blocks_per_fold_of(options, number))
   } else {
     none
   }

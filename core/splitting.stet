@@ -21,8 +21,17 @@ pub data Options<D> {
   max_fold_ratio: F64 = 3.0,
   // Fitted blocks are halved until each holds at most an equal fold divided by this, or just one
   // place. Smaller blocks balance the folds better, but have more edge to buffer. It can't be given
-  // along with `block_size`.
+  // along with `block_size`. By default the tries use 4, 2 and 1 in turn.
   blocks_per_fold: Int? = none,
+  // How many plans to try. Of those that aren't refused, the one that withholds least is returned.
+  tries: Int = 1,
+}
+
+// The blocks per fold of try `number`, if its blocks are fitted.
+pub fn blocks_per_fold_of(options: Options<Int>, number: Int) -> Int {
+  require number >= 0
+
+  options.blocks_per_fold else [4, 2, 1][number % 3]
 }
 
 // The same options, with the block size in ticks.
@@ -33,6 +42,7 @@ pub fn in_ticks<D: Copy>(options: Options<D>, to_ticks: fn(D) -> Int) -> Options
     block_size: options.block_size.map(side => to_ticks(side)),
     max_fold_ratio: options.max_fold_ratio,
     blocks_per_fold: options.blocks_per_fold,
+    tries: options.tries,
   }
 }
 
@@ -205,13 +215,21 @@ pub fn check_options(options: Options<Int>) {
     if blocks_per_fold < 1 { fail Refusal.bad_blocks_per_fold }
     if options.block_size is not none { fail Refusal.both_block_options }
   }
+
+  if options.tries < 1 { fail Refusal.bad_tries }
 }
 
-pub fn lay_blocks(extents: [Extent], edit rng: random.Rng, options: Options<Int>) -> Blocks {
+// Lays the blocks of try `number`.
+pub fn lay_blocks(
+  extents: [Extent],
+  edit rng: random.Rng,
+  options: Options<Int>,
+  number: Int,
+) -> Blocks {
   if options.block_size is some(side) {
     blocks.regular(extents, side, edit rng)
   } else {
-    blocks.fitted(extents, options.fold_count, options.blocks_per_fold else 4, edit rng)
+    blocks.fitted(extents, options.fold_count, blocks_per_fold_of(options, number), edit rng)
   }
 }
 
@@ -337,13 +355,20 @@ fn check_evenness(folds: [Fold], limit: F64) {
     imbalance.limit == limit and limit.is_finite() and has_counts(imbalance.folds, folds)
   }
 
-  sizes = folds.map(fold => fold.test.size).sorted()
-  (smallest, largest) = (sizes[0], sizes[sizes.size - 1])
+  counts = counts_of(folds)
 
   // A quotient is rounded just as the limit was. A product would refuse some folds that are exactly
   // at the limit, since in floats 1.4 * 45 is under 63.
-  if F64(largest) / F64(smallest) <= limit { return }
-  fail Refusal.uneven_folds(Imbalance { limit, folds: counts_of(folds) })
+  if fold_ratio(counts) <= limit { return }
+  fail Refusal.uneven_folds(Imbalance { limit, folds: counts })
+}
+
+// How many times as many records the largest fold tests as the smallest.
+pub fn fold_ratio(folds: [Counts]) -> F64 {
+  require not folds.is_empty()
+
+  sizes = folds.map(fold => fold.test).sorted()
+  F64(sizes[sizes.size - 1]) / F64(sizes[0])
 }
 
 pub fn counts_of(folds: [Fold]) -> List<Counts> {

@@ -127,7 +127,7 @@ fn check_ratio<D: Owned>(plan: Plan<D>, split: fn(F64) -> Plan<D> fails Refusal)
     }
 }
 
-fn refusal_of<D: Owned>(split: fn() -> Plan<D> fails Refusal) -> Refusal {
+pub fn refusal_of<D: Owned>(split: fn() -> Plan<D> fails Refusal) -> Refusal {
   _ = split() catch refusal { return refusal }
   panic("it should have been refused")
 }

@@ -30,4 +30,5 @@ test message {
   :bad_max_fold_ratio   => "max_fold_ratio has to be at least 1, or infinity for no limit"
   :bad_blocks_per_fold  => "blocks_per_fold has to be at least 1"
   :both_block_options   => "give block_size or blocks_per_fold, but not both"
+  :bad_tries            => "tries has to be at least 1"
 }

@@ -1,0 +1,130 @@
+// A split can make several tries, and keeps the cheapest.
+
+import folds { Counts, FewBlocks, Options, Period, Plan, Point, Refusal, Shortage }
+import random
+import ./model
+
+const seeds = 40
+
+fn split_points(points: [Point], buffer: F64, seed: Int, options: Options<F64>) -> Plan<F64> {
+  var rng = random.new(seed)
+  folds.split_points(points, buffer, edit rng, options)
+}
+
+// Ten plots of 100 points, which are 1,000 apart.
+fn plots() -> List<Point> {
+  List.filled_by(1000, i => Point { x: F64(1000 * (i / 100) + i / 10 % 10), y: F64(i % 10) })
+}
+
+const whole_plots = List.filled(5, Counts { test: 200, training: 800, withheld: 0 })
+
+fn stations(readings: [Size]) -> List<Point> {
+  var points = List<Point>()
+  for station, count in readings { points.grow_by(count, Point { x: 1000.0 * F64(station) }) }
+  points
+}
+
+fn days(count: Size) -> List<Period> {
+  List
+    .filled_by(count, day => Moment.epoch() + 24h * day)
+    .map(start => Period { start, end: start })
+}
+
+fn split_days(
+  count: Size,
+  buffer_days: Int,
+  seed: Int,
+  options: Options<Duration>,
+) -> Plan<Duration> {
+  var rng = random.new(seed)
+  folds.split_periods(days(count), 24h * buffer_days, edit rng, options)
+}
+
+test "twelve tries keep ten plots whole, and all twelve are made" {
+  plan = split_points(plots(), 50.0, each(0..seeds), Options { tries: 12 })
+  expect model.counts_of(plan) == whole_plots
+  expect plan.tries.map(tried => tried.blocks_per_fold) == [4, 2, 1, 4, 2, 1, 4, 2, 1, 4, 2, 1]
+}
+
+test "if every try is short, the refusal has the counts of the closest" {
+  options = Options<F64> { tries: 12, min_training: 801 }
+  expect split_points(plots(), 50.0, each(0..seeds), options) fails :too_little_training(shortage)
+    and shortage == Shortage { needed: 801, folds: whole_plots }
+}
+
+test "twelve tries find a plan for two years with a 45-day buffer" {
+  seed = each(0..seeds)
+  expect split_days(730, 45, seed, Options { tries: 12 }).cost.share() < 0.23
+
+  even = split_days(730, 45, seed, Options { tries: 12, max_fold_ratio: 1.5 })
+  coarsest = even.tries.filter(tried => tried.blocks_per_fold == 1)
+  expect coarsest.size == 4 and coarsest.all(tried => tried.outcome is :refused(:uneven_folds(_)))
+}
+
+test "of tries that cost the same, the earliest of the most even is chosen" {
+  plan = split_days(365, 3, each(0..seeds), Options { block_size: 24h * 90, tries: 30 })
+  expect plan.cost.withheld == 24
+  expect plan.tries.size == 30 and plan.tries.all(tried => tried.blocks_per_fold is none)
+
+  smallest = plan.folds.map(fold => fold.test.size).sorted()[0]
+  for number, tried in plan.tries {
+    :acceptable(counts) = tried.outcome else continue
+    expect counts.sum(fold => fold.withheld) == 24
+    own_smallest = counts.map(fold => fold.test).sorted()[0]
+    expect own_smallest < smallest or (own_smallest == smallest and number >= plan.chosen)
+  }
+
+  expect plan.tries[plan.chosen].outcome == :acceptable(model.counts_of(plan))
+}
+
+test "if all the tries tie, the plan is that of a single split" {
+  (points, seed) = (stations([30, 30, 30, 30, 10]), each(0..seeds))
+  plan = split_points(points, 10.0, seed, Options { tries: 6 })
+  expect plan.chosen == 0 and plan.tries.size == 6
+  expect plan == Plan { ..split_points(points, 10.0, seed, Options {}), tries: plan.tries }
+}
+
+test "if all the tries are equally uneven, the refusal is that of a single split" {
+  (points, seed) = (stations([31, 30, 30, 30, 10]), each(0..seeds))
+  single = model.refusal_of(() => split_points(points, 10.0, seed, Options {}))
+  expect single is :uneven_folds(_)
+  expect model.refusal_of(() => split_points(points, 10.0, seed, Options { tries: 6 })) == single
+}
+
+test "no number of tries makes five folds of four stations" {
+  points = stations([31, 30, 30, 30])
+  expect split_points(points, 10.0, each(0..seeds), Options { tries: 6 }) fails :too_few_blocks(few)
+    and few == FewBlocks { records: 121, blocks: 4, folds: 5 }
+}
+
+test "the new settings are checked in order, and after the others" {
+  (options, reason) = each(
+    (Options<F64> { tries: 0 }, Refusal.bad_tries),
+    (Options<F64> { tries: -1 }, Refusal.bad_tries),
+    (Options<F64> { blocks_per_fold: 0 }, Refusal.bad_blocks_per_fold),
+    (Options<F64> { blocks_per_fold: 0, tries: 0 }, Refusal.bad_blocks_per_fold),
+    (Options { blocks_per_fold: 0, block_size: 100.0 }, Refusal.bad_blocks_per_fold),
+    (Options { blocks_per_fold: 2, block_size: 100.0 }, Refusal.both_block_options),
+    (Options { blocks_per_fold: 2, block_size: 100.0, tries: 0 }, Refusal.both_block_options),
+  )
+
+  var rng = random.new(1), unused = random.new(1)
+  expect model.refusal_of(() => folds.split_points(plots(), 50.0, edit rng, options)) == reason
+  expect model.refusal_of(() => folds.split_sites([], 50.0, edit rng, options)) == reason
+  in_time = Options {
+    tries: options.tries,
+    blocks_per_fold: options.blocks_per_fold,
+    block_size: options.block_size.map(_ => 100h),
+  }
+
+  expect model.refusal_of(() => folds.split_periods(days(9), 0s, edit rng, in_time)) == reason
+  expect rng.next() == unused.next()
+
+  expect split_points(plots(), 50.0, 1, Options { ..options, fold_count: 1 }) fails :bad_fold_count
+  expect split_points([], 50.0, 1, Options {
+    ..options,
+    max_fold_ratio: 0.0,
+  }) fails :bad_max_fold_ratio
+
+  expect split_points([Point { x: F64.nan() }], 50.0, 1, options) fails :bad_coordinate(0)
+}
