@@ -1,6 +1,7 @@
 // The spec's rules, checked the slow and obvious way, with none of the package's own code.
 
-import folds { Counts, FewBlocks, Imbalance, Options, Plan, Refusal, Shortage }
+import folds { Counts, FewBlocks, Imbalance, Options, Outcome, Plan, Refusal, Shortage }
+import random
 
 // `is_near` says whether two records, given by position, are within the buffer of each other.
 pub fn check_plan<D>(plan: Plan<D>, count: Size, is_near: fn(Int, Int) -> Bool) {
@@ -125,6 +126,100 @@ fn check_ratio<D: Owned>(plan: Plan<D>, split: fn(F64) -> Plan<D> fails Refusal)
     } else {
       :uneven_folds(Imbalance { limit, folds: counts })
     }
+}
+
+// A single split that stands for a try. `blocks` is none if no split will tell.
+type Single<D> { blocks_per_fold: Int?, blocks: Int?, outcome: Outcome, plan: Plan<D>? }
+
+// Checks a split of good input against as many single splits in a row as it has tries.
+pub fn check_tries<D: Copy + Owned + Equal>(
+  seed: Int,
+  options: Options<D>,
+  split: fn(edit random.Rng, Options<D>) -> Plan<D> fails Refusal,
+) {
+  var singles_rng = random.new(seed), singles = List<Single<D>>(), turn = 4
+  for _ in 0..options.tries {
+    var single = Options { ..options, tries: 1 }
+    if options.block_size is none and options.blocks_per_fold is none {
+      single.blocks_per_fold = turn
+    }
+
+    singles.push(split_once(edit singles_rng, single, split))
+    turn = if turn == 1 { 4 } else { turn / 2 }
+  }
+
+  var rng = random.new(seed)
+  best = best_of(singles.map(single => single.outcome))
+  if singles[best].plan is some(expected) {
+    plan = split(edit rng, options)
+    expect plan == Plan { ..expected, tries: plan.tries, chosen: best }
+    expect plan.tries.size == singles.size
+    for number, tried in plan.tries {
+      single = singles[number]
+      expect tried.blocks_per_fold == single.blocks_per_fold and tried.outcome == single.outcome
+      if single.blocks is some(blocks) { expect tried.blocks == blocks }
+    }
+  } else {
+    expect singles[best].outcome == :refused(refusal_of(() => split(edit rng, options)))
+  }
+
+  expect rng.next() == singles_rng.next()
+}
+
+fn split_once<D: Copy + Owned>(
+  edit rng: random.Rng,
+  options: Options<D>,
+  split: fn(edit random.Rng, Options<D>) -> Plan<D> fails Refusal,
+) -> Single<D> {
+  // The same random numbers lay the same blocks for a split that's harder to refuse.
+  var same_rng = copy rng
+  lenient = Options { ..options, min_training: 1, max_fold_ratio: F64.infinity() }
+  blocks = some(block_sizes(split(edit same_rng, lenient)).size) catch refusal {
+    if refusal is :too_few_blocks(few) { some(few.blocks) } else { none }
+  }
+
+  blocks_per_fold = options.blocks_per_fold
+  plan = split(edit rng, options) catch refusal {
+    return Single { blocks_per_fold, blocks, outcome: :refused(refusal), plan: none }
+  }
+
+  Single { blocks_per_fold, blocks, outcome: :acceptable(counts_of(plan)), plan }
+}
+
+// Sorts the tries by kind, and narrows down those of the best kind that there is.
+fn best_of(outcomes: [Outcome]) -> Int {
+  var acceptable = Map<Int, List<Counts>>(), uneven = Map<Int, List<Counts>>()
+  var kept = Map<Int, Int>(), blocks = Map<Int, Int>()
+  for number, outcome in outcomes {
+    match outcome {
+      :acceptable(counts) => acceptable[number] = counts
+      :refused(:uneven_folds(imbalance)) => uneven[number] = imbalance.folds
+      :refused(:too_little_training(shortage)) =>
+        kept[number] = shortage.folds.map(fold => fold.training).sorted()[0]
+      :refused(:too_few_blocks(few)) => blocks[number] = few.blocks
+      :refused(_) => panic("the input is good")
+    }
+  }
+
+  least = acceptable.values().map(counts => counts.sum(fold => fold.withheld)).min()
+  acceptable.retain((_, counts) => counts.sum(fold => fold.withheld) == least)
+  first_most_even(acceptable)
+    else first_most_even(uneven)
+    else first_highest(kept)
+    else first_highest(blocks)
+    else panic("there's a try")
+}
+
+// Ratios are compared exactly, by multiplying them out.
+fn first_most_even(tries: Map<Int, List<Counts>>) -> Int? {
+  sizes = tries.values().map(counts => counts.map(fold => fold.test).sorted())
+  at = try sizes.find_where(a => sizes.all(b => a[a.size - 1] * b[0] <= b[b.size - 1] * a[0]))
+  tries.keys()[at]
+}
+
+fn first_highest(tries: Map<Int, Int>) -> Int? {
+  amounts = tries.values()
+  tries.keys()[try amounts.find(try amounts.max())]
 }
 
 pub fn refusal_of<D: Owned>(split: fn() -> Plan<D> fails Refusal) -> Refusal {

@@ -1,6 +1,6 @@
 // A split can make several tries, and keeps the cheapest.
 
-import folds { Counts, FewBlocks, Options, Period, Plan, Point, Refusal, Shortage }
+import folds { Counts, FewBlocks, Options, Period, Plan, Point, Refusal, Shortage, Site }
 import random
 import ./model
 
@@ -59,6 +59,17 @@ test "twelve tries find a plan for two years with a 45-day buffer" {
   even = split_days(730, 45, seed, Options { tries: 12, max_fold_ratio: 1.5 })
   coarsest = even.tries.filter(tried => tried.blocks_per_fold == 1)
   expect coarsest.size == 4 and coarsest.all(tried => tried.outcome is :refused(:uneven_folds(_)))
+}
+
+test "twelve tries are twelve single splits in a row" {
+  seed = each(0..seeds)
+  for max_fold_ratio in [3.0, 1.5] {
+    model.check_tries(
+      seed,
+      Options<Duration> { tries: 12, max_fold_ratio },
+      (edit rng, options) => { folds.split_periods(days(730), 24h * 45, edit rng, options) },
+    )
+  }
 }
 
 test "of tries that cost the same, the earliest of the most even is chosen" {
@@ -127,4 +138,87 @@ test "the new settings are checked in order, and after the others" {
   }) fails :bad_max_fold_ratio
 
   expect split_points([Point { x: F64.nan() }], 50.0, 1, options) fails :bad_coordinate(0)
+}
+
+// A few records on a small grid, with settings that are tight enough for the tries to end in
+// different ways. Distances are in steps of the grid.
+type Survey { cells: List<(Int, Int)>, buffer: Int, options: Options<Int> }
+
+fn Survey.new(seed: Int) -> Survey {
+  var rng = random.new(seed)
+  var options = Options<Int> {
+    fold_count: rng.between(2, 5),
+    max_fold_ratio: 1.0 + F64(rng.below(8)) / 5.0,
+    tries: rng.between(1, 8),
+  }
+
+  match rng.below(3) {
+    0 => options.block_size = rng.between(4, 20)
+    1 => options.blocks_per_fold = rng.between(1, 5)
+    else => {}
+  }
+
+  cells = List.filled_by(rng.below(40), _ => (rng.below(30), rng.below(4)))
+  Survey { cells, buffer: rng.below(6), options }
+}
+
+fn Survey.options_in<D>(self, distance: fn(Int) -> D) -> Options<D> {
+  Options {
+    fold_count: @options.fold_count,
+    block_size: @options.block_size.map(steps => distance(steps)),
+    max_fold_ratio: @options.max_fold_ratio,
+    blocks_per_fold: @options.blocks_per_fold,
+    tries: @options.tries,
+  }
+}
+
+fn Survey.points(self) -> List<Point> { @cells.map(((x, y)) => Point { x: F64(x), y: F64(y) }) }
+
+test "every kind of split gives the best of its single splits" {
+  seed = each(0..500)
+  survey = Survey(seed)
+
+  periods = survey.cells.map(((hour, length)) => {
+    start = Moment.epoch() + 1h * hour
+    Period { start, end: start + 1h * length }
+  })
+
+  model.check_tries(seed, survey.options_in(steps => 1h * steps), (edit rng, options) => {
+    folds.split_periods(periods, 1h * survey.buffer, edit rng, options)
+  })
+
+  model.check_tries(seed, survey.options_in(steps => F64(steps)), (edit rng, options) => {
+    folds.split_points(survey.points(), F64(survey.buffer), edit rng, options)
+  })
+
+  // A degree is about 111 km.
+  sites = survey.points().map(point => Site { latitude: point.y, longitude: point.x })
+  model.check_tries(seed, survey.options_in(steps => 111e3 * F64(steps)), (edit rng, options) => {
+    folds.split_sites(sites, 111e3 * F64(survey.buffer), edit rng, options)
+  })
+}
+
+test "more tries never withhold more, and never turn a plan into a refusal" (seed: Int) {
+  survey = Survey(seed)
+  var least: Int? = none
+  for tries in 1..=8 {
+    options = Options { ..survey.options_in(steps => F64(steps)), tries }
+    plan = split_points(survey.points(), F64(survey.buffer), seed, options) catch _ {
+      expect least is none
+      continue
+    }
+
+    if least is some(before) { expect plan.cost.withheld <= before }
+    least = plan.cost.withheld
+  }
+}
+
+test "values make no difference to the choice, and tries make none to the suggestion" {
+  (options, seed) = (Options<F64> { tries: 6 }, each(0..5))
+  bare = List.filled_by(300, i => Point { x: F64(i) })
+  readings = bare.map(point => Point { ..point, value: (point.x / 5.0).sin() })
+  suggestion = folds.suggest_for_points(readings)
+  expect suggestion.buffer is not none
+  expect split_points(readings, 3.0, seed, options)
+    == Plan { ..split_points(bare, 3.0, seed, options), suggestion }
 }
