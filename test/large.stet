@@ -44,4 +44,5 @@ fn main() {
 
   flat = List.filled_by(count, _ => Point { x: rng.float(), y: rng.float(), value: rng.normal() })
   check_points("a flat map", flat, 0.02)
+  check_points("three tries", flat, 0.02, tries: 3)
 }

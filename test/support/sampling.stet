@@ -16,6 +16,12 @@ pub fn check<D>(
   sizes = plan.folds.map(fold => fold.test.size)
   Console.print("{name}: {took}, folds of {sizes}, cost {plan.cost.share().to_fixed(3)}")
 
+  for tried in plan.tries {
+    if tried.outcome is :acceptable(counts) and counts.sum(c => c.withheld) < plan.cost.withheld {
+      panic("{name}: a cheaper try was passed over")
+    }
+  }
+
   if sizes.sum() != count { panic("{name}: the folds don't test every record") }
   var rng = random.new(2)
   for fold in plan.folds {
@@ -31,9 +37,15 @@ pub fn check<D>(
   }
 }
 
-pub fn check_points(name: Str, points: [Point], buffer: F64, block_size: F64? = none) {
+pub fn check_points(
+  name: Str,
+  points: [Point],
+  buffer: F64,
+  block_size: F64? = none,
+  tries: Int = 1,
+) {
   var rng = random.new(1)
-  options = Options { min_training: 1, block_size }
+  options = Options { min_training: 1, block_size, tries }
   check(
     name,
     () => folds.split_points(points, buffer, edit rng, options),
