@@ -75,6 +75,7 @@ pub fn split_periods(
       or fails :uneven_folds(_))
 
   claim if succeeds { is_sound(result, periods.size, options) }
+  claim if succeeds { is_cheapest(result, options) }
   claim if succeeds {
     every fold in result.folds {
       every i in fold.training {
@@ -91,7 +92,10 @@ pub fn split_periods(
     }
   }
 
-  claim if succeeds { is_fitted_in_time(result.block_of, periods, options) }
+  claim if succeeds {
+    is_fitted_in_time(result.block_of, periods, options, result.chosen)
+  }
+
   claim if succeeds {
     every i, a in periods {
       every j, b in periods {
@@ -101,15 +105,21 @@ pub fn split_periods(
   }
 
   claim if fails :too_little_training(shortage) {
-    is_short(shortage, periods.size, options, (folds, block_of) => {
-      is_buffered_in_time(folds, periods, buffer) and is_fitted_in_time(block_of, periods, options)
-    })
+    any number in 0..options.tries {
+      is_short(shortage, periods.size, options, (folds, block_of) => {
+        is_buffered_in_time(folds, periods, buffer)
+          and is_fitted_in_time(block_of, periods, options, number)
+      })
+    }
   }
 
   claim if fails :uneven_folds(imbalance) {
-    is_uneven(imbalance, periods.size, options, (folds, block_of) => {
-      is_buffered_in_time(folds, periods, buffer) and is_fitted_in_time(block_of, periods, options)
-    })
+    any number in 0..options.tries {
+      is_uneven(imbalance, periods.size, options, (folds, block_of) => {
+        is_buffered_in_time(folds, periods, buffer)
+          and is_fitted_in_time(block_of, periods, options, number)
+      })
+    }
   }
 
   claim if fails :too_few_blocks(few) {
@@ -130,8 +140,10 @@ pub fn split_periods(
   }
 
   prove every block_of: List<Int> {
-    if splitting.is_laid(block_of, extents, in_ticks) {
-      is_fitted_in_time(block_of, periods, options)
+    every number in 0..options.tries {
+      if splitting.is_laid(block_of, extents, in_ticks, number) {
+        is_fitted_in_time(block_of, periods, options, number)
+      }
     }
   }
 
@@ -156,26 +168,33 @@ pub fn split_points(
       or fails :uneven_folds(_))
 
   claim if succeeds { is_sound(result, points.size, options) }
+  claim if succeeds { is_cheapest(result, options) }
   claim if succeeds {
     is_buffered(result.folds, points.map(p => [p.x, p.y, p.z]), buffer)
   }
 
   claim if succeeds {
-    is_fitted(result.block_of, points.map(p => [p.x, p.y, p.z]), options)
+    is_fitted(result.block_of, points.map(p => [p.x, p.y, p.z]), options, result.chosen)
   }
 
   claim if fails :too_little_training(shortage) {
     coordinates = points.map(p => [p.x, p.y, p.z])
-    is_short(shortage, points.size, options, (folds, block_of) => {
-      is_buffered(folds, coordinates, buffer) and is_fitted(block_of, coordinates, options)
-    })
+    any number in 0..options.tries {
+      is_short(shortage, points.size, options, (folds, block_of) => {
+        is_buffered(folds, coordinates, buffer)
+          and is_fitted(block_of, coordinates, options, number)
+      })
+    }
   }
 
   claim if fails :uneven_folds(imbalance) {
     coordinates = points.map(p => [p.x, p.y, p.z])
-    is_uneven(imbalance, points.size, options, (folds, block_of) => {
-      is_buffered(folds, coordinates, buffer) and is_fitted(block_of, coordinates, options)
-    })
+    any number in 0..options.tries {
+      is_uneven(imbalance, points.size, options, (folds, block_of) => {
+        is_buffered(folds, coordinates, buffer)
+          and is_fitted(block_of, coordinates, options, number)
+      })
+    }
   }
 
   claim if fails :too_few_blocks(few) { is_too_few(few, points.map(p => [p.x, p.y, p.z]), options) }
@@ -203,25 +222,33 @@ pub fn split_sites(
       or fails :uneven_folds(_))
 
   claim if succeeds { is_sound(result, sites.size, options) }
+  claim if succeeds { is_cheapest(result, options) }
   claim if succeeds {
     is_buffered(result.folds, site_coordinates(sites), globe.chord_of(buffer))
   }
 
-  claim if succeeds { is_fitted(result.block_of, site_coordinates(sites), options) }
+  claim if succeeds {
+    is_fitted(result.block_of, site_coordinates(sites), options, result.chosen)
+  }
+
   claim if fails :too_little_training(shortage) {
     coordinates = site_coordinates(sites)
-    is_short(shortage, sites.size, options, (folds, block_of) => {
-      is_buffered(folds, coordinates, globe.chord_of(buffer))
-        and is_fitted(block_of, coordinates, options)
-    })
+    any number in 0..options.tries {
+      is_short(shortage, sites.size, options, (folds, block_of) => {
+        is_buffered(folds, coordinates, globe.chord_of(buffer))
+          and is_fitted(block_of, coordinates, options, number)
+      })
+    }
   }
 
   claim if fails :uneven_folds(imbalance) {
     coordinates = site_coordinates(sites)
-    is_uneven(imbalance, sites.size, options, (folds, block_of) => {
-      is_buffered(folds, coordinates, globe.chord_of(buffer))
-        and is_fitted(block_of, coordinates, options)
-    })
+    any number in 0..options.tries {
+      is_uneven(imbalance, sites.size, options, (folds, block_of) => {
+        is_buffered(folds, coordinates, globe.chord_of(buffer))
+          and is_fitted(block_of, coordinates, options, number)
+      })
+    }
   }
 
   claim if fails :too_few_blocks(few) { is_too_few(few, site_coordinates(sites), options) }
@@ -272,18 +299,28 @@ fn split_coordinates(
   take suggestion: Suggestion<F64>,
 ) -> Plan<F64> {
   claim if succeeds { is_sound(result, coordinates.size, options) }
+  claim if succeeds { is_cheapest(result, options) }
   claim if succeeds { is_buffered(result.folds, coordinates, buffer) }
-  claim if succeeds { is_fitted(result.block_of, coordinates, options) }
+  claim if succeeds {
+    is_fitted(result.block_of, coordinates, options, result.chosen)
+  }
+
   claim if fails Refusal.too_little_training(shortage) {
-    is_short(shortage, coordinates.size, options, (folds, block_of) => {
-      is_buffered(folds, coordinates, buffer) and is_fitted(block_of, coordinates, options)
-    })
+    any number in 0..options.tries {
+      is_short(shortage, coordinates.size, options, (folds, block_of) => {
+        is_buffered(folds, coordinates, buffer)
+          and is_fitted(block_of, coordinates, options, number)
+      })
+    }
   }
 
   claim if fails Refusal.uneven_folds(imbalance) {
-    is_uneven(imbalance, coordinates.size, options, (folds, block_of) => {
-      is_buffered(folds, coordinates, buffer) and is_fitted(block_of, coordinates, options)
-    })
+    any number in 0..options.tries {
+      is_uneven(imbalance, coordinates.size, options, (folds, block_of) => {
+        is_buffered(folds, coordinates, buffer)
+          and is_fitted(block_of, coordinates, options, number)
+      })
+    }
   }
 
   claim if fails Refusal.too_few_blocks(few) { is_too_few(few, coordinates, options) }
@@ -311,7 +348,11 @@ fn split_coordinates(
   }
 
   prove every block_of: List<Int> {
-    if splitting.is_laid(block_of, extents, in_ticks) { is_fitted(block_of, coordinates, options) }
+    every number in 0..options.tries {
+      if splitting.is_laid(block_of, extents, in_ticks, number) {
+        is_fitted(block_of, coordinates, options, number)
+      }
+    }
   }
 
   plan_of(search.cheapest(extents, ticks.buffer(buffer), edit rng, in_ticks), suggestion)

@@ -11,6 +11,19 @@ pub spec fn is_sound<D>(plan: Plan<D>, count: Int, options: Options<D>) -> Bool 
   ) and splitting.is_even(plan.folds, options.max_fold_ratio)
 }
 
+// Whether the plan lists the tries that the options ask for, is the earliest of the best of them,
+// and withholds no more than any that's acceptable.
+pub spec fn is_cheapest<D>(plan: Plan<D>, options: Options<D>) -> Bool {
+  plan.tries.size == options.tries
+    and search.is_best(plan.tries, plan.chosen, options)
+    and search.describes(plan.tries[plan.chosen], plan.folds, plan.block_of)
+    and every tried in plan.tries {
+      if tried.outcome is :acceptable(counts) {
+        plan.cost.withheld <= counts.sum(fold => fold.withheld)
+      }
+    }
+}
+
 // Whether each block holds at most an equal fold divided by `blocks_per_fold`, or just one place,
 // as it does unless a size is asked for. `is_one_place` takes the positions of two records.
 pub spec fn has_small_blocks(
@@ -52,9 +65,14 @@ pub spec fn is_buffered(folds: [Fold], coordinates: [Coordinates], buffer: F64) 
   }
 }
 
-// Whether each block fits in a cube of `block_size`, or by default, the blocks are small. Both
-// allow for a rounding error. It covers the same sizes as `is_buffered`.
-pub spec fn is_fitted(block_of: [Int], coordinates: [Coordinates], options: Options<F64>) -> Bool {
+// Whether each block fits in a cube of `block_size`, or by default, the blocks are small enough
+// for try `number`. Both allow for a rounding error. It covers the same sizes as `is_buffered`.
+pub spec fn is_fitted(
+  block_of: [Int],
+  coordinates: [Coordinates],
+  options: Options<F64>,
+  number: Int,
+) -> Bool {
   largest = scale.largest_of(coordinates)
   if not scale.is_in_range(largest, options.block_size else 0.0) { return true }
   if options.block_size is some(side) {
@@ -68,17 +86,18 @@ pub spec fn is_fitted(block_of: [Int], coordinates: [Coordinates], options: Opti
   has_small_blocks(
     block_of,
     options.fold_count,
-    options.blocks_per_fold else 4,
+    splitting.asked_per_fold(options, number),
     (i, j) => is_close(coordinates, i, [j], scale.widened(0.0, largest)),
   )
 }
 
 // Whether each block's midpoints are less than `block_size` apart, or by default, the blocks are
-// small.
+// small enough for try `number`.
 pub spec fn is_fitted_in_time(
   block_of: [Int],
   periods: [Period],
   options: Options<Duration>,
+  number: Int,
 ) -> Bool {
   block_of.size == periods.size
     and if options.block_size is some(side) {
@@ -91,7 +110,7 @@ pub spec fn is_fitted_in_time(
       has_small_blocks(
         block_of,
         options.fold_count,
-        options.blocks_per_fold else 4,
+        splitting.asked_per_fold(options, number),
         (i, j) => midpoint(periods[i]) == midpoint(periods[j]),
       )
     }

@@ -1,10 +1,12 @@
 // Makes several splits in a row, and keeps the best.
 
 import random
+import ./blocks { is_numbered }
 import ./extent { Distance, Extent }
-import ./ranking { Outcome }
+import ./ranking { Outcome, beats }
 import ./refusal { Refusal }
 import ./splitting { Options, Split }
+import ./withholding { Fold }
 
 pub data Try {
   // This is none if `block_size` was given.
@@ -20,6 +22,83 @@ pub data Choice { split: Split, tries: List<Try>, chosen: Int }
 // Unlike an outcome, this lists the records of each fold.
 type Made = split(Split) | refused(Refusal)
 
+// Whether `tried` has the blocks per fold that the options ask of try `number`.
+spec fn is_as_asked<D>(tried: Try, options: Options<D>, number: Int) -> Bool {
+  if options.block_size is not none { return tried.blocks_per_fold is none }
+  tried.blocks_per_fold is some(used) and used == splitting.asked_per_fold(options, number)
+}
+
+// Whether these are the tries that the options ask for, and `chosen` is the earliest of the best.
+pub spec fn is_best<D>(tries: [Try], chosen: Int, options: Options<D>) -> Bool {
+  0 <= chosen < tries.size and every number, tried in tries {
+    is_as_asked(tried, options, number)
+      and not beats(tried.outcome, tries[chosen].outcome)
+      and (number >= chosen or beats(tries[chosen].outcome, tried.outcome))
+  }
+}
+
+// Whether `tried` is acceptable, with the counts of these folds and blocks.
+pub spec fn describes(tried: Try, folds: [Fold], block_of: [Int]) -> Bool {
+  tried.outcome is :acceptable(counts)
+    and splitting.has_counts(counts, folds)
+    and is_numbered(block_of, tried.blocks)
+}
+
+// Whether the folds are buffered, and the blocks are as the options ask of try `number`.
+pub spec fn suits(
+  folds: [Fold],
+  block_of: [Int],
+  extents: [Extent],
+  buffer: Int,
+  options: Options<Int>,
+  number: Int,
+) -> Bool {
+  splitting.is_laid(block_of, extents, options, number)
+    and every fold in folds { withholding.is_buffered(fold, extents, buffer) }
+}
+
+// Whether a split keeps every rule for try `number`.
+pub spec fn is_acceptable(
+  split: Split,
+  extents: [Extent],
+  buffer: Int,
+  options: Options<Int>,
+  number: Int,
+) -> Bool {
+  splitting.is_sound(
+    split.folds, split.block_of, split.cost, extents.size, options.fold_count, options.min_training,
+  )
+    and splitting.is_even(split.folds, options.max_fold_ratio)
+    and suits(split.folds, split.block_of, extents, buffer, options, number)
+}
+
+// Whether try `number` could rightly be refused like this.
+pub spec fn is_true_refusal(
+  refusal: Refusal,
+  extents: [Extent],
+  buffer: Int,
+  options: Options<Int>,
+  number: Int,
+) -> Bool {
+  match refusal {
+    :too_little_training(shortage) => splitting.is_short(
+      shortage,
+      extents.size,
+      options,
+      (folds, block_of) => { suits(folds, block_of, extents, buffer, options, number) },
+    )
+    :uneven_folds(imbalance) => splitting.is_uneven(
+      imbalance,
+      extents.size,
+      options,
+      (folds, block_of) => { suits(folds, block_of, extents, buffer, options, number) },
+    )
+    :too_few_blocks(few) =>
+      splitting.is_too_few(few, extents, options.fold_count, options.block_size else 1)
+    else => false
+  }
+}
+
 // If no try is acceptable, it fails with the refusal of the one that came closest.
 pub fn cheapest(
   extents: [Extent],
@@ -27,13 +106,45 @@ pub fn cheapest(
   edit rng: random.Rng,
   options: Options<Int>,
 ) -> Choice {
+  claim splitting.are_valid(options)
+    == (succeeds
+      or fails Refusal.too_little_training(_)
+      or fails Refusal.too_few_blocks(_)
+      or fails Refusal.uneven_folds(_))
+
+  claim if succeeds {
+    is_acceptable(result.split, extents, buffer, options, result.chosen)
+  }
+
+  claim if succeeds {
+    result.tries.size == options.tries
+      and is_best(result.tries, result.chosen, options)
+      and describes(result.tries[result.chosen], result.split.folds, result.split.block_of)
+  }
+
+  claim if splitting.are_valid(options) and fails refusal {
+    any number in 0..options.tries { is_true_refusal(refusal, extents, buffer, options, number) }
+  }
+
   splitting.check_options(options)
   (first, first_made) = make_try(extents, buffer, edit rng, options, 0)
 
   // Only the best try's records are kept, so that memory doesn't grow with the number of tries.
   var tries: List<Try> = [first], chosen = 0, best = first_made
   for number in 1..options.tries {
+    invariant tries.size == number, is_best(tries, chosen, options)
+    invariant every earlier in tries { ranking.is_possible(earlier.outcome) }
+    invariant is_true_try(tries[chosen], best, extents, buffer, options, chosen)
+
     (tried, made) = make_try(extents, buffer, edit rng, options, number)
+    prove every earlier in tries {
+      if beats(tried.outcome, tries[chosen].outcome) {
+        beats(tried.outcome, earlier.outcome) and not beats(earlier.outcome, tried.outcome)
+      }
+    } by {
+      ranking.beats_the_rest(tried.outcome, tries[chosen].outcome, earlier.outcome)
+    }
+
     if tried.outcome.is_better_than(tries[chosen].outcome) {
       chosen = number
       best = made
@@ -48,6 +159,23 @@ pub fn cheapest(
   }
 }
 
+// Whether try `number` could have made this, and `tried` reports it.
+spec fn is_true_try(
+  tried: Try,
+  made: Made,
+  extents: [Extent],
+  buffer: Int,
+  options: Options<Int>,
+  number: Int,
+) -> Bool {
+  match made {
+    :split(split) => describes(tried, split.folds, split.block_of)
+      and is_acceptable(split, extents, buffer, options, number)
+    :refused(refusal) => identical(tried.outcome, Outcome.refused(refusal))
+      and is_true_refusal(refusal, extents, buffer, options, number)
+  }
+}
+
 fn make_try(
   extents: [Extent],
   buffer: Distance,
@@ -55,6 +183,11 @@ fn make_try(
   options: Options<Int>,
   number: Int,
 ) -> (Try, Made) {
+  proved require splitting.are_valid(options), number >= 0
+
+  claim is_as_asked(result.0, options, number), ranking.is_possible(result.0.outcome)
+  claim is_true_try(result.0, result.1, extents, buffer, options, number)
+
   laid = splitting.lay_blocks(extents, edit rng, options, number)
   blocks = laid.count
   made = Made.split(splitting.split(extents, laid, buffer, edit rng, options)) catch refusal {

@@ -128,14 +128,35 @@ pub spec fn is_sound(
     }
 }
 
-// Whether the blocks part no place, and are no larger than the options ask for. Without this, one
-// block for each fold would meet `has_similar_sizes` whatever the sizes.
-pub spec fn is_laid(block_of: [Int], extents: [Extent], options: Options<Int>) -> Bool {
+pub spec fn are_valid(options: Options<Int>) -> Bool {
+  options.fold_count >= 2
+    and (options.min_training else 1) >= 1
+    and (options.block_size else 1) >= 1
+    and options.max_fold_ratio >= 1.0
+    and (options.blocks_per_fold else 1) >= 1
+    and (options.blocks_per_fold is none or options.block_size is none)
+    and options.tries >= 1
+}
+
+// The blocks per fold that the options ask of try `number`, unless they give a size.
+pub spec fn asked_per_fold<D>(options: Options<D>, number: Int) -> Int {
+  if options.blocks_per_fold is some(asked) { return asked }
+  if number % 3 == 0 { 4 } else if number % 3 == 1 { 2 } else { 1 }
+}
+
+// Whether the blocks part no place, and are no larger than the options ask of try `number`. Without
+// this, one block for each fold would meet `has_similar_sizes` whatever the sizes.
+pub spec fn is_laid(
+  block_of: [Int],
+  extents: [Extent],
+  options: Options<Int>,
+  number: Int,
+) -> Bool {
   blocks.keeps_places_whole(block_of, extents)
     and if options.block_size is some(side) {
       every block in block_of { blocks.block_fits(block_of, extents, block, side) }
     } else {
-      blocks.are_small(block_of, extents, options.fold_count, options.blocks_per_fold else 4)
+      blocks.are_small(block_of, extents, options.fold_count, asked_per_fold(options, number))
     }
 }
 
@@ -206,6 +227,8 @@ pub spec fn is_too_few(few: FewBlocks, extents: [Extent], fold_count: Int, side:
 }
 
 pub fn check_options(options: Options<Int>) {
+  claim succeeds == are_valid(options)
+
   if options.fold_count < 2 { fail Refusal.bad_fold_count }
   if options.min_training is some(least) and least < 1 { fail Refusal.bad_min_training }
   if options.block_size is some(side) and side < 1 { fail Refusal.bad_block_size }
@@ -226,6 +249,14 @@ pub fn lay_blocks(
   options: Options<Int>,
   number: Int,
 ) -> Blocks {
+  proved require are_valid(options), number >= 0
+
+  claim blocks.is_numbered(result.block_of, result.count)
+  claim is_laid(result.block_of, extents, options, number)
+  claim result.count >= options.fold_count or every block in result.block_of {
+    blocks.block_fits(result.block_of, extents, block, options.block_size else 1)
+  }
+
   if options.block_size is some(side) {
     blocks.regular(extents, side, edit rng)
   } else {
@@ -241,6 +272,9 @@ pub fn split(
   edit rng: random.Rng,
   options: Options<Int>,
 ) -> Split {
+  proved require are_valid(options)
+  proved require laid.block_of.size == extents.size, blocks.is_numbered(laid.block_of, laid.count)
+
   claim if succeeds {
     is_sound(
       result.folds, result.block_of, result.cost, extents.size, options.fold_count,
@@ -253,23 +287,24 @@ pub fn split(
   }
 
   claim if succeeds { is_even(result.folds, options.max_fold_ratio) }
-  claim if succeeds { is_laid(result.block_of, extents, options) }
+  claim if succeeds { result.block_of == old laid.block_of }
   claim if fails Refusal.too_little_training(shortage) {
     is_short(shortage, extents.size, options, (folds, block_of) => {
-      is_laid(block_of, extents, options)
+      block_of == old laid.block_of
         and every fold in folds { withholding.is_buffered(fold, extents, buffer) }
     })
   }
 
   claim if fails Refusal.uneven_folds(imbalance) {
     is_uneven(imbalance, extents.size, options, (folds, block_of) => {
-      is_laid(block_of, extents, options)
+      block_of == old laid.block_of
         and every fold in folds { withholding.is_buffered(fold, extents, buffer) }
     })
   }
 
   claim if fails Refusal.too_few_blocks(few) {
-    is_too_few(few, extents, options.fold_count, options.block_size else 1)
+    few == FewBlocks { records: extents.size, blocks: old laid.count, folds: options.fold_count }
+      and few.blocks < few.folds
   }
 
   fold_count = options.fold_count
@@ -356,6 +391,7 @@ fn check_evenness(folds: [Fold], limit: F64) {
   }
 
   counts = counts_of(folds)
+  prove every f, fold in folds { counts[f].test == fold.test.size }
 
   // A quotient is rounded just as the limit was. A product would refuse some folds that are exactly
   // at the limit, since in floats 1.4 * 45 is under 63.
@@ -363,11 +399,26 @@ fn check_evenness(folds: [Fold], limit: F64) {
   fail Refusal.uneven_folds(Imbalance { limit, folds: counts })
 }
 
+pub spec fn largest_over_smallest(folds: [Counts]) -> F64 {
+  claim if every fold in folds { fold.test > 0 } { result.is_finite() }
+
+  sizes = folds.map(fold => fold.test)
+  F64(sizes.max() else 1) / F64(sizes.min() else 1)
+}
+
 // How many times as many records the largest fold tests as the smallest.
 pub fn fold_ratio(folds: [Counts]) -> F64 {
   require not folds.is_empty()
+  proved require every fold in folds { fold.test > 0 }
+
+  claim result == largest_over_smallest(folds)
+  claim every one in folds {
+    every other in folds { F64(one.test) / F64(other.test) <= result }
+  }
 
   sizes = folds.map(fold => fold.test).sorted()
+  prove sizes[0] == folds.map(fold => fold.test).min()
+  prove sizes[sizes.size - 1] == folds.map(fold => fold.test).max()
   F64(sizes[sizes.size - 1]) / F64(sizes[0])
 }
 
