@@ -8,6 +8,8 @@ import ./refusal { Refusal }
 import ./splitting { Options, Split }
 import ./withholding { Fold }
 
+part replay
+
 pub data Try {
   // This is none if `block_size` was given.
   blocks_per_fold: Int?,
@@ -126,8 +128,31 @@ pub fn cheapest(
     any number in 0..options.tries { is_true_refusal(refusal, extents, buffer, options, number) }
   }
 
+  // Every try is made, each with the random numbers that the last one left.
+  spec start = old rng
+  claim if succeeds { are_in_a_row(result.tries, extents, buffer, start, options) }
+  claim if splitting.are_valid(options) and fails refusal {
+    any tries: List<Try> {
+      tries.size == options.tries
+        and are_in_a_row(tries, extents, buffer, start, options)
+        and any closest, tried in tries {
+          is_best(tries, closest, options) and identical(tried.outcome, Outcome.refused(refusal))
+        }
+    }
+  }
+
+  claim if splitting.are_valid(options) {
+    identical(
+      rng,
+      replay(extents, buffer, start, Options { ..options, tries: 1 }, options.tries - 1).rng,
+    )
+  }
+
   splitting.check_options(options)
-  (first, first_made) = make_try(extents, buffer, edit rng, options, 0)
+
+  // A try mustn't depend on how many will follow it.
+  single = Options { ..options, tries: 1 }
+  (first, first_made) = make_try(extents, buffer, edit rng, single, 0)
 
   // Only the best try's records are kept, so that memory doesn't grow with the number of tries.
   var tries: List<Try> = [first], chosen = 0, best = first_made
@@ -135,8 +160,10 @@ pub fn cheapest(
     invariant tries.size == number, is_best(tries, chosen, options)
     invariant every earlier in tries { ranking.is_possible(earlier.outcome) }
     invariant is_true_try(tries[chosen], best, extents, buffer, options, chosen)
+    invariant are_in_a_row(tries, extents, buffer, old rng, options)
+    invariant identical(rng, replay(extents, buffer, old rng, single, number - 1).rng)
 
-    (tried, made) = make_try(extents, buffer, edit rng, options, number)
+    (tried, made) = make_try(extents, buffer, edit rng, single, number)
     prove every earlier in tries {
       if beats(tried.outcome, tries[chosen].outcome) {
         beats(tried.outcome, earlier.outcome) and not beats(earlier.outcome, tried.outcome)
