@@ -147,7 +147,16 @@ pub fn split_periods(
     }
   }
 
-  plan_of(search.cheapest(extents, buffer.micros(), edit rng, in_ticks), suggestion)
+  choice = search.cheapest(extents, buffer.micros(), edit rng, in_ticks)
+
+  // Periods with the same midpoint are one place, which a block never parts.
+  prove every i, a in periods {
+    every j, b in periods {
+      if midpoint(a) == midpoint(b) { extent.same_center(extents[i], extents[j]) }
+    }
+  }
+
+  plan_of(choice, suggestion)
 }
 
 // Splits records in space. A fold trains on no record that's within `buffer` of one that it tests,

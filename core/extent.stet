@@ -97,6 +97,8 @@ pub proof fn cover_is_no_farther(target: Extent, outer: Extent, inner: Extent, b
 
   // On each axis, the gap to the outer box is no larger.
   squares_keep_order(gap_between(target.x, outer.x), gap_between(target.x, inner.x))
+
+  // The second axis is the same.
   squares_keep_order(gap_between(target.y, outer.y), gap_between(target.y, inner.y))
 
   // The prover can find the third by itself, but the argument needs all three.

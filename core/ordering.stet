@@ -43,7 +43,7 @@ proof fn nearer_pair_agrees(a: u64, b: u64, c: u64) {
     // Above the bits where `a` and `b` differ, they compare with `c` alike.
     low_bits = 64 - (a ^ b).leading_zeros()
     high_bits_decide(a, b, low_bits)
-    high_bits_decide(a, c, low_bits)
+    high_bits_decide(a, c, low_bits)  // The argument needs this pair too.
     high_bits_decide(b, c, low_bits)  // The same bits order each of the three pairs.
   }
 }

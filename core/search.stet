@@ -87,13 +87,13 @@ pub spec fn is_true_refusal(
       shortage,
       extents.size,
       options,
-      (folds, block_of) => { suits(folds, block_of, extents, buffer, options, number) },
+      (folds, block_of) => suits(folds, block_of, extents, buffer, options, number),
     )
     :uneven_folds(imbalance) => splitting.is_uneven(
       imbalance,
       extents.size,
       options,
-      (folds, block_of) => { suits(folds, block_of, extents, buffer, options, number) },
+      (folds, block_of) => suits(folds, block_of, extents, buffer, options, number),
     )
     :too_few_blocks(few) =>
       splitting.is_too_few(few, extents, options.fold_count, options.block_size else 1)
