@@ -48,17 +48,36 @@ A **plan** has:
 - `cost`, with the totals `withheld` and `training`, and `share()`, the part of the training data that was given up.
 - `suggestion`, whose `buffer` is how far apart the values still resemble each other, or none if they can't tell. Its `bands` show the similarity at each distance. It's an estimate, which stops where similarity first fades, so check `similar_again_at` (below). The folds always use the buffer that you passed.
 - `block_of`, the number of each record's block.
+- `tries`, which lists every try in order, and `chosen`, this plan's position among them, from 0.
 
 | Option | Default |
 |-|-|
 | `fold_count` | 5 |
 | `min_training`, the fewest training records that a fold may have | half of what an ordinary split into equal folds would train on |
-| `block_size`, the side of every block | blocks are halved until each holds at most a quarter of a fold, or just one place |
+| `block_size`, the side of every block | blocks are fitted to the records, by `blocks_per_fold` |
+| `blocks_per_fold`, from 1 up. Blocks are halved until each holds at most an equal fold divided by this, or just one place. It can't be given along with `block_size` | the tries use 4, 2, 1, 4, 2, 1 and so on |
+| `tries`, how many plans to try, from 1 up | 1 |
 | `max_fold_ratio`, how many times as many records the largest fold may test as the smallest. It's from 1 up, and `F64.infinity()` is no limit | 3 |
 
-A call fails with a `Refusal`, which prints as a sentence. `:too_little_training` has the number needed and each fold's counts, and `:too_few_blocks` has the numbers of records, blocks and folds. If neither applies, a plan that's over `max_fold_ratio` gets `:uneven_folds`, with the `limit` and each fold's counts. Exactly that ratio is allowed. The other cases name a bad record or setting. If a buffer costs too much, try more folds, or larger blocks, which have less edge. If the folds are uneven, try smaller blocks, fewer folds or other random numbers.
+A call fails with a `Refusal`, which prints as a sentence. `:too_little_training` has the number needed and each fold's counts, and `:too_few_blocks` has the numbers of records, blocks and folds. If neither applies, a plan that's over `max_fold_ratio` gets `:uneven_folds`, with the `limit` and each fold's counts. Exactly that ratio is allowed. The other cases name a bad record or setting. If a plan is refused or costs too much, set `tries` (below). If a buffer still costs too much, try more folds. If the folds are still uneven, try smaller blocks or fewer folds.
 
 A million records take about 4 seconds in five folds. Time and memory usually grow with records times folds. But if most pairs are only just beyond the buffer, as between a dense ring and its center, time can grow with the square of the records. demo/main.stet scores a model with and without buffers, and draws a fold.
+
+## When a plan is refused, or costs too much
+Ask for several tries, as in `folds.Options { tries: 12 }`. Each shifts and deals the blocks anew, and unless you set `block_size` or `blocks_per_fold`, some use larger blocks, which have less edge to buffer. Two years of daily readings with a 45-day buffer are nearly always refused in one try, but twelve find a plan that gives up under 23% of the training data.
+
+Each try is what a single split would give with the random numbers that the tries before it left, and it's acceptable if that split would return it. You get the acceptable try that withholds the fewest records. A tie goes to the lowest ratio of largest to smallest fold, and then to the earliest. The records' values play no part in the choice.
+
+Each of `plan.tries` has its `blocks_per_fold` (none with `block_size`), the number of `blocks` that held records, and an `outcome`. That's `:acceptable(counts)`, with each fold's counts of `test`, `training` and `withheld`, or `:refused(refusal)`.
+
+If no try is acceptable, the call fails with the refusal of the closest. That's the uneven try with the lowest ratio, or else the try with too little training data whose worst fold keeps the most, or else the one with the most blocks. A tie goes to the earliest.
+
+This has limits:
+- It finds the best of those tried, which may not be the best possible.
+- Cheaper plans tend to have less even folds, which a lower `max_fold_ratio` prevents.
+- Large blocks leave many test records much farther from training data than the buffer, which can make a score pessimistic.
+
+All the tries are made, even after one costs nothing. Each takes as long as a single split, less the suggestion, which is made once. Only the best plan so far is kept, along with the list of tries.
 
 ## When similarity comes back
 A daily cycle can cut the suggested buffer to 6 hours, though readings a day apart are nearly the same. So a suggestion also has `similar_again_at`, a distance or none. It's where two bands in a row first have a similarity of at least 0.5 after it has faded. Bands that reach more than half as far as the last one don't count.
@@ -70,17 +89,23 @@ This can miss a weak return, so none doesn't show that the buffer is enough. A f
 ## What's proved, and what's tested
 Proved, for every plan that's returned:
 - Every record is tested in exactly one fold, along with the rest of its block. Each fold lists every record once, as test, training or withheld.
-- No fold is empty, and none is larger than another by more than one of its own blocks. Unless you set `block_size`, a block holds at most a quarter of an equal fold, or just one place. If you set it, a block's midpoints are less than that far apart, or its points fit in a cube of that side, with the margin below. Periods with the same midpoint share a block.
+- No fold is empty, and none is larger than another by more than one of its own blocks. Unless you set `block_size`, a block holds at most an equal fold divided by its try's blocks per fold, or just one place. If you set it, a block's midpoints are less than that far apart, or its points fit in a cube of that side, with the margin below. Periods with the same midpoint share a block.
 - No fold tests more than `max_fold_ratio` times as many records as another. Their ratio is rounded to a float, so that 63 and 45 are within a limit of 1.4. That lets nothing past a whole-number limit.
 - Every fold has at least `min_training` training records, and the cost's totals are those of the folds.
+- It lists as many tries as you asked for, with the blocks per fold given above. The chosen one is acceptable, and has the plan's own counts and number of blocks. No acceptable try withholds less, and ties go as described.
 - For periods, no training record comes within the buffer of a test record in its fold, counting the whole of both, and every withheld record does.
 - For points, no training record is within the buffer of a test record in its fold, by the usual formula in floats. Every withheld record is, once the buffer is widened by 2e-13 of the largest coordinate. Points within that margin of each other may also count as one place.
 
 Proved, for refusals:
 - Good input is refused only for too little training data, too few blocks or uneven folds. Bad input is always refused, and with another reason.
-- `:too_little_training` has exactly the number that the options ask for, and some fold has less. Its counts are those of some buffered folds that test every record once, with folds and blocks of the sizes given above. Other random numbers may give a plan that isn't short.
+- `:too_little_training` has exactly the number that the options ask for, and some fold has less. Its counts are those of some buffered folds that test every record once, with folds and blocks of the sizes given above for one of the tries. Other random numbers may give a plan that isn't short.
 - `:uneven_folds` has the limit from the options. Its counts are also those of some such folds, which all have enough training data, and two of which are over the limit.
 - `:too_few_blocks` has the true numbers of records and folds, and fewer blocks than folds. Unless you set `block_size`, its number of blocks is the number of different places, after rounding.
+
+Proved, for the search that all three kinds of split share:
+- Every try is made, with the random numbers that the one before it left, and is listed with its true counts or a true refusal.
+- Good input is refused only if no try is acceptable, and then with the refusal of the closest.
+- From the same random numbers, more tries never withhold more, and never turn a plan into a refusal.
 
 Where the proofs stop:
 - For points, what's said of the buffer and of a block's size is proved if the largest coordinate is from 1e-20 to 1e20, and the buffer or `block_size` is at most 1e20. Beyond that it's only tested.
@@ -89,9 +114,10 @@ Where the proofs stop:
 
 Only tested:
 - That every kind of split takes its random numbers from your generator and repeats with them, that the grid is shifted along each axis, and that blocks are dealt at random.
-- That `max_fold_ratio` makes no difference to a plan that's within it.
+- That a try is the same as a separate split with its `blocks_per_fold`, that values make no difference to the choice, and that tries make none to the suggestion.
+- That `max_fold_ratio` makes no difference to a try that's within it.
 - That a refusal's counts are those of the very plan that the same random numbers would have given, which bad record or setting it names, and its wording.
 - The default blocks' shapes, and that blocks are no smaller than they should be. Also that equal coordinates, or one site written in two ways, always share a block. That's proved only of the rounded centers, inside the package.
 - That a fold's lists are in rising order, `cost.share()`, and the suggestion's buffer, bands and `similar_again_at`.
 
-The claims are on the functions in folds.stet, and terms.stet defines their terms.
+The claims are on the functions in folds.stet, and terms.stet defines their terms. Those about the search are in core/search.stet and core/replay.stet.
