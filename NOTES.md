@@ -12,7 +12,7 @@ None. The owner has settled these six:
 ## Rules that must always hold
 1. Every record is tested in exactly one fold.
 2. No training record lies within the buffer of a test record in its fold, counting the whole of any time span.
-3. A record is withheld only if it's within the buffer of a test record, and the cost that's reported is what was withheld.
+3. A record is withheld only if it's within the buffer of a test record or starts during its embargo, and the cost that's reported is what was withheld.
 4. A try that leaves any fold too little training data is refused, with the true counts. Good input is refused only for that, for having fewer blocks than folds, or as uneven.
 5. Folds are made of whole blocks, and are of similar size: none is empty, and none is larger than another by more than one of its own blocks.
 6. The same records, settings and random numbers give the same plan. `max_fold_ratio` decides only which tries are acceptable, and the records' values play no part in the choice.
@@ -23,11 +23,14 @@ None. The owner has settled these six:
 11. The plan returned is one of the tries, and no acceptable try withholds less. A tie goes to the lowest ratio of largest to smallest fold, and then to the earliest.
 12. Good input is refused only if no try is acceptable, and then with the refusal of the closest: the uneven try with the lowest ratio, or else the short one whose worst fold keeps the most, or else the one with the most blocks. A tie goes to the earliest.
 13. From the same random numbers, more tries never withhold more, and never turn a plan into a refusal.
+14. No fold trains on a record that starts during the embargo of one of its test records. An embargo runs from that record's end, and includes its last instant.
+15. Within a try, the embargo makes no difference to the blocks, to which fold tests each record, or to the random numbers used. It makes none to the suggestion.
+16. Only periods have an embargo. Points and sites never silently ignore one.
 
 ## Other rules that a user would notice
 - A period belongs to the block that holds its midpoint. Records with the same place or midpoint are always tested in the same fold, so if many share one, the plan may be refused as uneven whatever the random numbers.
 - The ratio of two folds is rounded to the nearest float, as the limit was. So 63 and 45 are within a limit of 1.4, though that float is a little under 1.4. Tries are compared by the same rounded ratio, which can only make a tie of two that differ if a fold tests over 60 million records.
-- A `max_fold_ratio` that's under 1 or not a number is a bad setting, and infinity is no limit. A bad one is reported after a bad record, buffer, `fold_count`, `min_training` or `block_size`. Then come a `blocks_per_fold` under 1, giving both it and `block_size`, and `tries` under 1, in that order. Bad input uses no random numbers.
+- A `max_fold_ratio` that's under 1 or not a number is a bad setting, and infinity is no limit. A bad one is reported after a bad record, buffer, `fold_count`, `min_training` or `block_size`. Then come a `blocks_per_fold` under 1, giving both it and `block_size`, `tries` under 1, and a negative `embargo`, in that order. Bad input uses no random numbers.
 - A `blocks_per_fold` that's larger than a fold gives a block for each place. Neither it nor `tries` has an upper limit.
 - For points, a pair that's beyond the buffer by less than about 1e-13 of the largest coordinate may count as within it, so that rounding can't let a neighbor through. So one stray coordinate, such as a no-data marker of 1e15, widens the buffer for every record. For sites that's under a micrometer, growing to some meters for a buffer of half the Earth's circumference.
 - The Earth is a sphere of radius 6,371,008.8 m, as in the haversine formula. Distances on the true ellipsoid differ by up to 0.6%. A longitude may be from -180 to 360, and counts to 13 decimal places. Two that differ by 360 are the same place, and so are all of those at a pole. Blocks of sites are cubes in space, so they're square only near the middle of the data.
