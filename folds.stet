@@ -14,7 +14,7 @@ import ./core/scale { Coordinates }
 import ./core/search
 import ./core/similarity
 import ./core/splitting { is_short, is_uneven }
-import ./core/withholding
+import ./core/withholding { Reach }
 
 part terms
 
@@ -131,10 +131,11 @@ pub fn split_periods(
   suggestion = suggest_for_periods(periods)
   extents = period_extents(periods)
   in_ticks = splitting.in_ticks(options, side => side.micros())
+  reach = Reach { buffer: buffer.micros() }
 
   // A plan's folds and a refusal's both need these.
   prove every folds: List<Fold> {
-    if every fold in folds { withholding.is_buffered(fold, extents, buffer.micros()) } {
+    if every fold in folds { withholding.is_buffered(fold, extents, reach) } {
       is_buffered_in_time(folds, periods, buffer)
     }
   }
@@ -147,7 +148,7 @@ pub fn split_periods(
     }
   }
 
-  choice = search.cheapest(extents, buffer.micros(), edit rng, in_ticks)
+  choice = search.cheapest(extents, reach, edit rng, in_ticks)
 
   // Periods with the same midpoint are one place, which a block never parts.
   prove every i, a in periods {
@@ -336,10 +337,11 @@ fn split_coordinates(
 
   (extents, ticks) = scale.place(coordinates)
   in_ticks = splitting.in_ticks(options, side => ticks.block_side(side))
+  reach = Reach { buffer: ticks.buffer(buffer) }
 
   // A plan's folds and a refusal's both need this.
   prove every folds: List<Fold> {
-    if every fold in folds { withholding.is_buffered(fold, extents, ticks.buffer(buffer)) } {
+    if every fold in folds { withholding.is_buffered(fold, extents, reach) } {
       is_buffered(folds, coordinates, buffer)
     }
   }
@@ -364,7 +366,7 @@ fn split_coordinates(
     }
   }
 
-  plan_of(search.cheapest(extents, ticks.buffer(buffer), edit rng, in_ticks), suggestion)
+  plan_of(search.cheapest(extents, reach, edit rng, in_ticks), suggestion)
 }
 
 fn plan_of<D>(take choice: search.Choice, take suggestion: Suggestion<D>) -> Plan<D> {

@@ -8,50 +8,50 @@ type Replayed { tried: Try, rng: random.Rng }
 // A claim can't call `make_try` itself, since that edits its generator.
 fn try_on_copy(
   extents: [Extent],
-  buffer: Distance,
+  reach: Reach,
   take rng: random.Rng,
   options: Options<Int>,
   number: Int,
 ) -> Replayed {
   proved require splitting.are_valid(options), number >= 0
 
-  (tried, _) = make_try(extents, buffer, edit rng, options, number)
+  (tried, _) = make_try(extents, reach, edit rng, options, number)
   Replayed { tried, rng }
 }
 
 // Try `number`, when all those before it have been made.
 spec fn replay(
   extents: [Extent],
-  buffer: Distance,
+  reach: Reach,
   start: random.Rng,
   single: Options<Int>,
   number: Int,
 ) -> Replayed {
   require splitting.are_valid(single), 0 <= number <= Int.max_value(), extents.size <= 1 << 48
 
-  rng = if number == 0 { start } else { replay(extents, buffer, start, single, number - 1).rng }
-  try_on_copy(extents, buffer, rng, single, number)
+  rng = if number == 0 { start } else { replay(extents, reach, start, single, number - 1).rng }
+  try_on_copy(extents, reach, rng, single, number)
 }
 
 // Whether these are the first of the tries that follow from `start`, however many are asked for.
 spec fn are_in_a_row(
   tries: [Try],
   extents: [Extent],
-  buffer: Distance,
+  reach: Reach,
   start: random.Rng,
   options: Options<Int>,
 ) -> Bool {
   require splitting.are_valid(options), tries.size <= 1 << 48, extents.size <= 1 << 48
 
   every number, tried in tries {
-    identical(tried, replay(extents, buffer, start, Options { ..options, tries: 1 }, number).tried)
+    identical(tried, replay(extents, reach, start, Options { ..options, tries: 1 }, number).tried)
   }
 }
 
 // From the same random numbers, more tries never withhold more, or turn a plan into a refusal.
 pub fn more_tries_do_no_worse(
   extents: [Extent],
-  buffer: Distance,
+  reach: Reach,
   start: random.Rng,
   options: Options<Int>,
   more: Int,
@@ -61,8 +61,8 @@ pub fn more_tries_do_no_worse(
   claim result
 
   var rng = copy start, same_rng = copy start
-  before = cheapest(extents, buffer, edit rng, options) catch _ { return true }
-  after = cheapest(extents, buffer, edit same_rng, Options { ..options, tries: more }) catch _ {
+  before = cheapest(extents, reach, edit rng, options) catch _ { return true }
+  after = cheapest(extents, reach, edit same_rng, Options { ..options, tries: more }) catch _ {
     return false
   }
 

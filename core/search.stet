@@ -2,11 +2,11 @@
 
 import random
 import ./blocks { is_numbered }
-import ./extent { Distance, Extent }
+import ./extent { Extent }
 import ./ranking { Outcome, beats }
 import ./refusal { Refusal }
 import ./splitting { Options, Split }
-import ./withholding { Fold }
+import ./withholding { Fold, Reach }
 
 part replay
 
@@ -51,19 +51,19 @@ pub spec fn suits(
   folds: [Fold],
   block_of: [Int],
   extents: [Extent],
-  buffer: Int,
+  reach: Reach,
   options: Options<Int>,
   number: Int,
 ) -> Bool {
   splitting.is_laid(block_of, extents, options, number)
-    and every fold in folds { withholding.is_buffered(fold, extents, buffer) }
+    and every fold in folds { withholding.is_buffered(fold, extents, reach) }
 }
 
 // Whether a split keeps every rule for try `number`.
 pub spec fn is_acceptable(
   split: Split,
   extents: [Extent],
-  buffer: Int,
+  reach: Reach,
   options: Options<Int>,
   number: Int,
 ) -> Bool {
@@ -71,14 +71,14 @@ pub spec fn is_acceptable(
     split.folds, split.block_of, split.cost, extents.size, options.fold_count, options.min_training,
   )
     and splitting.is_even(split.folds, options.max_fold_ratio)
-    and suits(split.folds, split.block_of, extents, buffer, options, number)
+    and suits(split.folds, split.block_of, extents, reach, options, number)
 }
 
 // Whether try `number` could rightly be refused like this.
 pub spec fn is_true_refusal(
   refusal: Refusal,
   extents: [Extent],
-  buffer: Int,
+  reach: Reach,
   options: Options<Int>,
   number: Int,
 ) -> Bool {
@@ -87,13 +87,13 @@ pub spec fn is_true_refusal(
       shortage,
       extents.size,
       options,
-      (folds, block_of) => suits(folds, block_of, extents, buffer, options, number),
+      (folds, block_of) => suits(folds, block_of, extents, reach, options, number),
     )
     :uneven_folds(imbalance) => splitting.is_uneven(
       imbalance,
       extents.size,
       options,
-      (folds, block_of) => suits(folds, block_of, extents, buffer, options, number),
+      (folds, block_of) => suits(folds, block_of, extents, reach, options, number),
     )
     :too_few_blocks(few) =>
       splitting.is_too_few(few, extents, options.fold_count, options.block_size else 1)
@@ -104,7 +104,7 @@ pub spec fn is_true_refusal(
 // If no try is acceptable, it fails with the refusal of the one that came closest.
 pub fn cheapest(
   extents: [Extent],
-  buffer: Distance,
+  reach: Reach,
   edit rng: random.Rng,
   options: Options<Int>,
 ) -> Choice {
@@ -115,7 +115,7 @@ pub fn cheapest(
       or fails Refusal.uneven_folds(_))
 
   claim if succeeds {
-    is_acceptable(result.split, extents, buffer, options, result.chosen)
+    is_acceptable(result.split, extents, reach, options, result.chosen)
   }
 
   claim if succeeds {
@@ -125,16 +125,16 @@ pub fn cheapest(
   }
 
   claim if splitting.are_valid(options) and fails refusal {
-    any number in 0..options.tries { is_true_refusal(refusal, extents, buffer, options, number) }
+    any number in 0..options.tries { is_true_refusal(refusal, extents, reach, options, number) }
   }
 
   // Every try is made, each with the random numbers that the last one left.
   spec start = old rng
-  claim if succeeds { are_in_a_row(result.tries, extents, buffer, start, options) }
+  claim if succeeds { are_in_a_row(result.tries, extents, reach, start, options) }
   claim if splitting.are_valid(options) and fails refusal {
     any tries: List<Try> {
       tries.size == options.tries
-        and are_in_a_row(tries, extents, buffer, start, options)
+        and are_in_a_row(tries, extents, reach, start, options)
         and any closest, tried in tries {
           is_best(tries, closest, options) and identical(tried.outcome, Outcome.refused(refusal))
         }
@@ -144,7 +144,7 @@ pub fn cheapest(
   claim if splitting.are_valid(options) {
     identical(
       rng,
-      replay(extents, buffer, start, Options { ..options, tries: 1 }, options.tries - 1).rng,
+      replay(extents, reach, start, Options { ..options, tries: 1 }, options.tries - 1).rng,
     )
   }
 
@@ -152,18 +152,18 @@ pub fn cheapest(
 
   // A try mustn't depend on how many will follow it.
   single = Options { ..options, tries: 1 }
-  (first, first_made) = make_try(extents, buffer, edit rng, single, 0)
+  (first, first_made) = make_try(extents, reach, edit rng, single, 0)
 
   // Only the best try's records are kept, so that memory doesn't grow with the number of tries.
   var tries: List<Try> = [first], chosen = 0, best = first_made
   for number in 1..options.tries {
     invariant tries.size == number, is_best(tries, chosen, options)
     invariant every earlier in tries { ranking.is_possible(earlier.outcome) }
-    invariant is_true_try(tries[chosen], best, extents, buffer, options, chosen)
-    invariant are_in_a_row(tries, extents, buffer, old rng, options)
-    invariant identical(rng, replay(extents, buffer, old rng, single, number - 1).rng)
+    invariant is_true_try(tries[chosen], best, extents, reach, options, chosen)
+    invariant are_in_a_row(tries, extents, reach, old rng, options)
+    invariant identical(rng, replay(extents, reach, old rng, single, number - 1).rng)
 
-    (tried, made) = make_try(extents, buffer, edit rng, single, number)
+    (tried, made) = make_try(extents, reach, edit rng, single, number)
     prove every earlier in tries {
       if beats(tried.outcome, tries[chosen].outcome) {
         beats(tried.outcome, earlier.outcome) and not beats(earlier.outcome, tried.outcome)
@@ -191,21 +191,21 @@ spec fn is_true_try(
   tried: Try,
   made: Made,
   extents: [Extent],
-  buffer: Int,
+  reach: Reach,
   options: Options<Int>,
   number: Int,
 ) -> Bool {
   match made {
     :split(split) => describes(tried, split.folds, split.block_of)
-      and is_acceptable(split, extents, buffer, options, number)
+      and is_acceptable(split, extents, reach, options, number)
     :refused(refusal) => identical(tried.outcome, Outcome.refused(refusal))
-      and is_true_refusal(refusal, extents, buffer, options, number)
+      and is_true_refusal(refusal, extents, reach, options, number)
   }
 }
 
 fn make_try(
   extents: [Extent],
-  buffer: Distance,
+  reach: Reach,
   edit rng: random.Rng,
   options: Options<Int>,
   number: Int,
@@ -213,11 +213,11 @@ fn make_try(
   proved require splitting.are_valid(options), number >= 0
 
   claim is_as_asked(result.0, options, number), ranking.is_possible(result.0.outcome)
-  claim is_true_try(result.0, result.1, extents, buffer, options, number)
+  claim is_true_try(result.0, result.1, extents, reach, options, number)
 
   laid = splitting.lay_blocks(extents, edit rng, options, number)
   blocks = laid.count
-  made = Made.split(splitting.split(extents, laid, buffer, edit rng, options)) catch refusal {
+  made = Made.split(splitting.split(extents, laid, reach, edit rng, options)) catch refusal {
     Made.refused(refusal)
   }
 

@@ -3,9 +3,9 @@
 import random
 import ./blocks { Blocks }
 import ./dealing
-import ./extent { Distance, Extent }
+import ./extent { Extent }
 import ./refusal { Counts, FewBlocks, Imbalance, Refusal, Shortage }
-import ./withholding { Fold }
+import ./withholding { Fold, Reach }
 
 // `D` is the type of a distance.
 pub data Options<D> {
@@ -268,7 +268,7 @@ pub fn lay_blocks(
 pub fn split(
   extents: [Extent],
   take laid: Blocks,
-  buffer: Distance,
+  reach: Reach,
   edit rng: random.Rng,
   options: Options<Int>,
 ) -> Split {
@@ -283,7 +283,7 @@ pub fn split(
   }
 
   claim if succeeds {
-    every fold in result.folds { withholding.is_buffered(fold, extents, buffer) }
+    every fold in result.folds { withholding.is_buffered(fold, extents, reach) }
   }
 
   claim if succeeds { is_even(result.folds, options.max_fold_ratio) }
@@ -291,14 +291,14 @@ pub fn split(
   claim if fails Refusal.too_little_training(shortage) {
     is_short(shortage, extents.size, options, (folds, block_of) => {
       block_of == old laid.block_of
-        and every fold in folds { withholding.is_buffered(fold, extents, buffer) }
+        and every fold in folds { withholding.is_buffered(fold, extents, reach) }
     })
   }
 
   claim if fails Refusal.uneven_folds(imbalance) {
     is_uneven(imbalance, extents.size, options, (folds, block_of) => {
       block_of == old laid.block_of
-        and every fold in folds { withholding.is_buffered(fold, extents, buffer) }
+        and every fold in folds { withholding.is_buffered(fold, extents, reach) }
     })
   }
 
@@ -314,7 +314,7 @@ pub fn split(
     folds: fold_count,
   })
 
-  folds = build_folds(extents, fold_of, fold_count, buffer)
+  folds = build_folds(extents, fold_of, fold_count, reach)
 
   // These are the folds and blocks that a refusal stands for.
   prove is_dealt(folds, laid.block_of, extents.size, fold_count)
@@ -331,7 +331,7 @@ fn cost_of(folds: [Fold]) -> Cost {
   }
 }
 
-fn build_folds(extents: [Extent], fold_of: [Int], fold_count: Int, buffer: Distance) -> List<Fold> {
+fn build_folds(extents: [Extent], fold_of: [Int], fold_count: Int, reach: Reach) -> List<Fold> {
   require fold_of.size == extents.size, fold_count >= 0
   proved require every f in fold_of { 0 <= f < fold_count }
 
@@ -342,7 +342,7 @@ fn build_folds(extents: [Extent], fold_of: [Int], fold_count: Int, buffer: Dista
     every i in 0..extents.size { fold.test.has(i) == (fold_of[i] == f) }
   }
 
-  claim every fold in result { withholding.is_buffered(fold, extents, buffer) }
+  claim every fold in result { withholding.is_buffered(fold, extents, reach) }
 
   var folds = List<Fold>()
   for number in 0..fold_count {
@@ -350,11 +350,11 @@ fn build_folds(extents: [Extent], fold_of: [Int], fold_count: Int, buffer: Dista
     invariant every f, fold in folds {
       fold.test.size == fold_of.count_of(f)
         and withholding.lists_each_once(fold, extents.size)
-        and withholding.is_buffered(fold, extents, buffer)
+        and withholding.is_buffered(fold, extents, reach)
         and every i in 0..extents.size { fold.test.has(i) == (fold_of[i] == f) }
     }
 
-    folds.push(withholding.build_fold(extents, fold_of, number, buffer))
+    folds.push(withholding.build_fold(extents, fold_of, number, reach))
   }
 
   prove every i in 0..extents.size { folds[fold_of[i]].test.has(i) }

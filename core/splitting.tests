@@ -1,4 +1,4 @@
-import ./extent { point }
+import ./extent { Distance, point }
 
 // With blocks of side 1, each of these is a block of its own.
 fn line(count: Size) -> List<Extent> { List.filled_by(count, i => point(i, 0, 0)) }
@@ -7,7 +7,7 @@ fn split_line(count: Size, buffer: Distance, options: Options<Int>) -> Split {
   var rng = random.new(7)
   check_options(options)
   laid = lay_blocks(line(count), edit rng, options, 0)
-  split(line(count), laid, buffer, edit rng, options)
+  split(line(count), laid, Reach { buffer }, edit rng, options)
 }
 
 fn shortage_of(count: Size, buffer: Distance, options: Options<Int>) -> refusal.Shortage? {

@@ -7,6 +7,9 @@ import ./nearby
 // exactly one of the three.
 pub data Fold { test: List<Int>, training: List<Int>, withheld: List<Int> }
 
+// How far from a test record others are withheld.
+pub data Reach { buffer: Distance }
+
 // Whether the fold lists each of `count` records once, and nothing else.
 pub spec fn lists_each_once(fold: Fold, count: Int) -> Bool {
   fold.test.size + fold.training.size + fold.withheld.size == count
@@ -19,26 +22,26 @@ pub spec fn lists_each_once(fold: Fold, count: Int) -> Bool {
 }
 
 // Whether record `i` lies within the buffer of one of the records in `test`.
-pub spec fn is_close(extents: [Extent], i: Int, test: [Int], buffer: Int) -> Bool {
+pub spec fn is_close(extents: [Extent], i: Int, test: [Int], reach: Reach) -> Bool {
   0 <= i < extents.size and any j in test {
-    0 <= j < extents.size and is_within(extents[i], extents[j], buffer)
+    0 <= j < extents.size and is_within(extents[i], extents[j], reach.buffer)
   }
 }
 
 // Whether the fold trains on nothing that's close to its test records, and withholds nothing else.
-pub spec fn is_buffered(fold: Fold, extents: [Extent], buffer: Int) -> Bool {
-  (every i in fold.training { not is_close(extents, i, fold.test, buffer) })
-    and (every i in fold.withheld { is_close(extents, i, fold.test, buffer) })
+pub spec fn is_buffered(fold: Fold, extents: [Extent], reach: Reach) -> Bool {
+  (every i in fold.training { not is_close(extents, i, fold.test, reach) })
+    and (every i in fold.withheld { is_close(extents, i, fold.test, reach) })
 }
 
 // Builds fold `number`, where `fold_of` says which fold tests each record.
-pub fn build_fold(extents: [Extent], fold_of: [Int], number: Int, buffer: Distance) -> Fold {
+pub fn build_fold(extents: [Extent], fold_of: [Int], number: Int, reach: Reach) -> Fold {
   require fold_of.size == extents.size
 
   claim every i in 0..extents.size { result.test.has(i) == (fold_of[i] == number) }
   claim result.test.size == fold_of.count_of(number)
   claim lists_each_once(result, extents.size)
-  claim is_buffered(result, extents, buffer)
+  claim is_buffered(result, extents, reach)
 
   var test = List<Int>()
   for i, tested_in in fold_of {
@@ -51,7 +54,7 @@ pub fn build_fold(extents: [Extent], fold_of: [Int], number: Int, buffer: Distan
     invariant training.size + withheld.size + fold_of[..i].count_of(number) == i
 
     if fold_of[i] == number { continue }
-    if tested.has_near(extent, buffer) { withheld.push(i) } else { training.push(i) }
+    if tested.has_near(extent, reach.buffer) { withheld.push(i) } else { training.push(i) }
   }
 
   Fold { test, training, withheld }
