@@ -57,17 +57,20 @@ pub data Plan<D> {
 }
 
 // Splits records in time. A fold trains on no record that comes within `buffer` of one that it
-// tests.
+// tests, nor on one that starts up to `embargo` after such a record ends.
 pub fn split_periods(
   periods: [Period],
   buffer: Duration,
   edit rng: random.Rng,
   options: Options<Duration> = Options {},
+  // This isn't among the options, so that points and sites can't be given one.
+  embargo: Duration? = none,
 ) -> Plan<Duration> fails Refusal {
   spec is_good = are_valid_periods(periods)
     and are_valid_counts(options)
     and buffer >= 0s
     and (options.block_size else 1us) > 0s
+    and (embargo else 0s) >= 0s
   claim is_good
     == (succeeds
       or fails :too_little_training(_)
@@ -86,8 +89,19 @@ pub fn split_periods(
 
   claim if succeeds {
     every fold in result.folds {
+      every i in fold.training {
+        every j in fold.test { not is_embargoed(periods[i], periods[j], embargo) }
+      }
+    }
+  }
+
+  claim if succeeds {
+    every fold in result.folds {
       every i in fold.withheld {
-        any j in fold.test { not are_apart(periods[i], periods[j], buffer) }
+        any j in fold.test {
+          not are_apart(periods[i], periods[j], buffer)
+            or is_embargoed(periods[i], periods[j], embargo)
+        }
       }
     }
   }
@@ -107,7 +121,7 @@ pub fn split_periods(
   claim if fails :too_little_training(shortage) {
     any number in 0..options.tries {
       is_short(shortage, periods.size, options, (folds, block_of) => {
-        is_buffered_in_time(folds, periods, buffer)
+        is_buffered_with_embargo(folds, periods, buffer, embargo)
           and is_fitted_in_time(block_of, periods, options, number)
       })
     }
@@ -116,7 +130,7 @@ pub fn split_periods(
   claim if fails :uneven_folds(imbalance) {
     any number in 0..options.tries {
       is_uneven(imbalance, periods.size, options, (folds, block_of) => {
-        is_buffered_in_time(folds, periods, buffer)
+        is_buffered_with_embargo(folds, periods, buffer, embargo)
           and is_fitted_in_time(block_of, periods, options, number)
       })
     }
@@ -131,12 +145,16 @@ pub fn split_periods(
   suggestion = suggest_for_periods(periods)
   extents = period_extents(periods)
   in_ticks = splitting.in_ticks(options, side => side.micros())
-  reach = Reach { buffer: buffer.micros() }
+
+  // Any other bad setting is reported before a bad embargo.
+  splitting.check_options(in_ticks)
+  if embargo is some(pause) and pause < 0s { fail Refusal.bad_embargo }
+  reach = Reach { buffer: buffer.micros(), embargo: embargo.map(pause => pause.micros()) }
 
   // A plan's folds and a refusal's both need these.
   prove every folds: List<Fold> {
     if every fold in folds { withholding.is_buffered(fold, extents, reach) } {
-      is_buffered_in_time(folds, periods, buffer)
+      is_buffered_with_embargo(folds, periods, buffer, embargo)
     }
   }
 

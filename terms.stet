@@ -51,6 +51,12 @@ pub spec fn are_apart(a: Period, b: Period, buffer: Duration) -> Bool {
     or b.start.micros() - a.end.micros() > buffer.micros()
 }
 
+// Whether `period` starts during the embargo of `tested`, which runs from that record's end and
+// includes its last instant.
+pub spec fn is_embargoed(period: Period, tested: Period, embargo: Duration?) -> Bool {
+  embargo is some(pause) and 0 <= period.start.micros() - tested.end.micros() <= pause.micros()
+}
+
 // Whether each fold trains on no record that's within `buffer` of one that it tests, in a straight
 // line, and withholds only those that are, or that miss by a rounding error. It says nothing unless
 // the largest coordinate is from 1e-20 to 1e20, and the buffer is at most 1e20.
@@ -133,15 +139,38 @@ pub spec fn is_close(coordinates: [Coordinates], i: Int, test: [Int], distance: 
 // Whether each fold trains on no period that comes within `buffer` of one that it tests, and
 // withholds only those that do.
 pub spec fn is_buffered_in_time(folds: [Fold], periods: [Period], buffer: Duration) -> Bool {
+  is_buffered_with_embargo(folds, periods, buffer, none)
+}
+
+// The same, where a fold also withholds the periods that start during a test record's embargo.
+pub spec fn is_buffered_with_embargo(
+  folds: [Fold],
+  periods: [Period],
+  buffer: Duration,
+  embargo: Duration?,
+) -> Bool {
   every fold in folds {
-    (every i in fold.training { not is_close_in_time(periods, i, fold.test, buffer) })
-      and every i in fold.withheld { is_close_in_time(periods, i, fold.test, buffer) }
+    (every i in fold.training { not is_held_back(periods, i, fold.test, buffer, embargo) })
+      and every i in fold.withheld { is_held_back(periods, i, fold.test, buffer, embargo) }
   }
 }
 
 pub spec fn is_close_in_time(periods: [Period], i: Int, test: [Int], buffer: Duration) -> Bool {
+  is_held_back(periods, i, test, buffer, none)
+}
+
+// Whether record `i` comes within `buffer` of one of those in `test`, or starts during its embargo.
+pub spec fn is_held_back(
+  periods: [Period],
+  i: Int,
+  test: [Int],
+  buffer: Duration,
+  embargo: Duration?,
+) -> Bool {
   0 <= i < periods.size and any j in test {
-    0 <= j < periods.size and not are_apart(periods[i], periods[j], buffer)
+    0 <= j < periods.size
+      and (not are_apart(periods[i], periods[j], buffer)
+        or is_embargoed(periods[i], periods[j], embargo))
   }
 }
 

@@ -62,6 +62,11 @@ pub fn Extent.is_near(self, other: Extent, buffer: Distance) -> Bool {
   @squared_gap(other) <= i128(buffer) * buffer
 }
 
+// Whether the time span `a` starts as `b` ends, or no more than `embargo` later.
+pub spec fn follows(a: Extent, b: Extent, embargo: Int) -> Bool {
+  b.x.high <= a.x.low <= b.x.high + embargo
+}
+
 pub spec fn covers(outer: Extent, inner: Extent) -> Bool {
   outer.x.low <= inner.x.low
     and inner.x.high <= outer.x.high

@@ -74,3 +74,24 @@ fn search(node: Node, target: Extent, buffer: Distance) -> Bool {
     }
   }
 }
+
+// Whether `target` starts during the embargo of one of the time spans. It may look at every span
+// that `target` overlaps, so it's only sure to be quick once `has_near` has ruled those out.
+pub fn Index.has_just_before(self, target: Extent, embargo: Distance) -> Bool {
+  claim result == any e in @extents() { extent.follows(target, e, embargo) }
+
+  has_end_between(@root, target.x.low - embargo, target.x.low)
+}
+
+fn has_end_between(node: Node, first: i128, last: i128) -> Bool {
+  proved require is_sound(node)
+
+  claim result == any e in extents_in(node) { first <= e.x.high <= last }
+
+  match node {
+    :leaf(extents) => extents.any(e => first <= e.x.high <= last)
+    :branch(bounds, left, right) => first <= bounds.x.high
+      and bounds.x.low <= last
+      and (has_end_between(left, first, last) or has_end_between(right, first, last))
+  }
+}

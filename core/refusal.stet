@@ -30,6 +30,7 @@ pub type Refusal =
   | bad_blocks_per_fold
   | both_block_options
   | bad_tries
+  | bad_embargo
 
 Refusal is Shown {
   fn text(self) -> Text {
@@ -54,6 +55,7 @@ Refusal is Shown {
       :bad_blocks_per_fold => "blocks_per_fold has to be at least 1"
       :both_block_options => "give block_size or blocks_per_fold, but not both"
       :bad_tries => "tries has to be at least 1"
+      :bad_embargo => "the embargo can't be negative"
     }
   }
 }

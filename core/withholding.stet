@@ -1,14 +1,14 @@
 // Given which fold tests each record, works out what each fold may train on.
 
-import ./extent { Distance, Extent, is_within }
+import ./extent { Distance, Extent, follows, is_within }
 import ./nearby
 
 // Each list has positions in the caller's list of records, in rising order. Every record is in
 // exactly one of the three.
 pub data Fold { test: List<Int>, training: List<Int>, withheld: List<Int> }
 
-// How far from a test record others are withheld.
-pub data Reach { buffer: Distance }
+// How far from a test record others are withheld. Only time spans have an embargo.
+pub data Reach { buffer: Distance, embargo: Distance? = none }
 
 // Whether the fold lists each of `count` records once, and nothing else.
 pub spec fn lists_each_once(fold: Fold, count: Int) -> Bool {
@@ -21,10 +21,16 @@ pub spec fn lists_each_once(fold: Fold, count: Int) -> Bool {
     and (every i in fold.withheld { 0 <= i < count })
 }
 
-// Whether record `i` lies within the buffer of one of the records in `test`.
+// Whether `record` lies within the buffer of `tested`, or starts during its embargo.
+pub spec fn is_in_reach(record: Extent, tested: Extent, reach: Reach) -> Bool {
+  is_within(record, tested, reach.buffer)
+    or (reach.embargo is some(embargo) and follows(record, tested, embargo))
+}
+
+// Whether record `i` is in reach of one of the records in `test`.
 pub spec fn is_close(extents: [Extent], i: Int, test: [Int], reach: Reach) -> Bool {
   0 <= i < extents.size and any j in test {
-    0 <= j < extents.size and is_within(extents[i], extents[j], reach.buffer)
+    0 <= j < extents.size and is_in_reach(extents[i], extents[j], reach)
   }
 }
 
@@ -54,7 +60,9 @@ pub fn build_fold(extents: [Extent], fold_of: [Int], number: Int, reach: Reach) 
     invariant training.size + withheld.size + fold_of[..i].count_of(number) == i
 
     if fold_of[i] == number { continue }
-    if tested.has_near(extent, reach.buffer) { withheld.push(i) } else { training.push(i) }
+    is_withheld = tested.has_near(extent, reach.buffer)
+      or (reach.embargo is some(embargo) and tested.has_just_before(extent, embargo))
+    if is_withheld { withheld.push(i) } else { training.push(i) }
   }
 
   Fold { test, training, withheld }

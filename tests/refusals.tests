@@ -31,4 +31,5 @@ test message {
   :bad_blocks_per_fold  => "blocks_per_fold has to be at least 1"
   :both_block_options   => "give block_size or blocks_per_fold, but not both"
   :bad_tries            => "tries has to be at least 1"
+  :bad_embargo          => "the embargo can't be negative"
 }

@@ -1,0 +1,112 @@
+// A split of periods can pause training after each test record.
+
+import folds { Options, Period, Plan, Refusal }
+import random
+import ./model
+
+const seeds = 40
+const day = 24h
+
+fn days(from: Int, to: Int) -> Period {
+  Period { start: Moment.epoch() + day * from, end: Moment.epoch() + day * to }
+}
+
+fn instants(count: Size, days_apart: Int) -> List<Period> {
+  List.filled_by(count, i => days(i * days_apart, i * days_apart))
+}
+
+fn longest() -> Duration {
+  Duration.checked_from_micros(1 << 60) else panic("it's in range")
+}
+
+// Splits with a buffer of 2 days.
+fn split(
+  periods: [Period],
+  embargo: Duration?,
+  seed: Int,
+  options: Options<Duration> = Options {},
+) -> Plan<Duration> {
+  var rng = random.new(seed)
+  folds.split_periods(periods, day * 2, edit rng, options, embargo)
+}
+
+// For folds that each test one record, what they withhold, in the order of those records.
+fn withheld_by_record(plan: Plan<Duration>) -> List<List<Int>> {
+  expect plan.folds.all(fold => fold.test.size == 1)
+  plan.folds.sorted_by(fold => fold.test[0]).map(fold => fold.withheld)
+}
+
+test "a record that starts at an embargo's last instant is withheld" {
+  plan = split(instants(5, 10), day * 10, each(0..seeds))
+  expect withheld_by_record(plan) == [[1], [2], [3], [4], []]
+  expect plan.cost == folds.Cost { withheld: 4, training: 16 }
+}
+
+test "training resumes a microsecond after an embargo" {
+  plan = split(instants(5, 10), day * 10 - 1us, each(0..seeds))
+  expect withheld_by_record(plan) == [[], [], [], [], []]
+}
+
+test "an embargo runs from a test record's end, and the buffer still applies before it" {
+  periods = [days(0, 8), days(10, 11), days(17, 18), days(21, 30), days(40, 41)]
+  expect withheld_by_record(split(periods, day * 9, each(0..seeds)))
+    == [[1, 2], [0, 2], [3], [], []]
+}
+
+test "an embargo that leaves too little training data is refused, with the counts" {
+  seed = each(0..seeds)
+  (embargo, first) = each((day * 30, (1, 1, 3)), (longest(), (1, 0, 4)))
+  :too_little_training(shortage) = model.refusal_of(() => split(instants(5, 10), embargo, seed))
+    else panic("it's the training data that's short")
+  expect shortage.needed == 2
+
+  by_record = [first, (1, 1, 3), (1, 2, 2), (1, 3, 1), (1, 4, 0)]
+  expect shortage.folds.map(fold => (fold.test, fold.training, fold.withheld))
+    == split(instants(5, 10), none, seed).folds.map(fold => by_record[fold.test[0]])
+}
+
+test "two years of days can hold back 2 days before a test day, and 30 after" {
+  seed = each(0..seeds)
+  plan = split(instants(730, 1), day * 30, seed)
+  model.check_plan(plan, 730, (i, tested) => -2 <= i - tested <= 30)
+
+  plain = split(instants(730, 1), none, seed)
+  expect plan.block_of == plain.block_of
+  expect plan.folds.map(fold => fold.test) == plain.folds.map(fold => fold.test)
+}
+
+test "twelve tries with an embargo are twelve single splits with it" {
+  seed = each(0..seeds)
+  twelve = Options<Duration> { tries: 12 }
+  model.check_tries(seed, twelve, (edit rng, options) => {
+    folds.split_periods(instants(730, 1), day * 2, edit rng, options, embargo: day * 30)
+  })
+
+  plan = split(instants(730, 1), day * 30, seed, twelve)
+  for tried in plan.tries {
+    :acceptable(counts) = tried.outcome else continue
+    expect counts.sum(fold => fold.withheld) >= plan.cost.withheld
+  }
+}
+
+test "a negative embargo is refused after any other bad input, and uses no random numbers" {
+  (options, reason) = each(
+    (Options<Duration> {}, Refusal.bad_embargo),
+    (Options<Duration> { fold_count: 6 }, Refusal.bad_embargo),  // It has too few blocks as well.
+    (Options<Duration> { fold_count: 1 }, Refusal.bad_fold_count),
+    (Options<Duration> { min_training: 0 }, Refusal.bad_min_training),
+    (Options { block_size: 0s }, Refusal.bad_block_size),
+    (Options<Duration> { max_fold_ratio: 0.0 }, Refusal.bad_max_fold_ratio),
+    (Options<Duration> { blocks_per_fold: 0 }, Refusal.bad_blocks_per_fold),
+    (Options { blocks_per_fold: 1, block_size: day }, Refusal.both_block_options),
+    (Options<Duration> { tries: 0 }, Refusal.bad_tries),
+  )
+
+  (periods, seed) = (instants(5, 10), each(0..seeds))
+  var rng = random.new(seed), unused = random.new(seed)
+  expect model.refusal_of(() => folds.split_periods(periods, day * 2, edit rng, options, -1us))
+    == reason
+  expect folds.split_periods(periods, -1us, edit rng, embargo: -1us) fails :bad_buffer
+  expect folds.split_periods([days(1, 0)], 0s, edit rng, embargo: -1us) fails :ends_before_start(0)
+  expect rng.next() == unused.next()
+}
