@@ -25,6 +25,23 @@ test "the index agrees with a look at every extent" (seed: Int, count: u8, room:
   }
 }
 
+test "the search for an embargo agrees with a look at every extent" (
+  seed: Int,
+  count: u8,
+  room: u16,
+  embargo: u8,
+) {
+  var rng = random.new(seed)
+  longest = rng.below(500)
+  extents = List.filled_by(count, _ => random_extent(edit rng, room, longest))
+  index = Index.new(extents)
+  for _ in 0..20 {
+    target = random_extent(edit rng, room, longest)
+    expect index.has_just_before(target, embargo)
+      == extents.any(e => 0 <= target.x.low - e.x.high <= embargo)
+  }
+}
+
 test "many extents in one place, or at every scale, are indexed" {
   scales = List.filled_by(60, i => point(1 << i, 0, 0))
   index = Index.new(List.filled(1000, point(0, 0, 0)) + scales)

@@ -110,3 +110,82 @@ test "a negative embargo is refused after any other bad input, and uses no rando
   expect folds.split_periods([days(1, 0)], 0s, edit rng, embargo: -1us) fails :ends_before_start(0)
   expect rng.next() == unused.next()
 }
+
+test "the longest embargo reaches from the earliest moment to the latest" {
+  first = Moment.epoch() - longest() / 2
+  ends = [first, first + longest()].map(start => Period { start, end: start })
+  options = Options<Duration> { fold_count: 2 }
+  expect split(ends, longest() - 1us, 1, options).cost.withheld == 0
+  expect split(ends, longest(), 1, options) fails :too_little_training(shortage)
+    and shortage.folds.sum(fold => fold.withheld) == 1
+}
+
+// Unsorted spans of days, which may overlap or repeat. The embargo may be shorter than the buffer.
+type Survey { spans: List<(Int, Int)>, embargo_days: Int, options: Options<Duration> }
+
+fn Survey.new(seed: Int) -> Survey {
+  var rng = random.new(seed)
+  spans = List.filled_by(rng.below(80), _ => {
+    from = rng.between(-200, 200)
+    (from, from + rng.below(1 << rng.below(7)))
+  })
+
+  options = Options {
+    fold_count: rng.between(2, 5),
+    block_size: if rng.chance(0.5) { day * rng.between(1, 80) } else { none },
+  }
+
+  Survey { spans, embargo_days: rng.below(1 << rng.between(2, 6)), options }
+}
+
+fn Survey.periods(self) -> List<Period> {
+  @spans.map(((from, to)) => Period { ..days(from, to), value: (F64(from) / 20.0).sin() })
+}
+
+test "a plan for any periods follows the rules with an embargo" {
+  seed = each(0..300)
+  survey = Survey(seed)
+  model.check_split(
+    survey.spans.map(((from, to)) => from + to),
+    survey.options,
+    options => split(survey.periods(), day * survey.embargo_days, seed, options),
+    (i, tested) => {
+      ((start, end), (test_start, test_end)) = (survey.spans[i], survey.spans[tested])
+      is_in_buffer = start <= test_end + 2 and test_start <= end + 2
+      is_in_buffer or test_end <= start <= test_end + survey.embargo_days
+    },
+  )
+}
+
+test "an embargo counts in the choice of the cheapest try, or the closest refusal" {
+  seed = each(0..300)
+  survey = Survey(seed)
+  model.check_tries(seed, Options { ..survey.options, tries: 5 }, (edit rng, options) => {
+    folds.split_periods(survey.periods(), day * 2, edit rng, options, day * survey.embargo_days)
+  })
+}
+
+test "an embargo changes no blocks, test records, random numbers or suggestion" {
+  seed = each(0..300)
+  survey = Survey(seed)
+  (periods, embargo) = (survey.periods(), day * survey.embargo_days)
+  options = Options { ..survey.options, min_training: 1 }
+
+  var rng = random.new(seed), plain_rng = random.new(seed)
+  embargoed = some(folds.split_periods(periods, day * 2, edit rng, options, embargo)) catch _ {
+    none
+  }
+
+  without = some(folds.split_periods(periods, day * 2, edit plain_rng, options)) catch _ { none }
+  expect rng.next() == plain_rng.next()
+
+  plan = embargoed else return
+  plain = without else panic("it has at least as much to train on")
+  expect plan.block_of == plain.block_of and plan.suggestion == plain.suggestion
+  expect plan.folds.map(fold => fold.test) == plain.folds.map(fold => fold.test)
+}
+
+test "an embargo that's no longer than the buffer changes nothing" {
+  (periods, seed) = (instants(200, 1), each(0..10))
+  expect split(periods, each(0s, day, day * 2), seed) == split(periods, none, seed)
+}

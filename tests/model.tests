@@ -3,7 +3,8 @@
 import folds { Counts, FewBlocks, Imbalance, Options, Outcome, Plan, Refusal, Shortage }
 import random
 
-// `is_near` says whether two records, given by position, are within the buffer of each other.
+// `is_near` says whether a record is within the buffer of a test record, or starts during its
+// embargo. It takes their positions, in that order.
 pub fn check_plan<D>(plan: Plan<D>, count: Size, is_near: fn(Int, Int) -> Bool) {
   all = List.filled_by(count, i => i)
   expect plan.folds.flat_map(fold => fold.test).sorted() == all
