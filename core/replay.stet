@@ -1,4 +1,5 @@
-// What each try is, given the random numbers at the start, and why more tries can only help.
+// What each try is, given the random numbers at the start, why more tries can only help, and what
+// an embargo leaves alone.
 
 part of search
 
@@ -68,4 +69,32 @@ pub fn more_tries_do_no_worse(
 
   prove identical(after.tries[before.chosen], before.tries[before.chosen])
   after.split.cost.withheld <= before.split.cost.withheld
+}
+
+// From the same random numbers, a try uses as many with an embargo as without. If both are
+// acceptable, they have the same blocks, and each fold tests the same records.
+pub fn embargo_only_withholds(
+  extents: [Extent],
+  reach: Reach,
+  start: random.Rng,
+  options: Options<Int>,
+  number: Int,
+) -> ProofOnly<Bool> {
+  proved require splitting.are_valid(options), number >= 0
+
+  claim result
+
+  var rng = copy start, same_rng = copy start
+  (_, embargoed) = make_try(extents, reach, edit rng, options, number)
+  (_, plain) = make_try(extents, Reach { ..reach, embargo: none }, edit same_rng, options, number)
+  proof_only(identical(rng, same_rng) and are_dealt_alike(embargoed, plain))
+}
+
+// A refusal lists no records, so this says nothing of one.
+spec fn are_dealt_alike(one: Made, other: Made) -> Bool {
+  :split(a) = one else return true
+  :split(b) = other else return true
+  a.block_of == b.block_of and a.folds.size == b.folds.size and every f, fold in a.folds {
+    every i in 0..a.block_of.size { fold.test.has(i) == b.folds[f].test.has(i) }
+  }
 }
