@@ -17,6 +17,15 @@ fn check_periods(edit rng: random.Rng) {
       periods[i].start <= periods[j].end + 48h and periods[j].start <= periods[i].end + 48h
     },
   )
+
+  var own_rng = random.new(2)
+  check(
+    "an embargo",
+    () => folds.split_periods(periods, 48h, edit own_rng, embargo: 720h),
+    (i, j) => {
+      periods[i].start <= periods[j].end + 720h and periods[j].start <= periods[i].end + 48h
+    },
+  )
 }
 
 fn check_sites(edit rng: random.Rng) {
