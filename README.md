@@ -41,7 +41,7 @@ fn main() {
 | `Point { x, y, z }`, where y and z are optional | `split_points` | `suggest_for_points` | a straight line, in the coordinates' unit |
 | `Site { latitude, longitude }`, in degrees | `split_sites` | `suggest_for_sites` | meters along a great circle |
 
-A record may also have a `value`, which only the suggestion uses. A record at exactly the buffer's distance is within it.
+A record may also have a `value`, which only the suggestion uses. A record at exactly the buffer's distance is within it. A split of periods can also take an `embargo` (below).
 
 A **plan** has:
 - `folds`, each with `test`, `training` and `withheld`, which are positions in your list.
@@ -62,6 +62,19 @@ A **plan** has:
 A call fails with a `Refusal`, which prints as a sentence. `:too_little_training` has the number needed and each fold's counts, and `:too_few_blocks` has the numbers of records, blocks and folds. If neither applies, a plan that's over `max_fold_ratio` gets `:uneven_folds`, with the `limit` and each fold's counts. Exactly that ratio is allowed. The other cases name a bad record or setting. If a plan is refused or costs too much, set `tries` (below). If a buffer still costs too much, try more folds. If the folds are still uneven, try smaller blocks or fewer folds.
 
 A million records take about 4 seconds in five folds. Time and memory usually grow with records times folds. But if most pairs are only just beyond the buffer, as between a dense ring and its center, time can grow with the square of the records. demo/main.stet scores a model with and without buffers, and draws a fold.
+
+## When a model's inputs look back
+If an input looks back, as a 30-day average does, the records just after a test record give its answer away, and those just before it don't. A 30-day buffer would withhold both. An `embargo` holds back only the later ones, so the buffer can stay short:
+
+```stet
+plan = folds.split_periods(readings, 24h * 2, edit rng, embargo: 24h * 30)
+```
+
+It's a Duration, or none by default, and comes after the options. It says how long training pauses after each test record. The pause runs from that record's end, and includes its last instant. A record that starts during it is withheld from that fold, unless the fold tests it. The buffer still applies on both sides, and isn't added to the embargo, so an embargo that's no longer than the buffer changes nothing.
+
+What the embargo holds back is withheld like any other record. It counts in the cost, in a try's or a refusal's counts, and in the choice of the cheapest try. Within a try, it makes no difference to the blocks, to which fold tests each record, or to the random numbers used. It makes none to the suggestion.
+
+A negative embargo is refused with `:bad_embargo`, after any other bad record or setting. There's no upper limit. Points and sites have no embargo, and a call that gives them one doesn't compile.
 
 ## When a plan is refused, or costs too much
 Ask for several tries, as in `folds.Options { tries: 12 }`. Each shifts and deals the blocks anew, and unless you set `block_size` or `blocks_per_fold`, some use larger blocks, which have less edge to buffer. Two years of daily readings with a 45-day buffer are nearly always refused in one try, but twelve find a plan that gives up under 23% of the training data.
@@ -93,12 +106,12 @@ Proved, for every plan that's returned:
 - No fold tests more than `max_fold_ratio` times as many records as another. Their ratio is rounded to a float, so that 63 and 45 are within a limit of 1.4. That lets nothing past a whole-number limit.
 - Every fold has at least `min_training` training records, and the cost's totals are those of the folds.
 - It lists as many tries as you asked for, with the blocks per fold given above. The chosen one is acceptable, and has the plan's own counts and number of blocks. No acceptable try withholds less, and ties go as described.
-- For periods, no training record comes within the buffer of a test record in its fold, counting the whole of both, and every withheld record does.
+- For periods, no training record comes within the buffer of a test record in its fold, counting the whole of both, or starts during its embargo. Every withheld record does one or the other.
 - For points, no training record is within the buffer of a test record in its fold, by the usual formula in floats. Every withheld record is, once the buffer is widened by 2e-13 of the largest coordinate. Points within that margin of each other may also count as one place.
 
 Proved, for refusals:
 - Good input is refused only for too little training data, too few blocks or uneven folds. Bad input is always refused, and with another reason.
-- `:too_little_training` has exactly the number that the options ask for, and some fold has less. Its counts are those of some buffered folds that test every record once, with folds and blocks of the sizes given above for one of the tries. Other random numbers may give a plan that isn't short.
+- `:too_little_training` has exactly the number that the options ask for, and some fold has less. Its counts are those of some folds that test every record once and withhold as above, with folds and blocks of the sizes given above for one of the tries. Other random numbers may give a plan that isn't short.
 - `:uneven_folds` has the limit from the options. Its counts are also those of some such folds, which all have enough training data, and two of which are over the limit.
 - `:too_few_blocks` has the true numbers of records and folds, and fewer blocks than folds. Unless you set `block_size`, its number of blocks is the number of different places, after rounding.
 
@@ -106,6 +119,7 @@ Proved, for the search that all three kinds of split share:
 - Every try is made, with the random numbers that the one before it left, and is listed with its true counts or a true refusal.
 - Good input is refused only if no try is acceptable, and then with the refusal of the closest.
 - From the same random numbers, more tries never withhold more, and never turn a plan into a refusal.
+- A try uses the same random numbers with an embargo as without. If it's acceptable both ways, it has the same blocks, and each fold tests the same records.
 
 Where the proofs stop:
 - For points, what's said of the buffer and of a block's size is proved if the largest coordinate is from 1e-20 to 1e20, and the buffer or `block_size` is at most 1e20. Beyond that it's only tested.
@@ -116,6 +130,7 @@ Only tested:
 - That every kind of split takes its random numbers from your generator and repeats with them, that the grid is shifted along each axis, and that blocks are dealt at random.
 - That a try is the same as a separate split with its `blocks_per_fold`, that values make no difference to the choice, and that tries make none to the suggestion.
 - That `max_fold_ratio` makes no difference to a try that's within it.
+- That an embargo makes no difference to the suggestion, or to what a refused try's folds would have tested.
 - That a refusal's counts are those of the very plan that the same random numbers would have given, which bad record or setting it names, and its wording.
 - The default blocks' shapes, and that blocks are no smaller than they should be. Also that equal coordinates, or one site written in two ways, always share a block. That's proved only of the rounded centers, inside the package.
 - That a fold's lists are in rising order, `cost.share()`, and the suggestion's buffer, bands and `similar_again_at`.
