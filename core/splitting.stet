@@ -46,7 +46,8 @@ pub fn in_ticks<D: Copy>(options: Options<D>, to_ticks: fn(D) -> Int) -> Options
   }
 }
 
-// What the buffers cost, added up over the folds. Without them, both would have been trained on.
+// What the buffers and any embargo cost, added up over the folds. Without them, both would have
+// been trained on.
 pub data Cost { withheld: Int, training: Int }
 
 // The part of the training data that was given up, from 0 to 1.
