@@ -102,29 +102,33 @@ This can miss a weak return, so none doesn't show that the buffer is enough. A f
 ## What's proved, and what's tested
 Proved, for every plan that's returned:
 - Every record is tested in exactly one fold, along with the rest of its block. Each fold lists every record once, as test, training or withheld.
-- No fold is empty, and none is larger than another by more than one of its own blocks. Unless you set `block_size`, a block holds at most an equal fold divided by its try's blocks per fold, or just one place. If you set it, a block's midpoints are less than that far apart, or its points fit in a cube of that side, with the margin below. Periods with the same midpoint share a block.
-- No fold tests more than `max_fold_ratio` times as many records as another. Their ratio is rounded to a float, so that 63 and 45 are within a limit of 1.4. That lets nothing past a whole-number limit.
+- No fold trains on a period that comes within the buffer of one that it tests, counting the whole of both, or that starts during that one's embargo. No other period is withheld.
+- No fold trains on a point that's within the buffer of one that it tests. No other point is withheld, apart from rounding (below).
 - Every fold has at least `min_training` training records, and the cost's totals are those of the folds.
-- It lists as many tries as you asked for, with the blocks per fold given above. The chosen one is acceptable, and has the plan's own counts and number of blocks. No acceptable try withholds less, and ties go as described.
-- For periods, no training record comes within the buffer of a test record in its fold, counting the whole of both, or starts during its embargo. Every withheld record does one or the other.
-- For points, no training record is within the buffer of a test record in its fold, by the usual formula in floats. Every withheld record is, once the buffer is widened by 2e-13 of the largest coordinate. Points within that margin of each other may also count as one place.
+- No fold is empty, and none is larger than another by more than one of its own blocks.
+- No fold tests more than `max_fold_ratio` times as many records as another. Their ratio is rounded to a float, so that 63 and 45 are within a limit of 1.4. A whole-number limit is exact.
+- Without `block_size`, a block holds at most an equal fold divided by its try's blocks per fold, or just one place. With it, a block's midpoints are less than that far apart, or its points fit in a cube of that side. Periods with the same midpoint share a block.
+- The plan lists as many tries as you asked for, each with the blocks per fold that the options call for. The chosen one has the plan's own counts and number of blocks. No acceptable try in the list withholds less. A tie goes to the most even, and then to the earliest.
 
 Proved, for refusals:
 - Good input is refused only for too little training data, too few blocks or uneven folds. Bad input is always refused, and with another reason.
-- `:too_little_training` has exactly the number that the options ask for, and some fold has less. Its counts are those of some folds that test every record once and withhold as above, with folds and blocks of the sizes given above for one of the tries. Other random numbers may give a plan that isn't short.
-- `:uneven_folds` has the limit from the options. Its counts are also those of some such folds, which all have enough training data, and two of which are over the limit.
-- `:too_few_blocks` has the true numbers of records and folds, and fewer blocks than folds. Unless you set `block_size`, its number of blocks is the number of different places, after rounding.
+- `:too_little_training` gives the number of training records that the options ask for, and some fold has fewer.
+- `:uneven_folds` gives the limit from the options. Every fold has enough training data, but the ratio of two of them is over the limit.
+- In both, the counts are those of a possible split of your records, which keeps the other rules above. Other random numbers may still give a plan.
+- `:too_few_blocks` has the true numbers of records and folds, and fewer blocks than folds. Unless you set `block_size`, its number of blocks is the number of different places.
 
-Proved, for the search that all three kinds of split share:
+Proved, for the search among tries that all three kinds of split share:
 - Every try is made, with the random numbers that the one before it left, and is listed with its true counts or a true refusal.
 - Good input is refused only if no try is acceptable, and then with the refusal of the closest.
 - From the same random numbers, more tries never withhold more, and never turn a plan into a refusal.
 - A try uses the same random numbers with an embargo as without. If it's acceptable both ways, it has the same blocks, and each fold tests the same records.
 
 Where the proofs stop:
-- For points, what's said of the buffer and of a block's size is proved if the largest coordinate is from 1e-20 to 1e20, and the buffer or `block_size` is at most 1e20. Beyond that it's only tested.
-- For sites, the same is proved of their coordinates in space, with the buffer turned into a chord. That conversion, and that it gives numbers in that range, is only tested, against the haversine formula.
-- No index is out of range and no arithmetic overflows, except that six calls of `panic` check at run time that a count or a rounded float fits. Running out of memory or stack isn't ruled out.
+- **Rounding.** For points, distance is by the usual formula in floats. The buffer, a block or one place may be too wide by up to 2e-13 of the largest coordinate. So one huge coordinate, such as a no-data marker, widens the buffer for every record.
+- **Extreme sizes.** For points, the rules on the buffer and on a block's size are proved if the largest coordinate is from 1e-20 to 1e20, and the buffer and `block_size` are at most 1e20. Beyond that they're only tested.
+- **Sites.** These are turned into points on a sphere, and the rules are proved of those points. That conversion is only tested, against the haversine formula, so the buffer in meters isn't proved. Distances on the real Earth differ from the sphere's by up to 0.6%.
+- **The search.** That each kind of split passes on the search's list of tries, or its choice of refusal, unchanged is only tested. So is that it draws no random numbers outside the search.
+- **Crashes.** No index is out of range and no arithmetic overflows, except that six calls of `panic` check at run time that a count or a rounded float fits. Running out of memory or stack isn't ruled out.
 
 Only tested:
 - That every kind of split takes its random numbers from your generator and repeats with them, that the grid is shifted along each axis, and that blocks are dealt at random.
