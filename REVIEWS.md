@@ -32,3 +32,43 @@ README.md or NOTES.md names each of these gaps, but each could hurt a user.
 3. **Tight clusters can shrink the suggestion to 0.** `weather()` in tests/suggestions.tests gets a buffer of 2. If each reading's x is moved by a millionth for each day, it gets 0.
 4. **A ring around a center can take minutes.** With 100,000 points at one place and 100,000 on a circle of radius 100 around it, a buffer of 99 takes 0.8 s, and one of 99.99 takes 112 s.
 5. **The sphere can let a true neighbor through.** Sites at latitudes 0, 1, 2, 3 and 4 on one meridian are about 110.6 km apart on the ellipsoid, but a buffer of 111 km withholds nothing.
+
+## 2027-01-08, a second review, at b9a5f6c
+I found two more bugs. A program that makes a split can't be released, and a daily cycle can make the suggestion too short. The bug above is still open.
+
+### What I tried
+I looked where the first review didn't, from separate projects that added the package with `stet add`.
+- Proving and releasing a caller, with and without claims of its own.
+- About 190 suggestions, against the same bands worked out from every pair: a cycle on top of a season or a trend, transects, boreholes, a busy station, a world grid, and spans of mixed lengths.
+- Leave-one-out on 10,000 points (3 s), 200,000 tries of 100 points (16 s), the largest and smallest settings, tilted layers, opposite sides of the Earth, and buffers of up to 20,000 km. None panicked.
+- Where blocks end and which days share a fold, over 20,000 seeds, and default splits of 5 to 399 records with no buffer. No cut was fixed, and none of the default splits was refused.
+
+### Bug 1: a program that makes a split can't be proved or released
+**Input.** Run `stet new app tool`, and delete the starter's tests and src/rules.stet. In it, run `stet add PATH/TO/folds local/folds`, make README.md's first example its src/main.stet, and run `stet release`. This was with stet 20270105-b000e3838.
+
+**Right answer.** A release. SPEC.md asks for "a package that other programs import", and this is README.md's own example, with no claim or `must` line.
+
+**What it did.** `stet build` works and the program runs, but `stet prove` and `stet release` both fail:
+
+```
+deps/local.folds/core/dealing.stet:31: not proved: the proof obligation on splitting.stet:407 isn't proved.
+  It couldn't prove `sizes.size <= 1 << 48` for `sizes.max()` (splitting.stet:407).
+The release wasn't built.
+```
+
+The release also fails for a caller of `split_points` or `split_sites`, and for one with a claim of its own. A caller of just `suggest_for_points` is released. Nothing in this project shows the failure: `stet prove --thorough` and `stet release` pass here, and so does `stet prove deps` in a caller.
+
+### Bug 2: a daily cycle on top of a slow change can make the suggested buffer too short
+Each input is given to `suggest_for_periods`, as evenly spaced instants. The right answers follow NOTES.md's rule, with each of the program's own bands taken over all of its pairs.
+
+| Readings | Value `i` | Right answer | What the program gave |
+|-|-|-|-|
+| A. 17,520, an hour apart | `10 sin(2πi / 8760) + 8 sin(2πi / 24)` | A buffer of 90.6 days. The bands to 64 and 71 days have similarities of 0.34 and 0.26 | **58.7 days**, with -0.05 and -0.02 for those bands, and no `similar_again_at` |
+| B. 1,460, 12 hours apart | `10 sin(2πi / 730)`, plus 6 if `i` is even and less 6 if it's odd | 91 days. The bands to 54.5 and 60.5 days have 0.37 and 0.34 | **50.5 days**, with -0.05 and -0.09, and no `similar_again_at` |
+| C. 7,300, 12 hours apart | `i / 730`, plus 3 if `i` is even and less 3 if it's odd | 1,350.5 days. The three bands from 50.5 to 64.5 days each have 0.48 | **50.5 days**, with -0.04 for each, and `similar_again_at` 77 days |
+
+A and B are like two years of ordinary temperatures. Their buffers let similar neighbors into training, with no warning. This isn't the first dip that README.md describes, since over all pairs there's no dip there. Nor is it chance: with normal noise of standard deviation 2 added, A and B got the same wrong buffers for each of ten seeds. Unlike the first review's bug, it needs no outlier and no large data.
+
+### For the owner to decide
+1. **A refusal can be very long.** Leave-one-out on 10,000 random points in a unit square, with a buffer of 0.6, prints as a "sentence" of 370 KB, since it lists every short fold.
+2. **Overlapping spans look more alike than they are.** Take 3,000 periods that start a second apart and all end together, with value `i`. Their one band has a similarity of 0.76 and there's no buffer, where all the pairs give 0.00 and a buffer of 0. NOTES.md says that the sample isn't even, but names only clusters.
