@@ -36,3 +36,36 @@ fn main() {
   Console.print("{folds.split_sites(sites, 120e3, edit rng).cost.withheld}")
 }
 END
+
+# A caller's proof reaches only what it calls, so this one calls everything.
+release every_call <<'END'
+import local/folds
+import random
+
+const options: folds.Options<Duration> = folds.Options { tries: 3 }
+
+fn split_with_embargo(periods: [folds.Period], edit rng: random.Rng) -> folds.Plan<Duration> {
+  claim if succeeds { folds.is_sound(result, periods.size, options) }
+
+  folds.split_periods(periods, 1h, edit rng, options, embargo: 2h)
+}
+
+fn main() {
+  var rng = random.new(1)
+  periods = List.filled_by(100, i => {
+    start = Moment.epoch() + 1h * i
+    folds.Period { start, end: start, value: F64(i) }
+  })
+
+  points = List.filled_by(100, i => folds.Point { x: F64(i), value: F64(i) })
+  sites = List.filled_by(100, i => folds.Site { latitude: 0.0, longitude: F64(i), value: F64(i) })
+  Console.print("{folds.suggest_for_periods(periods).bands.size}")
+  Console.print("{folds.suggest_for_points(points).bands.size}")
+  Console.print("{folds.suggest_for_sites(sites).bands.size}")
+  Console.print("{split_with_embargo(periods, edit rng).cost.share()}")
+  Console.print("{folds.split_sites(sites, 120e3, edit rng).cost.share()}")
+  _ = folds.split_points(points, 99.0, edit rng, folds.Options { block_size: 5.0 }) catch refusal {
+    Console.print("{refusal}")
+  }
+}
+END
