@@ -26,6 +26,7 @@ None. The owner has settled these six:
 14. No fold trains on a record that starts during the embargo of one of its test records. An embargo runs from that record's end, and includes its last instant.
 15. Within a try, the embargo makes no difference to the blocks, to which fold tests each record, or to the random numbers used. It makes none to the suggestion.
 16. Only periods have an embargo. Points and sites never silently ignore one.
+17. A program that only calls the package can be released.
 
 ## Other rules that a user would notice
 - A period belongs to the block that holds its midpoint. Records with the same place or midpoint are always tested in the same fold, so if many share one, the plan may be refused as uneven whatever the random numbers.

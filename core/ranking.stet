@@ -1,7 +1,7 @@
 // Which of two tries is better.
 
 import ./refusal { Counts, Refusal }
-import ./splitting { fold_ratio, largest_over_smallest }
+import ./splitting { fold_ratio, largest_over_smallest, lowest }
 
 // An acceptable try is one that a single split would return. It has the counts of every fold.
 pub type Outcome = acceptable(List<Counts>) | refused(Refusal)
@@ -45,7 +45,7 @@ spec fn is_closer(one: Refusal, other: Refusal) -> Bool {
   }
 }
 
-spec fn least_kept(folds: [Counts]) -> Int { folds.map(fold => fold.training).min() else 0 }
+spec fn least_kept(folds: [Counts]) -> Int { lowest(folds.map(fold => fold.training)) else 0 }
 
 pub fn Outcome.is_better_than(self, other: Outcome) -> Bool {
   proved require is_possible(self), is_possible(other)

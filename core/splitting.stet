@@ -404,7 +404,29 @@ pub spec fn largest_over_smallest(folds: [Counts]) -> F64 {
   claim if every fold in folds { fold.test > 0 } { result.is_finite() }
 
   sizes = folds.map(fold => fold.test)
-  F64(sizes.max() else 1) / F64(sizes.min() else 1)
+  F64(highest(sizes) else 1) / F64(lowest(sizes) else 1)
+}
+
+// A list's own `max` and `min` are ordinary code, which can't take a proof's list, since that has
+// no limit on its size. A spec function that calls them can stop a caller's release.
+spec fn highest(counts: [Int]) -> Int? {
+  claim (result is none) == counts.is_empty()
+  claim if result is some(most) {
+    counts.has(most) and every count in counts { count <= most }
+  }
+
+  last = try counts.last()
+  max(highest(counts[..counts.size - 1]) else last, last)
+}
+
+pub spec fn lowest(counts: [Int]) -> Int? {
+  claim (result is none) == counts.is_empty()
+  claim if result is some(least) {
+    counts.has(least) and every count in counts { count >= least }
+  }
+
+  last = try counts.last()
+  min(lowest(counts[..counts.size - 1]) else last, last)
 }
 
 // How many times as many records the largest fold tests as the smallest.
@@ -418,9 +440,24 @@ pub fn fold_ratio(folds: [Counts]) -> F64 {
   }
 
   sizes = folds.map(fold => fold.test).sorted()
-  prove sizes[0] == folds.map(fold => fold.test).min()
-  prove sizes[sizes.size - 1] == folds.map(fold => fold.test).max()
-  F64(sizes[sizes.size - 1]) / F64(sizes[0])
+  (smallest, largest) = (sizes[0], sizes[sizes.size - 1])
+  prove smallest == lowest(folds.map(fold => fold.test))
+  prove largest == highest(folds.map(fold => fold.test))
+  prove every one in folds {
+    every other in folds {
+      F64(one.test) / F64(other.test) <= F64(largest) / F64(smallest)
+    }
+  } by {
+    quotients_keep_order(one.test, other.test, largest, smallest)
+  }
+
+  F64(largest) / F64(smallest)
+}
+
+proof fn quotients_keep_order(a: Int, b: Int, more: Int, less: Int) {
+  require 0 < a <= more <= Int.max_value(), 0 < less <= b <= Int.max_value()
+
+  claim F64(a) / F64(b) <= F64(more) / F64(less)
 }
 
 pub fn counts_of(folds: [Fold]) -> List<Counts> {
