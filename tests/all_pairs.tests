@@ -1,7 +1,8 @@
 // A band's similarity is close to what all of its pairs would give.
 
-import folds { Period }
+import folds { Period, Point }
 import math { tau }
+import random
 
 fn instants(count: Size, step: Duration, value_of: fn(Int) -> F64) -> List<Period> {
   List.filled_by(count, i => {
@@ -31,4 +32,50 @@ test "a daily cycle doesn't cut short the buffer that a trend needs" {
   readings = instants(7300, 12h, i => F64(i) / 730.0 + 3.0 * day_or_night(i))
   buffer = folds.suggest_for_periods(readings).buffer else panic("it fades")
   expect 24h * 1250 <= buffer <= 24h * 1550
+}
+
+// Works out each band that ends within `reach` from all of its pairs. The points have to be in
+// order of x. A similarity that's below 0 has no limit, so there the tolerance grows with it.
+fn expect_like_all_pairs(points: [Point], reach: F64 = F64.infinity()) {
+  values = points.map(point => point.value else panic("it has one"))
+  mean = values.sum() / F64(values.size)
+  variance = values.sum(value => (value - mean).powi(2)) / F64(values.size - 1)
+  bands = folds.suggest_for_points(points).bands.filter(band => band.up_to <= reach)
+  expect not bands.is_empty()
+
+  var pairs = List.filled(bands.size, 0), squares = List.filled(bands.size, 0.0)
+  for i, a in points {
+    for j in i + 1..points.size {
+      b = points[j]
+      if b.x - a.x > reach { break }
+      distance = ((a.x - b.x).powi(2) + (a.y - b.y).powi(2) + (a.z - b.z).powi(2)).sqrt()
+      at = bands.partition_point(band => band.up_to + 1e-9 < distance)
+      if at == bands.size { continue }
+      pairs[at] += 1
+      squares[at] += (values[i] - values[j]).powi(2)
+    }
+  }
+
+  for at, band in bands {
+    unlikeness = squares[at] / F64(pairs[at]) / 2.0 / variance
+    expect band.pairs <= pairs[at]
+    expect band.similarity.is_near(1.0 - unlikeness, 0.05 * max(unlikeness, 1.0))
+  }
+}
+
+// Record `i` of a grid that's `height` by `depth`, and as long as it has to be.
+fn on_grid(i: Int, height: Int, depth: Int, value: F64) -> Point {
+  Point { x: F64(i / depth / height), y: F64(i / depth % height), z: F64(i % depth), value }
+}
+
+test "any cycle on top of a season or a trend gets the bands of all its pairs" (seed: Int) {
+  var rng = random.new(seed)
+  count = rng.between(200, 600)
+  (height, depth) = if rng.chance(0.5) { (1, 1) } else { (rng.between(1, 20), rng.between(1, 3)) }
+  cycle = if rng.chance(0.7) { F64(rng.between(2, 24)) } else { 2.0 + 30.0 * rng.float() }
+  (season, trend) = (2.0 * rng.float(), 4.0 * rng.float())
+  expect_like_all_pairs(List.filled_by(count, i => {
+    slow = season * wave(i, F64(count) / 2.0) + trend * F64(i) / F64(count)
+    on_grid(i, height, depth, slow + (tau * F64(i) / cycle).cos())
+  }))
 }
