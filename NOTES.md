@@ -27,6 +27,8 @@ None. The owner has settled these six:
 15. Within a try, the embargo makes no difference to the blocks, to which fold tests each record, or to the random numbers used. It makes none to the suggestion.
 16. Only periods have an embargo. Points and sites never silently ignore one.
 17. A program that only calls the package can be released.
+18. A suggestion doesn't depend on the records' order, and uses none of the caller's random numbers.
+19. A band's similarity is close to what all of its pairs would give.
 
 ## Other rules that a user would notice
 - A period belongs to the block that holds its midpoint. Records with the same place or midpoint are always tested in the same fold, so if many share one, the plan may be refused as uneven whatever the random numbers.
@@ -38,6 +40,6 @@ None. The owner has settled these six:
 - The suggested buffer is where similarity (1 less the semivariance over the variance) falls to 0.05 and stays there for the next band too. It's 0 if even the nearest records aren't similar. It's none for under 30 values, for equal values, and if similarity never falls that far.
 - `similar_again_at` is how far the first of two neighboring bands reaches, for the first two after the fade that both have a similarity of at least 0.5. Neither may reach more than half as far as the last band, which for sites is measured along the surface. It's none if there are no such two, or no suggested buffer. A buffer of 0 counts as one.
 - Trends and cycles aren't removed from the values. A trend across all the data gives a long suggestion, and a cycle gives about a quarter of its length, so pass a model's residuals if it accounts for those.
-- The suggestion uses a fixed sample of pairs, and none of the caller's random numbers. The order of the records makes no difference to it. The sample isn't even, so a trend inside each of many tight clusters makes neighboring clusters look less similar than they are.
+- A band's `pairs` is how many were measured, which is all of them for up to 140 values. Where a few measured pairs stand for many, a band is widened until it's as steady as one with an even sample.
 - A distance in a suggestion that's too large for a float is infinite, and a split refuses it as a buffer.
 - A value that isn't finite is refused, even by a split. A missing value is none.

@@ -1,10 +1,10 @@
 // Measures how records' values stop resembling each other with distance (an empirical variogram),
 // and suggests a buffer that reaches as far as they do.
 
-import random
 import ./extent { Extent }
+import ./groups { Reading }
 import ./refusal { Refusal }
-import ./z_order
+import ./variogram { Tally }
 
 // A variogram's usual "practical range" is where it reaches 95% of the variance.
 const faded = 0.05
@@ -18,12 +18,9 @@ const min_sample = 30
 // Larger data gets larger bands, which are steadier, up to this many pairs.
 const ample_sample = 2000
 
-const pairs_per_offset = 10_000
-const bins_per_doubling = 8
-
 // The pairs of records that are farther apart than the last band's, and no more than `up_to` apart.
 // Their similarity is 1 if their values are equal, and about 0 if they differ as much as any two
-// do.
+// do. `pairs` is how many were measured, which in large data is only some of them.
 pub data Band<D> { up_to: D, pairs: Int, similarity: F64 }
 
 pub data Suggestion<D> {
@@ -35,19 +32,6 @@ pub data Suggestion<D> {
   // If this is set, the buffer may be too short.
   similar_again_at: D? = none,
 }
-
-// A value is in standard deviations from the mean.
-type Reading { extent: Extent, value: F64 }
-
-type Tally { pairs: Int = 0, squared_differences: F64 = 0.0, farthest: F64 = 0.0 }
-
-fn Tally.add(edit self, other: Tally) {
-  @pairs = @pairs.checked_add(other.pairs) else panic("the sample has only millions of pairs")
-  @squared_differences += other.squared_differences
-  @farthest = max(@farthest, other.farthest)
-}
-
-fn Tally.similarity(self) -> F64 { 1.0 - @squared_differences / (2.0 * F64(@pairs)) }
 
 // `from_ticks` turns a distance into the caller's unit. If the caller measures along a curve,
 // `path_length` gives that curve's length, in any unit, for a straight distance in ticks.
@@ -61,12 +45,12 @@ pub fn suggest<D: Copy>(
 
   readings = standardized(extents, values) else return Suggestion { buffer: none, bands: [] }
   band_size = (readings.size / 2).clamp(min_sample, ample_sample)
-  bands = merge_bins(tally_pairs(readings), band_size)
+  bands = merge_bins(variogram.tally_pairs(readings), band_size)
   Suggestion {
     buffer: reach(bands).map(distance => from_ticks(distance)),
     bands: bands.map(band => Band {
       up_to: from_ticks(band.farthest),
-      pairs: band.pairs,
+      pairs: band.measured.to_int() else panic("a band has under 2^63 pairs"),
       similarity: band.similarity(),
     }),
     similar_again_at: comeback(bands, path_length).map(distance => from_ticks(distance)),
@@ -76,7 +60,8 @@ pub fn suggest<D: Copy>(
 // The path length where distances are measured in a straight line.
 pub fn straight(gap: F64) -> F64 { gap }
 
-// Returns none if the values are too few, or all equal.
+// Gives each value in standard deviations from the mean. Returns none if they're too few, or all
+// equal.
 fn standardized(extents: [Extent], values: [F64?]) -> List<Reading>? {
   require values.size == extents.size
 
@@ -84,11 +69,14 @@ fn standardized(extents: [Extent], values: [F64?]) -> List<Reading>? {
   for i, known in values {
     value = known else continue
     if not value.is_finite() { fail Refusal.bad_value(i) }
-    readings.push(Reading { extent: extents[i], value })
+    readings.push(Reading { place: groups.place_of(extents[i]), value })
     largest = max(largest, value.abs())
   }
 
   if readings.size < min_sample or readings.all(r => r.value == readings[0].value) { return none }
+
+  // From here on, the caller's order leaves no trace, even in the rounding of a sum.
+  readings.sort_by(r => (r.place[0], r.place[1], r.place[2], r.place[3], r.value))
 
   // Values are brought near 1 first, so that their squares neither overflow nor vanish. They're
   // measured from one of them, so that their sum's rounding error is small beside their spread.
@@ -101,68 +89,12 @@ fn standardized(extents: [Extent], values: [F64?]) -> List<Reading>? {
   readings
 }
 
-// Returns a tally for each bin of distance. There can be too many pairs to try them all, and a
-// plain sample would have almost no close ones. So each reading is paired with those that are 1, 2,
-// 3 and more places on in Z-order, by growing steps, which gives pairs at every scale.
-fn tally_pairs(readings: [Reading]) -> List<Tally> {
-  // The seed is fixed, so that a suggestion depends only on the records. A regular stride would
-  // keep step with a daily cycle or a grid.
-  var rng = random.new(0), bins = List<Tally>(), offset = 1
-  sorted = in_z_order(readings, edit rng)
-  while offset < sorted.size {
-    starts = sorted.size - offset
-    stride = starts.ceil_div(pairs_per_offset)
-    for from in 0..starts by stride {
-      i = from + rng.below(min(stride, starts - from))
-      tally_pair(edit bins, sorted[i], sorted[i + offset])
-    }
-
-    offset += 1 + offset / 32
-  }
-
-  bins
-}
-
-// The sample favors pairs that are close in this list. So readings that share a center are
-// shuffled, or one station's last readings would mostly meet the next one's first. They're sorted
-// before that, so that the caller's order leaves no trace.
-fn in_z_order(readings: [Reading], edit rng: random.Rng) -> List<Reading> {
-  positions = readings.map(r => z_order.position(r.extent))
-  var sorted = List<Reading>()
-  for place in z_order.sorted_indexes(positions).chunks_by(i => positions[i]) {
-    var here = place.map(i => readings[i])
-    here.sort_by(r => (r.extent.x.low, r.extent.x.high, r.value))
-    rng.shuffle(edit here)
-    sorted.append(here)
-  }
-
-  sorted
-}
-
-fn tally_pair(edit bins: List<Tally>, a: Reading, b: Reading) {
-  distance = F64(a.extent.squared_gap(b.extent)).sqrt()
-  bin = bin_of(distance)
-  bins.grow_to(bin + 1, Tally {})
-  bins[bin].add(Tally {
-    pairs: 1,
-    squared_differences: (a.value - b.value).powi(2),
-    farthest: distance,
-  })
-}
-
-// A distance in ticks is either 0, which has a bin of its own, or at least 1.
-fn bin_of(distance: F64) -> Size {
-  if distance == 0.0 { return 0 }
-  steps = distance.log2() * F64(bins_per_doubling)
-  1 + (steps.to_int(0, 64 * bins_per_doubling) else panic("a distance is from 1 to 2^64 ticks"))
-}
-
-// Joins neighboring bins until each has at least `band_size` pairs.
+// Joins neighboring bins until each is worth at least `band_size` pairs.
 fn merge_bins(bins: [Tally], band_size: Int) -> List<Tally> {
   var bands = List<Tally>(), open = Tally {}
   for bin in bins {
     open.add(bin)
-    if open.pairs >= band_size { bands.push(replace(edit open, Tally {})) }
+    if open.worth() >= F64(band_size) { bands.push(replace(edit open, Tally {})) }
   }
 
   if edit bands.last() is some(last) { last.add(open) }

@@ -1,3 +1,4 @@
+import random
 import ./extent { point }
 
 fn suggest_on_line(values: [F64?]) -> Suggestion<F64> {
@@ -12,7 +13,7 @@ fn moving_sums(count: Size, window: Size, seed: Int) -> List<F64?> {
 }
 
 fn band(farthest: F64, similarity: F64) -> Tally {
-  Tally { pairs: 1, squared_differences: 2.0 * (1.0 - similarity), farthest }
+  Tally { pairs: 1.0, squared_differences: 2.0 * (1.0 - similarity), farthest }
 }
 
 test "the suggestion is near the distance that similarity really reaches" {
@@ -76,7 +77,7 @@ test "repeated readings at one place have a band of their own" {
 }
 
 test "the sample of pairs doesn't keep step with a cycle" {
-  // The values go 0, 0, 1, 1, so half of all neighbors are equal. Every second pair is sampled.
+  // The values go 0, 0, 1, 1, so half of all neighbors are equal. Only some of them are drawn.
   bands = suggest_on_line(List.filled_by(20_000, i => some(F64(i / 2 % 2)))).bands
   expect bands[0].similarity.is_near(0.0, 0.05)
 }

@@ -27,7 +27,7 @@ test "a plan for the same cycle along a line says so too" {
 
 test "a trend, unrelated values and equal ones are never similar again" {
   trend = suggest_for_days(day => F64(day))
-  expect trend.buffer == 24h * 279 and trend.similar_again_at is none
+  expect trend.buffer == 24h * 287 and trend.similar_again_at is none
   unrelated = suggest_for_days(day => F64(day.pow(3) % 1009))
   expect unrelated.buffer == 0s and unrelated.similar_again_at is none
   equal = suggest_for_days(_ => 7.0)
@@ -37,7 +37,7 @@ test "a trend, unrelated values and equal ones are never similar again" {
 test "for sites, half as far is measured along the surface" {
   // Half of the longest chord spans only 60 degrees, where half of the longest arc spans 90.
   equator = List.filled_by(360, i => {
-    Site { latitude: 0.0, longitude: F64(i), value: (tau * F64(i) / 80.0).sin() }
+    Site { latitude: 0.0, longitude: F64(i), value: (tau * F64(i) / 72.0).sin() }
   })
 
   expect folds.suggest_for_sites(equator).similar_again_at is some(meters)

@@ -85,11 +85,11 @@ fn every_pair(points: [Point]) -> List<(F64, F64)> {
   pairs
 }
 
-// Up to 33 records are few enough for the sample to take every pair.
+// Up to 140 records are few enough for the sample to take every pair.
 test "the bands of a few records are a plain variogram of all their pairs" (seed: Int) {
   var rng = random.new(seed)
   side = rng.between(2, 30)
-  points = List.filled_by(rng.between(30, 33), _ => {
+  points = List.filled_by(rng.between(30, 140), _ => {
     (x, y, z) = (F64(rng.below(side)), F64(rng.below(side)), F64(rng.below(2)))
     Point { x, y, z, value: x + rng.normal() }
   })
