@@ -1,6 +1,6 @@
 // A band's similarity is close to what all of its pairs would give.
 
-import folds { Period, Point }
+import folds { Period, Point, Site }
 import math { tau }
 import random
 
@@ -32,6 +32,43 @@ test "a daily cycle doesn't cut short the buffer that a trend needs" {
   readings = instants(7300, 12h, i => F64(i) / 730.0 + 3.0 * day_or_night(i))
   buffer = folds.suggest_for_periods(readings).buffer else panic("it fades")
   expect 24h * 1250 <= buffer <= 24h * 1550
+}
+
+fn along_a_line(count: Size, value_of: fn(Int) -> F64) -> List<Point> {
+  List.filled_by(count, i => Point { x: F64(i), value: value_of(i) })
+}
+
+test "one outlier doesn't change how far moving sums are similar" {
+  var rng = random.new(1)
+  noise = List.filled_by(20_040, _ => rng.normal())
+  outlier = each(2000, 4000, 6000, 8000, 10_000)
+  suggestion = folds.suggest_for_points(along_a_line(20_000, i => {
+    if i == outlier { 999.0 } else { noise[i..i + 40].sum() }
+  }))
+
+  expect suggestion.buffer is some(buffer) and 27.0 <= buffer <= 36.0
+  expect suggestion.bands[..3].all(band => 0.35 <= band.similarity <= 0.48)
+}
+
+fn one_at(record: Int, i: Int) -> F64 {
+  if i == record { 1.0 } else { 0.0 }
+}
+
+test "zeros with a single 1 need no buffer in time" {
+  expect folds.suggest_for_periods(instants(100_000, 1h, i => one_at(50_000, i))).buffer == 0s
+}
+
+test "zeros with a single 1 need no buffer on the equator" {
+  sites = List.filled_by(100_000, i => {
+    Site { latitude: 0.0, longitude: F64(i) / 1000.0, value: one_at(50_000, i) }
+  })
+
+  expect folds.suggest_for_sites(sites).buffer == 0.0
+}
+
+test "zeros with a single 1 need no buffer on a grid" {
+  points = List.filled_by(300 * 300, i => on_grid(i, 300, 1, one_at(150 * 300 + 150, i)))
+  expect folds.suggest_for_points(points).buffer == 0.0
 }
 
 // Works out each band that ends within `reach` from all of its pairs. The points have to be in
