@@ -116,3 +116,33 @@ test "any cycle on top of a season or a trend gets the bands of all its pairs" (
     on_grid(i, height, depth, slow + (tau * F64(i) / cycle).cos())
   }))
 }
+
+// Values that are similar over a few records. They may be very skewed, and have up to 5 outliers.
+fn wild_values(count: Size, edit rng: random.Rng) -> List<F64> {
+  noise = List.filled_by(count + 4, _ => rng.normal())
+  (window, skew) = (rng.between(1, 4), 2.5 * rng.float())
+  var values = List.filled_by(count, i => {
+    (skew * noise[i..i + window].sum() / F64(window).sqrt()).exp()
+  })
+
+  for _ in 0..rng.between(0, 5) {
+    values[rng.below(count)] = rng.normal() * 1e6.pow(rng.float())
+  }
+
+  values
+}
+
+test "any skew and outliers get the bands of all their pairs" (seed: Int) {
+  var rng = random.new(seed)
+  values = wild_values(rng.between(200, 600), edit rng)
+  (height, depth) = (rng.between(1, 20), rng.between(1, 3))
+  expect_like_all_pairs(List.filled_by(values.size, i => on_grid(i, height, depth, values[i])))
+}
+
+test "so do their nearest bands, where even neighbors are too many to measure" (seed: Int) {
+  set_time_limit(120s)
+  var rng = random.new(seed)
+  values = wild_values(rng.between(20_000, 30_000), edit rng)
+  height = rng.between(1, 4)
+  expect_like_all_pairs(List.filled_by(values.size, i => on_grid(i, height, 1, values[i])), 6.0)
+}
