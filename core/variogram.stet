@@ -51,8 +51,9 @@ pub fn Tally.worth(self) -> F64 {
   if @measured == 0.0 { 0.0 } else { @pairs / @squared_weights * @pairs }
 }
 
-// How much these pairs matter to their bin.
-fn Tally.importance(self) -> F64 { @pairs }
+// How much these pairs add to both of the sums in a similarity. An outlier's few pairs can hold
+// most of the differences, so they have to be measured, and not left to chance.
+fn Tally.importance(self) -> F64 { @pairs + @squared_differences / 2.0 }
 
 // The pairs between two groups, or within one that's given twice. Its tally's `farthest` is only a
 // bound.
