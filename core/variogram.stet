@@ -20,35 +20,27 @@ const pool_count = 8
 // standard deviations from the mean.
 pub data Tally {
   measured: F64 = 0.0,
-  // The sums of the weights, of their squares, and of the weighted squares of the differences.
+  // These two are weighted.
   pairs: F64 = 0.0,
-  squared_weights: F64 = 0.0,
   squared_differences: F64 = 0.0,
+  // How much a weighted sum varies by chance, where one pair's own variance is 1.
+  noise: F64 = 0.0,
   farthest: F64 = 0.0,
 }
 
 pub fn Tally.add(edit self, other: Tally) {
   @measured += other.measured
   @pairs += other.pairs
-  @squared_weights += other.squared_weights
   @squared_differences += other.squared_differences
+  @noise += other.noise
   @farthest = max(@farthest, other.farthest)
-}
-
-fn Tally.weighted(self, factor: F64) -> Tally {
-  Tally {
-    ..self,
-    pairs: @pairs * factor,
-    squared_weights: @squared_weights * factor * factor,
-    squared_differences: @squared_differences * factor,
-  }
 }
 
 pub fn Tally.similarity(self) -> F64 { 1.0 - @squared_differences / (2.0 * @pairs) }
 
-// How many pairs of equal weight would give as steady a similarity (the effective sample size).
+// How many separate pairs would give as steady a similarity (the effective sample size).
 pub fn Tally.worth(self) -> F64 {
-  if @measured == 0.0 { 0.0 } else { @pairs / @squared_weights * @pairs }
+  if @measured == 0.0 { 0.0 } else { @pairs / @noise * @pairs }
 }
 
 // How much these pairs add to both of the sums in a similarity. An outlier's few pairs can hold
@@ -67,12 +59,21 @@ fn Batch.new(one: Group, other: Group, is_within: Bool, weight: F64) -> Batch {
   tally = Tally {
     measured: pairs,
     pairs,
-    squared_weights: pairs,
     squared_differences: if is_within { squares / 2.0 } else { squares },
     farthest: one.bounds.farthest(other.bounds),
   }
 
-  Batch { one, other, is_within, tally: tally.weighted(weight) }
+  Batch { one, other, is_within, tally }.weighted(weight)
+}
+
+// The same batch, standing for `factor` times as many pairs.
+fn Batch.weighted(take self, factor: F64) -> Batch {
+  @tally.pairs *= factor
+  @tally.squared_differences *= factor
+
+  // The pairs that weren't measured all rest on this one draw, so their errors don't cancel.
+  @tally.noise = @tally.pairs * (1.0 + (@tally.pairs - @tally.measured))
+  self
 }
 
 // A batch waits in the farthest bin that it may reach, so its parts only move to nearer ones.
@@ -178,5 +179,5 @@ fn Pool.add(edit self, take batch: Batch, edit rng: random.Rng) {
 fn Pool.empty_into(edit self, edit kept: List<Batch>) {
   batch = @drawn.take() else return
   factor = replace(edit @importance, 0.0) / batch.tally.importance()
-  kept.push(Batch { ..batch, tally: batch.tally.weighted(factor) })
+  kept.push(batch.weighted(factor))
 }
