@@ -201,6 +201,11 @@ pub fn split_points(
     is_buffered(result.folds, points.map(p => [p.x, p.y, p.z]), buffer)
   }
 
+  // However large one coordinate is, rounding can't widen the others' buffer by much.
+  claim if succeeds and buffer > 0.0 {
+    is_hardly_widened(result.folds, points.map(p => [p.x, p.y, p.z]), buffer)
+  }
+
   claim if succeeds {
     is_fitted(result.block_of, points.map(p => [p.x, p.y, p.z]), options, result.chosen)
   }

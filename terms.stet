@@ -71,6 +71,15 @@ pub spec fn is_buffered(folds: [Fold], coordinates: [Coordinates], buffer: F64) 
   }
 }
 
+// Whether each fold withholds only records within 1.25 times `buffer` of one that it tests. It
+// covers the same sizes as `is_buffered`.
+pub spec fn is_hardly_widened(folds: [Fold], coordinates: [Coordinates], buffer: F64) -> Bool {
+  if not scale.is_in_range(scale.largest_of(coordinates), buffer) { return true }
+  every fold in folds {
+    every i in fold.withheld { is_close(coordinates, i, fold.test, 1.25 * buffer) }
+  }
+}
+
 // Whether each block fits in a cube of `block_size`, or by default, the blocks are small enough
 // for try `number`. Both allow for a rounding error. It covers the same sizes as `is_buffered`.
 pub spec fn is_fitted(
