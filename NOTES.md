@@ -29,13 +29,15 @@ None. The owner has settled these six:
 17. A program that only calls the package can be released.
 18. A suggestion doesn't depend on the records' order, and uses none of the caller's random numbers.
 19. A band's similarity is close to what all of its pairs would give.
+20. A split of points with a buffer over 0 refuses any coordinate that's more than 1e12 times the buffer, so one stray record can't widen it much for the rest.
 
 ## Other rules that a user would notice
 - A period belongs to the block that holds its midpoint. Records with the same place or midpoint are always tested in the same fold, so if many share one, the plan may be refused as uneven whatever the random numbers.
 - The ratio of two folds is rounded to the nearest float, as the limit was. So 63 and 45 are within a limit of 1.4, though that float is a little under 1.4. Tries are compared by the same rounded ratio, which can only make a tie of two that differ if a fold tests over 60 million records.
-- A `max_fold_ratio` that's under 1 or not a number is a bad setting, and infinity is no limit. A bad one is reported after a bad record, buffer, `fold_count`, `min_training` or `block_size`. Then come a `blocks_per_fold` under 1, giving both it and `block_size`, `tries` under 1, and a negative `embargo`, in that order. Bad input uses no random numbers.
+- A `max_fold_ratio` that's under 1 or not a number is a bad setting, and infinity is no limit. A bad one is reported after a bad record, buffer, `fold_count`, `min_training` or `block_size`. Then come a `blocks_per_fold` under 1, giving both it and `block_size`, `tries` under 1, a negative `embargo`, and a coordinate that's too large, in that order. Bad input uses no random numbers.
 - A `blocks_per_fold` that's larger than a fold gives a block for each place. Neither it nor `tries` has an upper limit.
-- For points, a pair that's beyond the buffer by less than about 1e-13 of the largest coordinate may count as within it, so that rounding can't let a neighbor through. So one stray coordinate, such as a no-data marker of 1e15, widens the buffer for every record. For sites that's under a micrometer, growing to some meters for a buffer of half the Earth's circumference.
+- For points, a pair that's beyond the buffer by less than about 1e-13 of the largest coordinate may count as within it, so that rounding can't let a neighbor through. For sites that's under a micrometer, growing to some meters for a buffer of half the Earth's circumference.
+- A coordinate is at the limit of 1e12 buffers if either the rounded product or the rounded quotient says so. So 4.1e12 is allowed with a buffer of 4.1, though that float is a little under 4.1.
 - The Earth is a sphere of radius 6,371,008.8 m, as in the haversine formula. Distances on the true ellipsoid differ by up to 0.6%. A longitude may be from -180 to 360, and counts to 13 decimal places. Two that differ by 360 are the same place, and so are all of those at a pole. Blocks of sites are cubes in space, so they're square only near the middle of the data.
 - The suggested buffer is where similarity (1 less the semivariance over the variance) falls to 0.05 and stays there for the next band too. It's 0 if even the nearest records aren't similar. It's none for under 30 values, for equal values, and if similarity never falls that far.
 - `similar_again_at` is how far the first of two neighboring bands reaches, for the first two after the fade that both have a similarity of at least 0.5. Neither may reach more than half as far as the last band, which for sites is measured along the surface. It's none if there are no such two, or no suggested buffer. A buffer of 0 counts as one.

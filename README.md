@@ -61,6 +61,8 @@ A **plan** has:
 
 A call fails with a `Refusal`, which prints as a sentence. `:too_little_training` has the number needed and each fold's counts, and `:too_few_blocks` has the numbers of records, blocks and folds. If neither applies, a plan that's over `max_fold_ratio` gets `:uneven_folds`, with the `limit` and each fold's counts. Exactly that ratio is allowed. The other cases name a bad record or setting. If a plan is refused or costs too much, set `tries` (below). If a buffer still costs too much, try more folds. If the folds are still uneven, try smaller blocks or fewer folds.
 
+A split of points refuses a coordinate whose size is more than 1e12 times the buffer, such as a no-data marker, since rounding would then widen the buffer for every record. `:coordinate_too_large` gives the first such record, and comes after any other bad input. Exactly that size is allowed. A buffer of 0, a suggestion on its own, sites and periods get no such check. So with a buffer of 0, or in a suggestion, one huge coordinate can still make points that differ by up to 2e-13 of it count as one place.
+
 A million records take about 4 seconds in five folds. Time and memory usually grow with records times folds. But if most pairs are only just beyond the buffer, as between a dense ring and its center, time can grow with the square of the records. demo/main.stet scores a model with and without buffers, and draws a fold.
 
 ## When a model's inputs look back
@@ -103,7 +105,7 @@ This can miss a weak return, so none doesn't show that the buffer is enough. A f
 Proved, for every plan that's returned:
 - Every record is tested in exactly one fold, along with the rest of its block. Each fold lists every record once, as test, training or withheld.
 - No fold trains on a period that comes within the buffer of one that it tests, counting the whole of both, or that starts during that one's embargo. No other period is withheld.
-- No fold trains on a point that's within the buffer of one that it tests. No other point is withheld, apart from rounding (below).
+- No fold trains on a point that's within the buffer of one that it tests. No other point is withheld, apart from rounding (below), which can't widen a buffer that's over 0 by more than a quarter.
 - Every fold has at least `min_training` training records, and the cost's totals are those of the folds.
 - No fold is empty, and none is larger than another by more than one of its own blocks.
 - No fold tests more than `max_fold_ratio` times as many records as another. Their ratio is rounded to a float, so that 63 and 45 are within a limit of 1.4. A whole-number limit is exact.
@@ -112,6 +114,7 @@ Proved, for every plan that's returned:
 
 Proved, for refusals:
 - Good input is refused only for too little training data, too few blocks or uneven folds. Bad input is always refused, and with another reason.
+- `:coordinate_too_large` is given just when a point is over the limit and all other input is good, and it names the first.
 - `:too_little_training` gives the number of training records that the options ask for, and some fold has fewer.
 - `:uneven_folds` gives the limit from the options. Every fold has enough training data, but the ratio of two of them is over the limit.
 - In both, the counts are those of a possible split of your records, which keeps the other rules above. Other random numbers may still give a plan.
@@ -124,7 +127,7 @@ Proved, for the search among tries that all three kinds of split share:
 - A try uses the same random numbers with an embargo as without. If it's acceptable both ways, it has the same blocks, and each fold tests the same records.
 
 Where the proofs stop:
-- **Rounding.** For points, distance is by the usual formula in floats. The buffer, a block or one place may be too wide by up to 2e-13 of the largest coordinate. So one huge coordinate, such as a no-data marker, widens the buffer for every record.
+- **Rounding.** For points, distance is by the usual formula in floats. The buffer, a block or one place may be too wide by up to 2e-13 of the largest coordinate.
 - **Extreme sizes.** For points, the rules on the buffer and on a block's size are proved if the largest coordinate is from 1e-20 to 1e20, and the buffer and `block_size` are at most 1e20. Beyond that they're only tested.
 - **Sites.** These are turned into points on a sphere, and the rules are proved of those points. That conversion is only tested, against the haversine formula, so the buffer in meters isn't proved. Distances on the real Earth differ from the sphere's by up to 0.6%.
 - **The search.** That each kind of split passes on the search's list of tries, or its choice of refusal, unchanged is only tested. So is that it draws no random numbers outside the search.
@@ -135,7 +138,7 @@ Only tested:
 - That a try is the same as a separate split with its `blocks_per_fold`, that values make no difference to the choice, and that tries make none to the suggestion.
 - That `max_fold_ratio` makes no difference to a try that's within it.
 - That an embargo makes no difference to the suggestion, or to what a refused try's folds would have tested.
-- That a refusal's counts are those of the very plan that the same random numbers would have given, which bad record or setting it names, and its wording.
+- That a refusal's counts are those of the very plan that the same random numbers would have given, which other bad record or setting it names, and its wording.
 - The default blocks' shapes, and that blocks are no smaller than they should be. Also that equal coordinates, or one site written in two ways, always share a block. That's proved only of the rounded centers, inside the package.
 - That a fold's lists are in rising order, `cost.share()`, and the suggestion's buffer, bands and `similar_again_at`.
 

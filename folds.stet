@@ -179,21 +179,29 @@ pub fn split_periods(
 }
 
 // Splits records in space. A fold trains on no record that's within `buffer` of one that it tests,
-// in a straight line.
+// in a straight line. Unless the buffer is 0, no coordinate may be more than 1e12 times as large.
 pub fn split_points(
   points: [Point],
   buffer: F64,
   edit rng: random.Rng,
   options: Options<F64> = Options {},
 ) -> Plan<F64> fails Refusal {
-  spec is_good = are_valid_points(points)
+  spec is_well_formed = are_valid_points(points)
     and are_valid_counts(options)
     and are_valid_distances(buffer, options.block_size)
+  spec is_good = is_well_formed and every point in points { is_in_scale(point, buffer) }
   claim is_good
     == (succeeds
       or fails :too_little_training(_)
       or fails :too_few_blocks(_)
       or fails :uneven_folds(_))
+
+  claim (fails :coordinate_too_large(_)) == (is_well_formed and not is_good)
+  claim if fails :coordinate_too_large(record) {
+    0 <= record < points.size
+      and not is_in_scale(points[record], buffer)
+      and every i in 0..record { is_in_scale(points[i], buffer) }
+  }
 
   claim if succeeds { is_sound(result, points.size, options) }
   claim if succeeds { is_cheapest(result, options) }
@@ -234,7 +242,17 @@ pub fn split_points(
 
   check_distances(buffer, options)
   suggestion = suggest_for_points(points)
-  split_coordinates(point_coordinates(points), buffer, edit rng, options, suggestion)
+  coordinates = point_coordinates(points)
+
+  // Any other bad input is reported before a coordinate that's too large.
+  splitting.check_options(splitting.in_ticks(options, _ => 1))
+  if coordinates.find_where(point => point.any(c => scale.is_too_large(c, buffer)))
+      is some(record) {
+    fail Refusal.coordinate_too_large(record)
+  }
+
+  proof scale.widens_little(coordinates, buffer)
+  split_coordinates(coordinates, buffer, edit rng, options, suggestion)
 }
 
 // Splits records on the Earth. A fold trains on no record that's within `buffer` meters of one that

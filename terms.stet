@@ -197,6 +197,14 @@ pub spec fn are_valid_points(points: [Point]) -> Bool {
   }
 }
 
+// Whether no coordinate is more than 1e12 times a buffer that's over 0. It's enough for either the
+// product or the quotient to say so, once it's rounded.
+pub spec fn is_in_scale(point: Point, buffer: F64) -> Bool {
+  buffer == 0.0 or every size in [point.x.abs(), point.y.abs(), point.z.abs()] {
+    size <= 1e12 * buffer or size / 1e12 <= buffer
+  }
+}
+
 pub spec fn are_valid_sites(sites: [Site]) -> Bool {
   every site in sites {
     -90.0 <= site.latitude <= 90.0

@@ -31,6 +31,7 @@ pub type Refusal =
   | both_block_options
   | bad_tries
   | bad_embargo
+  | coordinate_too_large(Int)
 
 Refusal is Shown {
   fn text(self) -> Text {
@@ -56,6 +57,8 @@ Refusal is Shown {
       :both_block_options => "give block_size or blocks_per_fold, but not both"
       :bad_tries => "tries has to be at least 1"
       :bad_embargo => "the embargo can't be negative"
+      :coordinate_too_large(record) =>
+        "record {record} has a coordinate that's too large for this buffer"
     }
   }
 }

@@ -79,6 +79,43 @@ proof fn largest_is_a_bound(points: [Coordinates]) {
     or every point in points { is_bounded(point, largest_of(points)) }
 }
 
+// If no coordinate is too large, the widened buffer is at most a quarter wider.
+pub proof fn widens_little(points: [Coordinates], buffer: F64) {
+  require every point in points {
+    every c in point { c.is_finite() and not is_too_large(c, buffer) }
+  }
+
+  claim if buffer > 0.0 and is_in_range(largest_of(points), buffer) {
+    widened(buffer, largest_of(points)) * widened(buffer, largest_of(points))
+      <= (1.25 * buffer) * (1.25 * buffer)
+  }
+
+  largest_is_allowed(points, buffer)
+  if buffer > 0.0 and is_in_range(largest_of(points), buffer) {
+    allowed_widens_little(largest_of(points), buffer)
+  }
+}
+
+proof fn largest_is_allowed(points: [Coordinates], buffer: F64) {
+  require every point in points {
+    every c in point { c.is_finite() and not is_too_large(c, buffer) }
+  }
+
+  claim largest_of(points) >= 0.0 and not is_too_large(largest_of(points), buffer)
+
+  if not points.is_empty() { largest_is_allowed(points[..points.size - 1], buffer) }
+}
+
+proof fn allowed_widens_little(largest: F64, buffer: F64) {
+  require buffer > 0.0, is_in_range(largest, buffer), not is_too_large(largest, buffer)
+
+  claim widened(buffer, largest) * widened(buffer, largest) <= (1.25 * buffer) * (1.25 * buffer)
+
+  prove buffer >= 1e-33
+  prove largest <= 1.01e12 * buffer
+  prove 0.0 <= widened(buffer, largest) <= 1.25 * buffer
+}
+
 proof fn pair_is_judged_well(
   a: Coordinates,
   b: Coordinates,

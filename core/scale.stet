@@ -17,6 +17,9 @@ const slack = 8
 // No two points on the lattice are this far apart, so a longer distance would act the same.
 const beyond_all = 4 * max_tick
 
+// How many times the buffer a coordinate may be. Beyond that, ticks are coarse beside the buffer.
+const max_buffers = 1e12
+
 // A unit of the caller's is 2^exponent ticks.
 pub type Scale { exponent: i16 }
 
@@ -73,6 +76,13 @@ pub spec fn keeps_width(points: [Coordinates], side: F64, extents: [Extent], tic
       }
     }
   }
+}
+
+// Rounding mustn't refuse a coordinate that's exactly at the limit. The product allows one that the
+// caller multiplied out, and the quotient one that was written in decimal, such as 4.1e12 for 4.1.
+pub fn is_too_large(coordinate: F64, buffer: F64) -> Bool {
+  size = coordinate.abs()
+  buffer > 0.0 and size > max_buffers * buffer and size / max_buffers > buffer
 }
 
 // The coordinates have to be finite.

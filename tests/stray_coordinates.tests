@@ -1,6 +1,6 @@
 // A coordinate can't be so large that rounding would widen the buffer for every point.
 
-import folds { Options, Point }
+import folds { Options, Period, Point, Site }
 import random
 
 fn grid_and(stray: Point) -> List<Point> {
@@ -11,6 +11,7 @@ test "one stray coordinate is refused by its record, with no random numbers used
   var rng = random.new(1), unused = random.new(1)
   stray = each(Point { x: 1e14 }, Point { x: -3.4e38 }, Point { x: 0.0, y: 2e12 })
   expect folds.split_points(grid_and(stray), 1.0, edit rng) fails refusal
+    and refusal == :coordinate_too_large(10_000)
     and "{refusal}" == "record 10000 has a coordinate that's too large for this buffer"
   expect rng.next() == unused.next()
 }
@@ -32,4 +33,42 @@ test "at exactly the limit, only a grid's true neighbors are withheld" {
         and [(x - 1, y), (x + 1, y), (x, y - 1), (x, y + 1)].any(next => tested.has(next))
     })
   }
+}
+
+fn split_pair(far: F64, buffer: F64) -> folds.Plan<F64> {
+  var rng = random.new(1)
+  ends = [Point { x: 0.0 }, Point { x: 0.0, z: far }]
+  folds.split_points(ends, buffer, edit rng, Options { fold_count: 2 })
+}
+
+test "the limit itself is allowed, however it was rounded, and the next float isn't" {
+  (buffer, limit) =
+    each((1.0, 1e12), (3e-200, 3e-188), (4.1, 4.1e12), (1.0 / 13.0, 1.0 / 13.0 * 1e12))
+  sign = each(1.0, -1.0)
+  expect split_pair(sign * limit, buffer) succeeds
+  expect split_pair(sign * F64.from_bits(limit.bits() + 1), buffer) fails :coordinate_too_large(1)
+}
+
+test "the first such record is named, after any other bad record" {
+  var rng = random.new(1)
+  points = [0.0, 1e13, 1e14].map(x => Point { x })
+  expect folds.split_points(points, 1.0, edit rng) fails :coordinate_too_large(1)
+  expect folds.split_points(points + [Point { x: F64.nan() }], 1.0, edit rng) fails :bad_coordinate(
+    3
+  )
+  unknown = Point { x: 0.0, value: F64.nan() }
+  expect folds.split_points(points + [unknown], 1.0, edit rng) fails :bad_value(3)
+}
+
+test "sites, periods and a suggestion have no such limit" {
+  var rng = random.new(1)
+  sites = List.filled_by(10, i => Site { latitude: 0.0, longitude: F64(i) })
+  expect folds.split_sites(sites, 1e-9, edit rng) succeeds
+  periods = List.filled_by(10, i => {
+    start = Moment.epoch() + 24h * 365 * i
+    Period { start, end: start }
+  })
+
+  expect folds.split_periods(periods, 1us, edit rng) succeeds
+  expect folds.suggest_for_points(grid_and(Point { x: -3.4e38 })) succeeds
 }
