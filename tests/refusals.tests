@@ -1,5 +1,6 @@
 import folds { Period, Point, Refusal, Site }
 import random
+import ./model
 
 test "of several bad records, the first is named" {
   var rng = random.new(1)
@@ -32,4 +33,33 @@ test message {
   :both_block_options   => "give block_size or blocks_per_fold, but not both"
   :bad_tries            => "tries has to be at least 1"
   :bad_embargo          => "the embargo can't be negative"
+}
+
+test "a sentence has commas in its counts, and speaks of no more folds than are short" {
+  var rng = random.new(1)
+  points = List.filled_by(7500, i => Point { x: F64(i % 5) })
+  short = List.filled_by(5, number => "; fold {number} keeps 0 (tests 1,500, withholds 6,000)")
+  expect folds.split_points(points, 4.0, edit rng) fails refusal
+    and message(refusal)
+      == "too little training data: each fold needs 3,000 records{short.join("")}"
+}
+
+test "a sentence describes ten of 3,000 short folds, and the refusal holds them all" {
+  set_time_limit(120s)
+  var rng = random.new(1)
+  instants = List.filled_by(3000, i => {
+    start = Moment.epoch() + 1h * i
+    Period { start, end: start }
+  })
+
+  refusal = model.refusal_of(() => {
+    folds.split_periods(instants, 3000h, edit rng, folds.Options { fold_count: 3000 })
+  })
+
+  text = message(refusal)
+  expect text.size < 1000
+  short = List.filled_by(10, number => "; fold {number} keeps 0 (tests 1, withholds 2,999)")
+  expect text.ends_with(" records{short.join("")}; and 2,990 more are short")
+  expect refusal is :too_little_training(shortage)
+    and shortage.folds == List.filled(3000, folds.Counts { test: 1, training: 0, withheld: 2999 })
 }
