@@ -63,3 +63,41 @@ test "a sentence describes ten of 3,000 short folds, and the refusal holds them 
   expect refusal is :too_little_training(shortage)
     and shortage.folds == List.filled(3000, folds.Counts { test: 1, training: 0, withheld: 2999 })
 }
+
+// The numbers in a refusal's sentence, as they're written.
+fn numbers_in(refusal: Refusal) -> List<Text> {
+  text = message(refusal)
+  text.words().map(word => "{word.trim_chars(ascii_set(",;)"))}").filter(word => word[0].is_digit())
+}
+
+fn in_thousands(count: Int) -> Text {
+  if count < 1000 { "{count}" } else { "{in_thousands(count / 1000)},{(count % 1000).zero_pad(3)}" }
+}
+
+test "any refusal's sentence gives its counts with commas, for at most ten folds" (seed: Int) {
+  var rng = random.new(seed)
+  counts = List.filled_by(rng.between(1, each(25, 3000)), _ => folds.Counts {
+    test: rng.below(1 << rng.below(30)),
+    training: rng.below(1 << rng.below(30)),
+    withheld: rng.below(1 << rng.below(30)),
+  })
+
+  needed = counts[0].training + 1
+  short = List.filled_by(counts.size, number => number).filter(n => counts[n].training < needed)
+  var expected: List<Text> = [in_thousands(needed)]
+  for number in short.first_items(10) {
+    fold = counts[number]
+    expected.push("{number}")
+    expected.append([fold.training, fold.test, fold.withheld].map(in_thousands))
+  }
+
+  if short.size > 10 { expected.push(in_thousands(short.size - 10)) }
+  expect numbers_in(:too_little_training(folds.Shortage { needed, folds: counts })) == expected
+
+  sizes = counts.map(fold => fold.test).sorted()
+  expect numbers_in(:uneven_folds(folds.Imbalance { limit: 3.0, folds: counts }))
+    == [3, sizes[sizes.size - 1], sizes[0]].map(in_thousands)
+
+  few = folds.FewBlocks { records: needed, blocks: counts[0].test, folds: counts[0].withheld }
+  expect numbers_in(:too_few_blocks(few)) == [few.records, few.blocks, few.folds].map(in_thousands)
+}
