@@ -44,4 +44,5 @@ None. The owner has settled these six:
 - Trends and cycles aren't removed from the values. A trend across all the data gives a long suggestion, and a cycle gives about a quarter of its length, so pass a model's residuals if it accounts for those.
 - A band's `pairs` is how many were measured, which is all of them for up to 140 values. Where a few measured pairs stand for many, a band is widened until it's as steady as one with an even sample.
 - A distance in a suggestion that's too large for a float is infinite, and a split refuses it as a buffer.
+- In a refusal's sentence, counts have commas between thousands. A record's position and a fold's number don't.
 - A value that isn't finite is refused, even by a split. A missing value is none.

@@ -59,7 +59,7 @@ A **plan** has:
 | `tries`, how many plans to try, from 1 up | 1 |
 | `max_fold_ratio`, how many times as many records the largest fold may test as the smallest. It's from 1 up, and `F64.infinity()` is no limit | 3 |
 
-A call fails with a `Refusal`, which prints as a sentence. `:too_little_training` has the number needed and each fold's counts, and `:too_few_blocks` has the numbers of records, blocks and folds. If neither applies, a plan that's over `max_fold_ratio` gets `:uneven_folds`, with the `limit` and each fold's counts. Exactly that ratio is allowed. The other cases name a bad record or setting. If a plan is refused or costs too much, set `tries` (below). If a buffer still costs too much, try more folds. If the folds are still uneven, try smaller blocks or fewer folds.
+A call fails with a `Refusal`, which prints as a sentence. `:too_little_training` has the number needed and each fold's counts, though its sentence describes only the first ten short folds. `:too_few_blocks` has the numbers of records, blocks and folds. If neither applies, a plan that's over `max_fold_ratio` gets `:uneven_folds`, with the `limit` and each fold's counts. Exactly that ratio is allowed. The other cases name a bad record or setting. If a plan is refused or costs too much, set `tries` (below). If a buffer still costs too much, try more folds. If the folds are still uneven, try smaller blocks or fewer folds.
 
 A split of points refuses a coordinate whose size is more than 1e12 times the buffer, such as a no-data marker, since rounding would then widen the buffer for every record. `:coordinate_too_large` gives the first such record, and comes after any other bad input. Exactly that size is allowed. A buffer of 0, a suggestion on its own, sites and periods get no such check. So with a buffer of 0, or in a suggestion, one huge coordinate can still make points that differ by up to 2e-13 of it count as one place.
 

@@ -1,5 +1,8 @@
 // Why a plan can be refused.
 
+// A sentence describes this many short folds, and counts the rest.
+const max_described = 10
+
 // How many records one fold would have had of each kind.
 pub data Counts { test: Int, training: Int, withheld: Int }
 
@@ -39,7 +42,8 @@ Refusal is Shown {
       :too_little_training(shortage) => shortage.describe()
       :too_few_blocks(few) => {
         records = few.records.with_noun("record")
-        "{records} fell into {few.blocks.with_noun("block")}, too few for {few.folds} folds"
+        blocks = few.blocks.with_noun("block")
+        "{records} fell into {blocks}, too few for {few.folds.with_commas()} folds"
       }
       :uneven_folds(imbalance) => imbalance.describe()
       :ends_before_start(record) => "record {record} ends before it starts"
@@ -65,9 +69,18 @@ Refusal is Shown {
 
 fn Shortage.describe(self) -> Text {
   var text = "too little training data: each fold needs {@needed.with_noun("record")}"
+  var short = 0
   for number, fold in @folds {
     if fold.training >= @needed { continue }
-    text.add("; fold {number} keeps {fold.training} (tests {fold.test}, withholds {fold.withheld})")
+    short += 1
+    if short > max_described { continue }
+    text.add("; fold {number} keeps {fold.training.with_commas()}")
+    text.add(" (tests {fold.test.with_commas()}, withholds {fold.withheld.with_commas()})")
+  }
+
+  more = short - max_described
+  if more > 0 {
+    text.add("; and {more.with_noun("more is", "more are")} short")
   }
 
   text
@@ -77,7 +90,8 @@ fn Imbalance.describe(self) -> Text {
   var text = "uneven folds: max_fold_ratio is {@limit}"
   sizes = @folds.map(fold => fold.test)
   if sizes.max() is some(largest) and sizes.min() is some(smallest) {
-    text.add(", but the largest fold tests {largest} records and the smallest {smallest}")
+    text.add(", but the largest fold tests {largest.with_commas()} records")
+    text.add(" and the smallest {smallest.with_commas()}")
   }
 
   text

@@ -64,6 +64,13 @@ test "a sentence describes ten of 3,000 short folds, and the refusal holds them 
     and shortage.folds == List.filled(3000, folds.Counts { test: 1, training: 0, withheld: 2999 })
 }
 
+test "the eleventh short fold is the first that's only counted" {
+  (count, ending) = each((10, "withholds 2)"), (11, "withholds 2); and 1 more is short"))
+  counts = List.filled(count, folds.Counts { test: 1, training: 0, withheld: 2 })
+  expect message(:too_little_training(folds.Shortage { needed: 1, folds: counts }))
+    .ends_with(ending)
+}
+
 // The numbers in a refusal's sentence, as they're written.
 fn numbers_in(refusal: Refusal) -> List<Text> {
   text = message(refusal)
