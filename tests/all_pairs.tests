@@ -146,3 +146,11 @@ test "so do their nearest bands, where even neighbors are too many to measure" (
   height = rng.between(1, 4)
   expect_like_all_pairs(List.filled_by(values.size, i => on_grid(i, height, 1, values[i])), 6.0)
 }
+
+test "spans that all overlap are no more alike than any two records" {
+  end = Moment.epoch() + 1h
+  periods = List.filled_by(3000, i => Period { start: Moment.epoch() + 1s * i, end, value: F64(i) })
+  suggestion = folds.suggest_for_periods(periods)
+  expect suggestion.buffer == 0s and suggestion.bands.size == 1
+  expect suggestion.bands[0].similarity.is_near(0.0, 1e-9)
+}

@@ -34,6 +34,11 @@ test "a trend, unrelated values and equal ones are never similar again" {
   expect equal.buffer is none and equal.similar_again_at is none
 }
 
+test "a perfect return that fills only one band is missed, as README.md says of weekends" {
+  suggestion = suggest_for_days(day => if day % 7 >= 5 { 1.0 } else { 0.0 })
+  expect suggestion.bands[6].similarity == 1.0 and suggestion.similar_again_at is none
+}
+
 test "for sites, half as far is measured along the surface" {
   // Half of the longest chord spans only 60 degrees, where half of the longest arc spans 90.
   equator = List.filled_by(360, i => {

@@ -111,8 +111,7 @@ test "the order of the records makes no difference" {
   in_rows = folds.suggest_for_points(points)
   rng.shuffle(edit points)
   shuffled = folds.suggest_for_points(points)
-  expect shuffled.buffer == in_rows.buffer
-  expect shuffled.bands.map(band => band.pairs) == in_rows.bands.map(band => band.pairs)
+  expect shuffled == in_rows
 
   // So many records also get larger bands, which are steadier.
   expect shuffled.bands.all(band => band.pairs >= 2000)
@@ -150,15 +149,6 @@ test "stations are compared over all of their readings, and not just those that 
   }
 }
 
-// Adding the same values in another order may change a similarity's last digits.
-fn expect_alike<D: Equal + Copy>(a: folds.Suggestion<D>, b: folds.Suggestion<D>) {
-  expect a.buffer == b.buffer and a.bands.size == b.bands.size
-  for i, band in a.bands {
-    expect band.up_to == b.bands[i].up_to and band.pairs == b.bands[i].pairs
-    expect band.similarity.is_near(b.bands[i].similarity, 1e-9)
-  }
-}
-
 fn shuffled<T: Copy>(take records: List<T>, edit rng: random.Rng) -> List<T> {
   rng.shuffle(edit records)
   records
@@ -167,7 +157,7 @@ fn shuffled<T: Copy>(take records: List<T>, edit rng: random.Rng) -> List<T> {
 test "the order of periods makes no difference, even if they share midpoints" (seed: Int) {
   var rng = random.new(seed)
   hours = rng.between(1, 100)
-  periods = List.filled_by(100, _ => {
+  periods = List.filled_by(rng.between(100, 500), _ => {
     (middle, half) = (Moment.epoch() + 1h * rng.below(hours), 1h * rng.below(3))
     Period {
       start: middle - half,
@@ -176,25 +166,20 @@ test "the order of periods makes no difference, even if they share midpoints" (s
     }
   })
 
-  expect_alike(
-    folds.suggest_for_periods(periods),
-    folds.suggest_for_periods(shuffled(periods, edit rng)),
-  )
+  expect folds.suggest_for_periods(periods)
+    == folds.suggest_for_periods(shuffled(periods, edit rng))
 }
 
 test "the order of points makes no difference, even if they share places" (seed: Int) {
   var rng = random.new(seed)
   side = rng.between(1, 20)
-  points = List.filled_by(100, _ => Point {
+  points = List.filled_by(rng.between(100, 500), _ => Point {
     x: F64(rng.below(side)),
     y: F64(rng.below(side)),
     value: if rng.chance(0.9) { rng.normal() } else { none },
   })
 
-  expect_alike(
-    folds.suggest_for_points(points),
-    folds.suggest_for_points(shuffled(points, edit rng)),
-  )
+  expect folds.suggest_for_points(points) == folds.suggest_for_points(shuffled(points, edit rng))
 }
 
 test "the order of sites makes no difference, even if they cover the Earth evenly" (seed: Int) {
@@ -206,5 +191,5 @@ test "the order of sites makes no difference, even if they cover the Earth evenl
     value: rng.normal(),
   })
 
-  expect_alike(folds.suggest_for_sites(sites), folds.suggest_for_sites(shuffled(sites, edit rng)))
+  expect folds.suggest_for_sites(sites) == folds.suggest_for_sites(shuffled(sites, edit rng))
 }
