@@ -91,9 +91,6 @@ pub proof fn widens_little(points: [Coordinates], buffer: F64) {
   }
 
   largest_is_allowed(points, buffer)
-  if buffer > 0.0 and is_in_range(largest_of(points), buffer) {
-    allowed_widens_little(largest_of(points), buffer)
-  }
 }
 
 proof fn largest_is_allowed(points: [Coordinates], buffer: F64) {
@@ -104,16 +101,6 @@ proof fn largest_is_allowed(points: [Coordinates], buffer: F64) {
   claim largest_of(points) >= 0.0 and not is_too_large(largest_of(points), buffer)
 
   if not points.is_empty() { largest_is_allowed(points[..points.size - 1], buffer) }
-}
-
-proof fn allowed_widens_little(largest: F64, buffer: F64) {
-  require buffer > 0.0, is_in_range(largest, buffer), not is_too_large(largest, buffer)
-
-  claim widened(buffer, largest) * widened(buffer, largest) <= (1.25 * buffer) * (1.25 * buffer)
-
-  prove buffer >= 1e-33
-  prove largest <= 1.01e12 * buffer
-  prove 0.0 <= widened(buffer, largest) <= 1.25 * buffer
 }
 
 proof fn pair_is_judged_well(

@@ -164,6 +164,8 @@ pub fn cheapest(
     invariant identical(rng, replay(extents, reach, old rng, single, number - 1).rng)
 
     (tried, made) = make_try(extents, reach, edit rng, single, number)
+
+    // This is why it only has to be compared with the best so far.
     prove every earlier in tries {
       if beats(tried.outcome, tries[chosen].outcome) {
         beats(tried.outcome, earlier.outcome) and not beats(earlier.outcome, tried.outcome)

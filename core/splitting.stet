@@ -441,8 +441,6 @@ pub fn fold_ratio(folds: [Counts]) -> F64 {
 
   sizes = folds.map(fold => fold.test).sorted()
   (smallest, largest) = (sizes[0], sizes[sizes.size - 1])
-  prove smallest == lowest(folds.map(fold => fold.test))
-  prove largest == highest(folds.map(fold => fold.test))
   prove every one in folds {
     every other in folds {
       F64(one.test) / F64(other.test) <= F64(largest) / F64(smallest)
