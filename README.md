@@ -46,7 +46,7 @@ A record may also have a `value`, which only the suggestion uses. A record at ex
 A **plan** has:
 - `folds`, each with `test`, `training` and `withheld`, which are positions in your list.
 - `cost`, with the totals `withheld` and `training`, and `share()`, the part of the training data that was given up.
-- `suggestion`, whose `buffer` is how far apart the values still resemble each other, or none if they can't tell. Its `bands` show the similarity at each distance. It's an estimate, which stops where similarity first fades, so check `similar_again_at` (below). The folds always use the buffer that you passed.
+- `suggestion`, whose `buffer` is how far apart the values still resemble each other, or none if they can't tell. Its `bands` show the similarity at each distance. It's an estimate (below), which stops where similarity first fades, so check `similar_again_at`. The folds always use the buffer that you passed.
 - `block_of`, the number of each record's block.
 - `tries`, which lists every try in order, and `chosen`, this plan's position among them, from 0.
 
@@ -63,7 +63,7 @@ A call fails with a `Refusal`, which prints as a sentence. `:too_little_training
 
 A split of points refuses a coordinate whose size is more than 1e12 times the buffer, such as a no-data marker, since rounding would then widen the buffer for every record. `:coordinate_too_large` gives the first such record, and comes after any other bad input. Exactly that size is allowed. A buffer of 0, a suggestion on its own, sites and periods get no such check. So with a buffer of 0, or in a suggestion, one huge coordinate can still make points that differ by up to 2e-13 of it count as one place.
 
-A million records take about 4 seconds in five folds. Time and memory usually grow with records times folds. But if most pairs are only just beyond the buffer, as between a dense ring and its center, time can grow with the square of the records. demo/main.stet scores a model with and without buffers, and draws a fold.
+A million records with values take about 4 seconds in five folds. Time and memory usually grow with records times folds. But if most pairs are only just beyond the buffer, as between a dense ring and its center, time can grow with the square of the records. demo/main.stet scores a model with and without buffers, and draws a fold.
 
 ## When a model's inputs look back
 If an input looks back, as a 30-day average does, the records just after a test record give its answer away, and those just before it don't. A 30-day buffer would withhold both. An `embargo` holds back only the later ones, so the buffer can stay short:
@@ -94,12 +94,21 @@ This has limits:
 
 All the tries are made, even after one costs nothing. Each takes as long as a single split, less the suggestion, which is made once. Only the best plan so far is kept, along with the list of tries.
 
+## How close the suggestion is
+Up to 140 values, each band's similarity is that of all its pairs. With more, it's an estimate from a weighted sample, which is usually within 0.02 of that, even with cycles, outliers or skewed values. The sample doesn't depend on the records' order, and uses none of your random numbers.
+
+These can throw it off:
+- The nearest bands of large, scattered data rest on a few thousand pairs, and can be off by about 0.1. So unrelated values may get a tiny buffer in place of 0.
+- Long spans that overlap make the sample less steady. All the pairs that overlap also share the first band, at a distance of 0, however little they overlap.
+- If similarity stays near 0.05 for several bands, a small error can move the buffer across them.
+- Even over all of its pairs, a band can hold just a few places that have many readings each, or be ruled by one outlier.
+
 ## When similarity comes back
 A daily cycle can cut the suggested buffer to 6 hours, though readings a day apart are nearly the same. So a suggestion also has `similar_again_at`, a distance or none. It's where two bands in a row first have a similarity of at least 0.5 after it has faded. Bands that reach more than half as far as the last one don't count.
 
 If it's set, the suggested buffer may be too short. Take the cycle or trend out of the values and ask again, or choose a buffer from the bands yourself.
 
-This can miss a weak return, so none doesn't show that the buffer is enough. A few tight clusters can also set it by chance.
+This can miss a weak return, and even a perfect one that fills only one band, as weekends do in daily data. So none doesn't show that the buffer is enough. A few tight clusters can also set it by chance.
 
 ## What's proved, and what's tested
 Proved, for every plan that's returned:
@@ -131,7 +140,7 @@ Where the proofs stop:
 - **Extreme sizes.** For points, the rules on the buffer and on a block's size are proved if the largest coordinate is from 1e-20 to 1e20, and the buffer and `block_size` are at most 1e20. Beyond that they're only tested.
 - **Sites.** These are turned into points on a sphere, and the rules are proved of those points. That conversion is only tested, against the haversine formula, so the buffer in meters isn't proved. Distances on the real Earth differ from the sphere's by up to 0.6%.
 - **The search.** That each kind of split passes on the search's list of tries, or its choice of refusal, unchanged is only tested. So is that it draws no random numbers outside the search.
-- **Crashes.** No index is out of range and no arithmetic overflows, except that six calls of `panic` check at run time that a count or a rounded float fits. Running out of memory or stack isn't ruled out.
+- **Crashes.** No index is out of range and no arithmetic overflows, except that five calls of `panic` check at run time that a count or a rounded float fits. Three more check the suggestion's own bookkeeping. Running out of memory or stack isn't ruled out.
 
 Only tested:
 - That every kind of split takes its random numbers from your generator and repeats with them, that the grid is shifted along each axis, and that blocks are dealt at random.
@@ -140,6 +149,7 @@ Only tested:
 - That an embargo makes no difference to the suggestion, or to what a refused try's folds would have tested.
 - That a refusal's counts are those of the very plan that the same random numbers would have given, which other bad record or setting it names, and its wording.
 - The default blocks' shapes, and that blocks are no smaller than they should be. Also that equal coordinates, or one site written in two ways, always share a block. That's proved only of the rounded centers, inside the package.
-- That a fold's lists are in rising order, `cost.share()`, and the suggestion's buffer, bands and `similar_again_at`.
+- That a fold's lists are in rising order, `cost.share()`, and the suggestion's buffer, bands and `similar_again_at`. Bands are compared with all of their pairs.
+- That a program that only calls the package can be proved and released. slow/release_callers.sh tries that, and has to be run by hand.
 
 The claims are on the functions in folds.stet, and terms.stet defines their terms. Those about the search are in core/search.stet and core/replay.stet.
