@@ -42,6 +42,7 @@ None. The owner has settled these six:
 - The suggested buffer is where similarity (1 less the semivariance over the variance) falls to 0.05 and stays there for the next band too. It's 0 if even the nearest records aren't similar. It's none for under 30 values, for equal values, and if similarity never falls that far.
 - `similar_again_at` is how far the first of two neighboring bands reaches, for the first two after the fade that both have a similarity of at least 0.5. Neither may reach more than half as far as the last band, which for sites is measured along the surface. It's none if there are no such two, or no suggested buffer. A buffer of 0 counts as one.
 - Trends and cycles aren't removed from the values. A trend across all the data gives a long suggestion, and a cycle gives about a quarter of its length, so pass a model's residuals if it accounts for those.
+- A trend or a cycle inside each of many tight clusters can put the first dip within a cluster, so the suggested buffer is about 0, however alike neighboring clusters are.
 - A band's `pairs` is how many were measured, which is all of them for up to 140 values. Where a few measured pairs stand for many, a band is widened until it's as steady as one with an even sample.
 - A distance in a suggestion that's too large for a float is infinite, and a split refuses it as a buffer.
 - In a refusal's sentence, counts have commas between thousands. A record's position and a fold's number don't.
