@@ -3,15 +3,7 @@
 import folds { Period, Point, Site }
 import math { tau }
 import random
-
-fn instants(count: Size, step: Duration, value_of: fn(Int) -> F64) -> List<Period> {
-  List.filled_by(count, i => {
-    start = Moment.epoch() + step * i
-    Period { start, end: start, value: value_of(i) }
-  })
-}
-
-fn wave(i: Int, length: F64) -> F64 { (tau * F64(i) / length).sin() }
+import ./records { instants, line, period, wave }
 
 fn day_or_night(i: Int) -> F64 {
   if i % 2 == 0 { 1.0 } else { -1.0 }
@@ -34,15 +26,11 @@ test "a daily cycle doesn't cut short the buffer that a trend needs" {
   expect 24h * 1250 <= buffer <= 24h * 1550
 }
 
-fn along_a_line(count: Size, value_of: fn(Int) -> F64) -> List<Point> {
-  List.filled_by(count, i => Point { x: F64(i), value: value_of(i) })
-}
-
 test "one outlier doesn't change how far moving sums are similar" {
   var rng = random.new(1)
   noise = List.filled_by(20_040, _ => rng.normal())
   outlier = each(2000, 4000, 6000, 8000, 10_000)
-  suggestion = folds.suggest_for_points(along_a_line(20_000, i => {
+  suggestion = folds.suggest_for_points(line(20_000, i => {
     if i == outlier { 999.0 } else { noise[i..i + 40].sum() }
   }))
 
@@ -148,8 +136,7 @@ test "so do their nearest bands, where even neighbors are too many to measure" (
 }
 
 test "spans that all overlap are no more alike than any two records" {
-  end = Moment.epoch() + 1h
-  periods = List.filled_by(3000, i => Period { start: Moment.epoch() + 1s * i, end, value: F64(i) })
+  periods = List.filled_by(3000, i => Period { ..period(1s * i, 1h), value: F64(i) })
   suggestion = folds.suggest_for_periods(periods)
   expect suggestion.buffer == 0s and suggestion.bands.size == 1
   expect suggestion.bands[0].similarity.is_near(0.0, 1e-9)

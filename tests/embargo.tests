@@ -3,17 +3,9 @@
 import folds { Options, Period, Plan, Refusal }
 import random
 import ./model
+import ./records { day, instants, period }
 
 const seeds = 40
-const day = 24h
-
-fn days(from: Int, to: Int) -> Period {
-  Period { start: Moment.epoch() + day * from, end: Moment.epoch() + day * to }
-}
-
-fn instants(count: Size, days_apart: Int) -> List<Period> {
-  List.filled_by(count, i => days(i * days_apart, i * days_apart))
-}
 
 fn longest() -> Duration {
   Duration.checked_from_micros(1 << 60) else panic("it's in range")
@@ -37,18 +29,21 @@ fn withheld_by_record(plan: Plan<Duration>) -> List<List<Int>> {
 }
 
 test "a record that starts at an embargo's last instant is withheld" {
-  plan = split(instants(5, 10), day * 10, each(0..seeds))
+  plan = split(instants(5, day * 10), day * 10, each(0..seeds))
   expect withheld_by_record(plan) == [[1], [2], [3], [4], []]
   expect plan.cost == folds.Cost { withheld: 4, training: 16 }
 }
 
 test "training resumes a microsecond after an embargo" {
-  plan = split(instants(5, 10), day * 10 - 1us, each(0..seeds))
+  plan = split(instants(5, day * 10), day * 10 - 1us, each(0..seeds))
   expect withheld_by_record(plan) == [[], [], [], [], []]
 }
 
 test "an embargo runs from a test record's end, and the buffer still applies before it" {
-  periods = [days(0, 8), days(10, 11), days(17, 18), days(21, 30), days(40, 41)]
+  periods = [(0, 8), (10, 11), (17, 18), (21, 30), (40, 41)].map(((from, to)) => {
+    period(day * from, day * to)
+  })
+
   expect withheld_by_record(split(periods, day * 9, each(0..seeds)))
     == [[1, 2], [0, 2], [3], [], []]
 }
@@ -56,21 +51,22 @@ test "an embargo runs from a test record's end, and the buffer still applies bef
 test "an embargo that leaves too little training data is refused, with the counts" {
   seed = each(0..seeds)
   (embargo, first) = each((day * 30, (1, 1, 3)), (longest(), (1, 0, 4)))
-  :too_little_training(shortage) = model.refusal_of(() => split(instants(5, 10), embargo, seed))
-    else panic("it's the training data that's short")
+  :too_little_training(shortage) = model.refusal_of(
+    () => split(instants(5, day * 10), embargo, seed)
+  ) else panic("it's the training data that's short")
   expect shortage.needed == 2
 
   by_record = [first, (1, 1, 3), (1, 2, 2), (1, 3, 1), (1, 4, 0)]
   expect shortage.folds.map(fold => (fold.test, fold.training, fold.withheld))
-    == split(instants(5, 10), none, seed).folds.map(fold => by_record[fold.test[0]])
+    == split(instants(5, day * 10), none, seed).folds.map(fold => by_record[fold.test[0]])
 }
 
 test "two years of days can hold back 2 days before a test day, and 30 after" {
   seed = each(0..seeds)
-  plan = split(instants(730, 1), day * 30, seed)
+  plan = split(instants(730, day), day * 30, seed)
   model.check_plan(plan, 730, (i, tested) => -2 <= i - tested <= 30)
 
-  plain = split(instants(730, 1), none, seed)
+  plain = split(instants(730, day), none, seed)
   expect plan.block_of == plain.block_of
   expect plan.folds.map(fold => fold.test) == plain.folds.map(fold => fold.test)
 }
@@ -79,10 +75,10 @@ test "twelve tries with an embargo are twelve single splits with it" {
   seed = each(0..seeds)
   twelve = Options<Duration> { tries: 12 }
   model.check_tries(seed, twelve, (edit rng, options) => {
-    folds.split_periods(instants(730, 1), day * 2, edit rng, options, embargo: day * 30)
+    folds.split_periods(instants(730, day), day * 2, edit rng, options, embargo: day * 30)
   })
 
-  plan = split(instants(730, 1), day * 30, seed, twelve)
+  plan = split(instants(730, day), day * 30, seed, twelve)
   for tried in plan.tries {
     :acceptable(counts) = tried.outcome else continue
     expect counts.sum(fold => fold.withheld) >= plan.cost.withheld
@@ -102,12 +98,17 @@ test "a negative embargo is refused after any other bad input, and uses no rando
     (Options<Duration> { tries: 0 }, Refusal.bad_tries),
   )
 
-  (periods, seed) = (instants(5, 10), each(0..seeds))
+  (periods, seed) = (instants(5, day * 10), each(0..seeds))
   var rng = random.new(seed), unused = random.new(seed)
   expect model.refusal_of(() => folds.split_periods(periods, day * 2, edit rng, options, -1us))
     == reason
   expect folds.split_periods(periods, -1us, edit rng, embargo: -1us) fails :bad_buffer
-  expect folds.split_periods([days(1, 0)], 0s, edit rng, embargo: -1us) fails :ends_before_start(0)
+  expect folds.split_periods(
+    [period(day, 0s)],
+    0s,
+    edit rng,
+    embargo: -1us,
+  ) fails :ends_before_start(0)
   expect rng.next() == unused.next()
 }
 
@@ -121,9 +122,9 @@ test "the longest embargo reaches from the earliest moment to the latest" {
 }
 
 // Unsorted spans of days, which may overlap or repeat. The embargo may be shorter than the buffer.
-type Survey { spans: List<(Int, Int)>, embargo_days: Int, options: Options<Duration> }
+type Schedule { spans: List<(Int, Int)>, embargo_days: Int, options: Options<Duration> }
 
-fn Survey.new(seed: Int) -> Survey {
+fn Schedule.new(seed: Int) -> Schedule {
   var rng = random.new(seed)
   spans = List.filled_by(rng.below(80), _ => {
     from = rng.between(-200, 200)
@@ -135,41 +136,44 @@ fn Survey.new(seed: Int) -> Survey {
     block_size: if rng.chance(0.5) { day * rng.between(1, 80) } else { none },
   }
 
-  Survey { spans, embargo_days: rng.below(1 << rng.between(2, 6)), options }
+  Schedule { spans, embargo_days: rng.below(1 << rng.between(2, 6)), options }
 }
 
-fn Survey.periods(self) -> List<Period> {
-  @spans.map(((from, to)) => Period { ..days(from, to), value: (F64(from) / 20.0).sin() })
+fn Schedule.periods(self) -> List<Period> {
+  @spans.map(((from, to)) => Period {
+    ..period(day * from, day * to),
+    value: (F64(from) / 20.0).sin(),
+  })
 }
 
 test "a plan for any periods follows the rules with an embargo" {
   seed = each(0..300)
-  survey = Survey(seed)
+  schedule = Schedule(seed)
   model.check_split(
-    survey.spans.map(((from, to)) => from + to),
-    survey.options,
-    options => split(survey.periods(), day * survey.embargo_days, seed, options),
+    schedule.spans.map(((from, to)) => from + to),
+    schedule.options,
+    options => split(schedule.periods(), day * schedule.embargo_days, seed, options),
     (i, tested) => {
-      ((start, end), (test_start, test_end)) = (survey.spans[i], survey.spans[tested])
+      ((start, end), (test_start, test_end)) = (schedule.spans[i], schedule.spans[tested])
       is_in_buffer = start <= test_end + 2 and test_start <= end + 2
-      is_in_buffer or test_end <= start <= test_end + survey.embargo_days
+      is_in_buffer or test_end <= start <= test_end + schedule.embargo_days
     },
   )
 }
 
 test "an embargo counts in the choice of the cheapest try, or the closest refusal" {
   seed = each(0..300)
-  survey = Survey(seed)
-  model.check_tries(seed, Options { ..survey.options, tries: 5 }, (edit rng, options) => {
-    folds.split_periods(survey.periods(), day * 2, edit rng, options, day * survey.embargo_days)
+  schedule = Schedule(seed)
+  model.check_tries(seed, Options { ..schedule.options, tries: 5 }, (edit rng, options) => {
+    folds.split_periods(schedule.periods(), day * 2, edit rng, options, day * schedule.embargo_days)
   })
 }
 
 test "an embargo changes no blocks, test records, random numbers or suggestion" {
   seed = each(0..300)
-  survey = Survey(seed)
-  (periods, embargo) = (survey.periods(), day * survey.embargo_days)
-  options = Options { ..survey.options, min_training: 1 }
+  schedule = Schedule(seed)
+  (periods, embargo) = (schedule.periods(), day * schedule.embargo_days)
+  options = Options { ..schedule.options, min_training: 1 }
 
   var rng = random.new(seed), plain_rng = random.new(seed)
   embargoed = some(folds.split_periods(periods, day * 2, edit rng, options, embargo)) catch _ {
@@ -186,6 +190,6 @@ test "an embargo changes no blocks, test records, random numbers or suggestion" 
 }
 
 test "an embargo that's no longer than the buffer changes nothing" {
-  (periods, seed) = (instants(200, 1), each(0..10))
+  (periods, seed) = (instants(200, day), each(0..10))
   expect split(periods, each(0s, day, day * 2), seed) == split(periods, none, seed)
 }

@@ -1,29 +1,26 @@
 // A plan is refused if its folds are lopsided, and is otherwise left as it was dealt.
 
 import crc
-import folds { Imbalance, Options, Period, Plan, Point, Site }
+import folds { Imbalance, Options, Plan, Point, Site }
 import random
 import ./model
+import ./records { day, instants, stations }
 
 const no_limit = F64.infinity()
 
-// Splits stations that are 1,000 apart on a line, and have so many readings each.
 fn split_stations(readings: [Size], seed: Int, options: Options<F64> = Options {}) -> Plan<F64> {
-  var rng = random.new(seed), points = List<Point>()
-  for station, count in readings { points.grow_by(count, Point { x: 1000.0 * F64(station) }) }
-  folds.split_points(points, 10.0, edit rng, options)
+  var rng = random.new(seed)
+  folds.split_points(stations(readings), 10.0, edit rng, options)
 }
 
 fn test_sizes<D>(plan: Plan<D>) -> List<Int> { plan.folds.map(fold => fold.test.size).sorted() }
 
 fn split_year(seed: Int, options: Options<Duration>) -> Plan<Duration> {
   var rng = random.new(seed)
-  instants = List.filled_by(365, day => {
-    start = Moment.epoch() + 24h * day
-    Period { start, end: start }
+  folds.split_periods(instants(365, day), 72h, edit rng, Options {
+    ..options,
+    block_size: day * 90,
   })
-
-  folds.split_periods(instants, 72h, edit rng, Options { ..options, block_size: 24h * 90 })
 }
 
 fn checksum<D>(plans: [Plan<D>]) -> u32 {

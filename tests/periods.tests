@@ -1,13 +1,11 @@
 import folds { Options, Period }
 import random
 import ./model
+import ./records { day, instants, period }
 
-fn hours(from: Int, to: Int) -> Period {
-  Period { start: Moment.epoch() + 1h * from, end: Moment.epoch() + 1h * to }
-}
-
-fn days(count: Size) -> List<Period> {
-  List.filled_by(count, day => hours(24 * day, 24 * day + 23))
+// Each runs from midnight to 23:00, so the next is an hour away.
+fn whole_days(count: Size) -> List<Period> {
+  List.filled_by(count, i => period(day * i, day * i + 23h))
 }
 
 fn split(
@@ -40,7 +38,7 @@ test "a plan for any periods follows the rules" (starts: List<(i8, u8)>, seed: I
     block_size: if rng.chance(0.5) { 1h * rng.between(1, 40) } else { none },
   }
 
-  periods = spans.map(((from, to)) => hours(from, to))
+  periods = spans.map(((from, to)) => period(1h * from, 1h * to))
   model.check_split(
     spans.map(((from, to)) => from + to),
     options,
@@ -52,9 +50,9 @@ test "a plan for any periods follows the rules" (starts: List<(i8, u8)>, seed: I
 test "a year of days is refused just when a fold is short" {
   (buffer, seed) = (each(0, 8, 20), each(0..2))
   model.check_split(
-    List.filled_by(365, day => day),
-    Options { block_size: each(none, some(24h * 30)) },
-    asked => split(days(365), 24h * buffer, seed, asked),
+    List.filled_by(365, i => i),
+    Options { block_size: each(none, some(day * 30)) },
+    asked => split(whole_days(365), day * buffer, seed, asked),
     (i, j) => (i - j).abs() <= buffer,
   )
 }
@@ -62,51 +60,51 @@ test "a year of days is refused just when a fold is short" {
 test "a plan follows the rules with any number of blocks per fold" {
   (buffer, seed) = (each(0, 8), each(0..2))
   model.check_split(
-    List.filled_by(100, day => day),
+    List.filled_by(100, i => i),
     Options<Duration> { blocks_per_fold: each(1, 2, 3, 7, Int.max_value()) },
-    asked => split(days(100), 24h * buffer, seed, asked),
+    asked => split(whole_days(100), day * buffer, seed, asked),
     (i, j) => (i - j).abs() <= buffer,
   )
 }
 
 test "blocks are halved just until they're within blocks_per_fold, or are one place" {
   // These are a tick apart, so an inner block holds a power of two. An equal fold is 64.
-  moments = List.filled_by(320, i => Moment.epoch() + 1us * i)
-  instants = moments.map(start => Period { start, end: start })
+  periods = instants(320, 1us)
   (blocks_per_fold, size) = each((1, 64), (2, 32), (3, 16), (4, 16), (5, 8), (64, 1), (65, 1))
-  sizes = model.block_sizes(split(instants, 0s, each(0..10), Options { blocks_per_fold }))
+  sizes = model.block_sizes(split(periods, 0s, each(0..10), Options { blocks_per_fold }))
   expect sizes.all(block => block <= max(64 / blocks_per_fold, 1))
   expect sizes[1..sizes.size - 1].all(inner => inner == size)
 }
 
 test "a single split has 4 blocks per fold by default" {
   seed = each(0..10)
-  expect split(days(365), 25h, seed, Options { blocks_per_fold: 4 }) == split(days(365), 25h, seed)
+  expect split(whole_days(365), 25h, seed, Options { blocks_per_fold: 4 })
+    == split(whole_days(365), 25h, seed)
 }
 
 test "a year of days is split evenly, and a gap of just the buffer is too near" {
   seed = each(0..10)
-  plan = split(days(365), 25h, seed)
+  plan = split(whole_days(365), 25h, seed)
   model.check_plan(plan, 365, (i, j) => (i - j).abs() <= 2)
   expect plan.folds.all(fold => 64 <= fold.test.size <= 82)
 
-  narrower = split(days(365), 25h - 1us, seed)
+  narrower = split(whole_days(365), 25h - 1us, seed)
   model.check_plan(narrower, 365, (i, j) => (i - j).abs() <= 1)
 }
 
 test "the same random numbers give the same plan, and others another" (seed: u32) {
-  expect split(days(200), 1h, seed) == split(days(200), 1h, seed)
-  expect split(days(200), 1h, seed).folds != split(days(200), 1h, Int(seed) + 1).folds
+  expect split(whole_days(200), 1h, seed) == split(whole_days(200), 1h, seed)
+  expect split(whole_days(200), 1h, seed).folds != split(whole_days(200), 1h, Int(seed) + 1).folds
 }
 
 test "a block size is a length of time" {
-  plan = split(days(70), 0s, each(0..5), Options { block_size: 24h * 7 })
+  plan = split(whole_days(70), 0s, each(0..5), Options { block_size: day * 7 })
   weeks = plan.block_of.chunks_by(block => block)
   expect weeks[1..weeks.size - 1].all(week => week.size == 7)
 }
 
 test "a record that spans all the others leaves its fold nothing to train on" {
-  expect split(days(100) + [hours(0, 2400)], 0s, 1) fails :too_little_training(_)
+  expect split(whole_days(100) + [period(0s, day * 100)], 0s, 1) fails :too_little_training(_)
 }
 
 test "the earliest and latest moments are no trouble" {
@@ -118,6 +116,6 @@ test "the earliest and latest moments are no trouble" {
 }
 
 test "a backward period or a negative buffer is refused" {
-  expect split(days(20) + [hours(5, 4)], 1h, 1) fails :ends_before_start(20)
-  expect split(days(20), -1us, 1) fails :bad_buffer
+  expect split(whole_days(20) + [period(5h, 4h)], 1h, 1) fails :ends_before_start(20)
+  expect split(whole_days(20), -1us, 1) fails :bad_buffer
 }

@@ -1,6 +1,7 @@
 import folds { Options, Point }
 import random
 import ./model
+import ./records { grid }
 
 fn split(
   points: [Point],
@@ -10,13 +11,6 @@ fn split(
 ) -> folds.Plan<F64> {
   var rng = random.new(seed)
   folds.split_points(points, buffer, edit rng, options)
-}
-
-fn grid(side: Size, step: F64, origin: F64 = 0.0) -> List<Point> {
-  List.filled_by(side * side, i => Point {
-    x: origin + F64(i / side) * step,
-    y: origin + F64(i % side) * step,
-  })
 }
 
 fn squared_distance(a: (i8, i8, i8), b: (i8, i8, i8)) -> Int {

@@ -1,40 +1,38 @@
 // Every kind of split takes its chances from the caller's generator, and from nothing else.
 
 import crc
-import folds { Fold, Options, Period, Point, Site }
+import folds { Fold, Options }
 import random
+import ./records { equator, instants, line }
 
 type Kind = periods | points | sites
 
-type Outcome { folds: List<Fold>, block_of: List<Int> }
+// The parts of a plan that are of the same type for every kind of record.
+type Layout { folds: List<Fold>, block_of: List<Int> }
 
 // Splits records in a row, which are a step apart. A step is an hour, a unit or about a kilometer.
-fn split_row(kind: Kind, count: Size, block_steps: Int?, edit rng: random.Rng) -> Outcome {
+fn split_row(kind: Kind, count: Size, block_steps: Int?, edit rng: random.Rng) -> Layout {
   match kind {
     :periods => {
-      moments = List.filled_by(count, i => Moment.epoch() + 1h * i)
-      periods = moments.map(start => Period { start, end: start })
       options = Options { block_size: block_steps.map(steps => 1h * steps) }
-      outcome_of(folds.split_periods(periods, 0s, edit rng, options))
+      layout_of(folds.split_periods(instants(count, 1h), 0s, edit rng, options))
     }
     :points => {
-      points = List.filled_by(count, i => Point { x: F64(i) })
       options = Options { block_size: block_steps.map(steps => F64(steps)) }
-      outcome_of(folds.split_points(points, 0.0, edit rng, options))
+      layout_of(folds.split_points(line(count), 0.0, edit rng, options))
     }
     :sites => {
-      sites = List.filled_by(count, i => Site { latitude: 0.0, longitude: 0.009 * F64(i) })
       options = Options { block_size: block_steps.map(steps => 1000.0 * F64(steps)) }
-      outcome_of(folds.split_sites(sites, 0.0, edit rng, options))
+      layout_of(folds.split_sites(equator(count, 0.009), 0.0, edit rng, options))
     }
   }
 }
 
-fn outcome_of<D>(plan: folds.Plan<D>) -> Outcome {
-  Outcome { folds: plan.folds, block_of: plan.block_of }
+fn layout_of<D>(plan: folds.Plan<D>) -> Layout {
+  Layout { folds: plan.folds, block_of: plan.block_of }
 }
 
-fn split_by_seed(kind: Kind, count: Size, block_steps: Int?, seed: Int) -> Outcome {
+fn split_by_seed(kind: Kind, count: Size, block_steps: Int?, seed: Int) -> Layout {
   var rng = random.new(seed)
   split_row(kind, count, block_steps, edit rng)
 }

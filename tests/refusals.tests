@@ -1,11 +1,11 @@
-import folds { Period, Point, Refusal, Site }
+import folds { Point, Refusal, Site }
 import random
 import ./model
+import ./records { instants, period }
 
 test "of several bad records, the first is named" {
   var rng = random.new(1)
-  now = Moment.epoch()
-  periods = [0h, 1h, -1h, 1h, -1h].map(length => Period { start: now, end: now + length })
+  periods = [0h, 1h, -1h, 1h, -1h].map(length => period(0s, length))
   expect folds.split_periods(periods, 0s, edit rng) fails :ends_before_start(2)
 
   numbers = [0.0, 1.0, F64.nan(), 1.0, F64.infinity()]
@@ -47,13 +47,8 @@ test "a sentence has commas in its counts, and speaks of no more folds than are 
 test "a sentence describes ten of 3,000 short folds, and the refusal holds them all" {
   set_time_limit(120s)
   var rng = random.new(1)
-  instants = List.filled_by(3000, i => {
-    start = Moment.epoch() + 1h * i
-    Period { start, end: start }
-  })
-
   refusal = model.refusal_of(() => {
-    folds.split_periods(instants, 3000h, edit rng, folds.Options { fold_count: 3000 })
+    folds.split_periods(instants(3000, 1h), 3000h, edit rng, folds.Options { fold_count: 3000 })
   })
 
   text = message(refusal)

@@ -1,60 +1,49 @@
 // A suggestion says if similarity comes back beyond its buffer.
 
 import folds { Period, Point, Site, Suggestion }
-import math { tau }
 import random
+import ./records { day, equator, instants, line, period, wave }
 
 fn suggest_for_days(value_on: fn(Int) -> F64) -> Suggestion<Duration> {
-  folds.suggest_for_periods(List.filled_by(720, day => {
-    start = Moment.epoch() + 24h * day
-    Period { start, end: start, value: value_on(day) }
-  }))
+  folds.suggest_for_periods(instants(720, day, i => value_on(i)))
 }
 
-fn cycle_of_ten(day: Int) -> F64 { (tau * F64(day) / 10.0).sin() }
-
 test "a ten-day cycle fades after 2 days, and is similar again at 9" {
-  suggestion = suggest_for_days(cycle_of_ten)
-  expect suggestion.buffer == 24h * 2 and suggestion.similar_again_at == 24h * 9
+  suggestion = suggest_for_days(i => wave(i, 10.0))
+  expect suggestion.buffer == day * 2 and suggestion.similar_again_at == day * 9
 }
 
 test "a plan for the same cycle along a line says so too" {
   var rng = random.new(1)
-  points = List.filled_by(720, i => Point { x: F64(i), value: cycle_of_ten(i) })
+  points = line(720, i => wave(i, 10.0))
   suggestion = folds.split_points(points, 2.0, edit rng).suggestion
   expect suggestion.buffer == 2.0 and suggestion.similar_again_at == 9.0
 }
 
 test "a trend, unrelated values and equal ones are never similar again" {
-  trend = suggest_for_days(day => F64(day))
-  expect trend.buffer == 24h * 287 and trend.similar_again_at is none
-  unrelated = suggest_for_days(day => F64(day.pow(3) % 1009))
+  trend = suggest_for_days(i => F64(i))
+  expect trend.buffer == day * 287 and trend.similar_again_at is none
+  unrelated = suggest_for_days(i => F64(i.pow(3) % 1009))
   expect unrelated.buffer == 0s and unrelated.similar_again_at is none
   equal = suggest_for_days(_ => 7.0)
   expect equal.buffer is none and equal.similar_again_at is none
 }
 
 test "a perfect return that fills only one band is missed, as README.md says of weekends" {
-  suggestion = suggest_for_days(day => if day % 7 >= 5 { 1.0 } else { 0.0 })
+  suggestion = suggest_for_days(i => if i % 7 >= 5 { 1.0 } else { 0.0 })
   expect suggestion.bands[6].similarity == 1.0 and suggestion.similar_again_at is none
 }
 
 test "for sites, half as far is measured along the surface" {
   // Half of the longest chord spans only 60 degrees, where half of the longest arc spans 90.
-  equator = List.filled_by(360, i => {
-    Site { latitude: 0.0, longitude: F64(i), value: (tau * F64(i) / 72.0).sin() }
-  })
-
-  expect folds.suggest_for_sites(equator).similar_again_at is some(meters)
+  sites = equator(360, 1.0, i => wave(i, 72.0))
+  expect folds.suggest_for_sites(sites).similar_again_at is some(meters)
     and 65.0 < meters / 111_195.0 < 80.0
 }
 
 test "far bands are left out even if the last one's distance is too large for a float" {
   unit = each(1.0, 4e305)
-  points = List.filled_by(720, i => {
-    Point { x: F64(i - 360) * unit, value: (tau * F64(i) / 480.0).sin() }
-  })
-
+  points = List.filled_by(720, i => Point { x: F64(i - 360) * unit, value: wave(i, 480.0) })
   expect folds.suggest_for_points(points).similar_again_at is none
 }
 
@@ -83,13 +72,10 @@ test "for any noisy cycle, each kind of record gets what its own bands show" (se
   (cycle, noise) = (F64(rng.between(2, 150)), 0.7 * rng.float())
   readings = List.filled_by(rng.between(25, 120), _ => {
     at = rng.below(200)
-    (at, (tau * F64(at) / cycle).sin() + noise * rng.normal())
+    (at, wave(at, cycle) + noise * rng.normal())
   })
 
-  periods = readings.map(((at, value)) => {
-    Period { start: Moment.epoch() + 1h * at, end: Moment.epoch() + 1h * at + 20m, value }
-  })
-
+  periods = readings.map(((at, value)) => Period { ..period(1h * at, 1h * at + 20m), value })
   expect_from_bands(folds.suggest_for_periods(periods), gap => F64(gap.micros()))
   points = readings.map(((at, value)) => Point { x: 0.1 * F64(at), value })
   expect_from_bands(folds.suggest_for_points(points), gap => gap)

@@ -1,11 +1,10 @@
 // A coordinate can't be so large that rounding would widen the buffer for every point.
 
-import folds { Options, Period, Point, Site }
+import folds { Options, Point }
 import random
+import ./records { day, equator, grid, instants }
 
-fn grid_and(stray: Point) -> List<Point> {
-  List.filled_by(10_000, i => Point { x: F64(i / 100), y: F64(i % 100) }) + [stray]
-}
+fn grid_and(stray: Point) -> List<Point> { grid(100, 1.0) + [stray] }
 
 test "one stray coordinate is refused by its record, with no random numbers used" {
   var rng = random.new(1), unused = random.new(1)
@@ -62,13 +61,7 @@ test "the first such record is named, after any other bad record" {
 
 test "sites, periods and a suggestion have no such limit" {
   var rng = random.new(1)
-  sites = List.filled_by(10, i => Site { latitude: 0.0, longitude: F64(i) })
-  expect folds.split_sites(sites, 1e-9, edit rng) succeeds
-  periods = List.filled_by(10, i => {
-    start = Moment.epoch() + 24h * 365 * i
-    Period { start, end: start }
-  })
-
-  expect folds.split_periods(periods, 1us, edit rng) succeeds
+  expect folds.split_sites(equator(10, 1.0), 1e-9, edit rng) succeeds
+  expect folds.split_periods(instants(10, day * 365), 1us, edit rng) succeeds
   expect folds.suggest_for_points(grid_and(Point { x: -3.4e38 })) succeeds
 }

@@ -1,6 +1,6 @@
 import folds { Period, Point, Site }
-import math { tau }
 import random
+import ./records { day, equator, instants, line, period, wave }
 
 // A square field of 100 by 100 values. Each is the sum of a patch of 6 by 6 random numbers, so
 // values that are 5 apart are still similar, and those that are 8.5 apart share nothing.
@@ -31,7 +31,7 @@ test "a suggestion for sites is in meters" {
 }
 
 test "distances between far sites are along the surface" {
-  sites = List.filled_by(36, i => Site { latitude: 0.0, longitude: 10.0 * F64(i), value: F64(i) })
+  sites = equator(36, 10.0, i => F64(i))
   expect folds.suggest_for_sites(sites).bands.last() is some(band)
     and band.up_to.is_near(20_015_114.4, 5.0)
 }
@@ -39,9 +39,8 @@ test "distances between far sites are along the surface" {
 test "a suggestion for periods is the time between one's end and the other's start" {
   var rng = random.new(1)
   noise = List.filled_by(5003, _ => rng.normal())
-  shifts = List.filled_by(5000, day => {
-    start = Moment.epoch() + 24h * day
-    Period { start, end: start + 8h, value: noise[day..day + 3].sum() }
+  shifts = List.filled_by(5000, i => {
+    Period { ..period(day * i, day * i + 8h), value: noise[i..i + 3].sum() }
   })
 
   expect folds.split_periods(shifts, 0s, edit rng).suggestion.buffer == 40h
@@ -49,7 +48,7 @@ test "a suggestion for periods is the time between one's end and the other's sta
 
 test "records without values are split, with no suggestion" {
   var rng = random.new(1)
-  plan = folds.split_points(List.filled_by(100, i => Point { x: F64(i) }), 1.0, edit rng)
+  plan = folds.split_points(line(100), 1.0, edit rng)
   expect plan.suggestion.buffer is none and plan.suggestion.bands.is_empty()
 }
 
@@ -118,12 +117,7 @@ test "the order of the records makes no difference" {
 }
 
 test "a suggestion for periods is exact to the microsecond" {
-  instants = List.filled_by(100, i => {
-    start = Moment.epoch() + 1us * i
-    Period { start, end: start, value: F64(i) }
-  })
-
-  ends = folds.suggest_for_periods(instants).bands.map(band => band.up_to)
+  ends = folds.suggest_for_periods(instants(100, 1us, i => F64(i))).bands.map(band => band.up_to)
   expect ends.first_items(3) == [1us, 2us, 3us]
 }
 
@@ -133,8 +127,7 @@ fn weather() -> List<Point> {
   var rng = random.new(1)
   noise = List.filled_by(205, _ => rng.normal())
   List.filled_by(200 * 365, i => {
-    (station, day) = (i / 365, i % 365)
-    season = 10.5 * (tau * F64(day) / 365.0).sin()
+    (station, season) = (i / 365, 10.5 * wave(i % 365, 365.0))
     Point { x: F64(station), value: noise[station..station + 5].sum() + season }
   })
 }

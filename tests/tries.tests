@@ -1,8 +1,9 @@
 // A split can make several tries, and keeps the cheapest.
 
-import folds { Counts, FewBlocks, Options, Period, Plan, Point, Refusal, Shortage, Site }
+import folds { Counts, FewBlocks, Options, Plan, Point, Refusal, Shortage, Site }
 import random
 import ./model
+import ./records { day, instants, line, period, stations }
 
 const seeds = 40
 
@@ -18,18 +19,6 @@ fn plots() -> List<Point> {
 
 const whole_plots = List.filled(5, Counts { test: 200, training: 800, withheld: 0 })
 
-fn stations(readings: [Size]) -> List<Point> {
-  var points = List<Point>()
-  for station, count in readings { points.grow_by(count, Point { x: 1000.0 * F64(station) }) }
-  points
-}
-
-fn days(count: Size) -> List<Period> {
-  List
-    .filled_by(count, day => Moment.epoch() + 24h * day)
-    .map(start => Period { start, end: start })
-}
-
 fn split_days(
   count: Size,
   buffer_days: Int,
@@ -37,7 +26,7 @@ fn split_days(
   options: Options<Duration>,
 ) -> Plan<Duration> {
   var rng = random.new(seed)
-  folds.split_periods(days(count), 24h * buffer_days, edit rng, options)
+  folds.split_periods(instants(count, day), day * buffer_days, edit rng, options)
 }
 
 test "twelve tries keep ten plots whole, and all twelve are made" {
@@ -67,13 +56,15 @@ test "twelve tries are twelve single splits in a row" {
     model.check_tries(
       seed,
       Options<Duration> { tries: 12, max_fold_ratio },
-      (edit rng, options) => { folds.split_periods(days(730), 24h * 45, edit rng, options) },
+      (edit rng, options) => {
+        folds.split_periods(instants(730, day), day * 45, edit rng, options)
+      },
     )
   }
 }
 
 test "of tries that cost the same, the earliest of the most even is chosen" {
-  plan = split_days(365, 3, each(0..seeds), Options { block_size: 24h * 90, tries: 30 })
+  plan = split_days(365, 3, each(0..seeds), Options { block_size: day * 90, tries: 30 })
   expect plan.cost.withheld == 24
   expect plan.tries.size == 30 and plan.tries.all(tried => tried.blocks_per_fold is none)
 
@@ -128,7 +119,8 @@ test "the new settings are checked in order, and after the others" {
     block_size: options.block_size.map(_ => 100h),
   }
 
-  expect model.refusal_of(() => folds.split_periods(days(9), 0s, edit rng, in_time)) == reason
+  expect model.refusal_of(() => folds.split_periods(instants(9, day), 0s, edit rng, in_time))
+    == reason
   expect rng.next() == unused.next()
 
   expect split_points(plots(), 50.0, 1, Options { ..options, fold_count: 1 }) fails :bad_fold_count
@@ -178,11 +170,7 @@ test "every kind of split gives the best of its single splits" {
   seed = each(0..500)
   survey = Survey(seed)
 
-  periods = survey.cells.map(((hour, length)) => {
-    start = Moment.epoch() + 1h * hour
-    Period { start, end: start + 1h * length }
-  })
-
+  periods = survey.cells.map(((hour, length)) => period(1h * hour, 1h * (hour + length)))
   model.check_tries(seed, survey.options_in(steps => 1h * steps), (edit rng, options) => {
     folds.split_periods(periods, 1h * survey.buffer, edit rng, options)
   })
@@ -215,7 +203,7 @@ test "more tries never withhold more, and never turn a plan into a refusal" (see
 
 test "values make no difference to the choice, and tries make none to the suggestion" {
   (options, seed) = (Options<F64> { tries: 6 }, each(0..5))
-  bare = List.filled_by(300, i => Point { x: F64(i) })
+  bare = line(300)
   readings = bare.map(point => Point { ..point, value: (point.x / 5.0).sin() })
   suggestion = folds.suggest_for_points(readings)
   expect suggestion.buffer is not none
