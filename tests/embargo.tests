@@ -4,22 +4,13 @@ import folds { Options, Period, Plan, Refusal }
 import random
 import ./model
 import ./records { day, instants, period }
+import ./seeded { split_periods }
 
 const seeds = 40
+const buffer = day * 2
 
 fn longest() -> Duration {
   Duration.checked_from_micros(1 << 60) else panic("it's in range")
-}
-
-// Splits with a buffer of 2 days.
-fn split(
-  periods: [Period],
-  embargo: Duration?,
-  seed: Int,
-  options: Options<Duration> = Options {},
-) -> Plan<Duration> {
-  var rng = random.new(seed)
-  folds.split_periods(periods, day * 2, edit rng, options, embargo)
 }
 
 // For folds that each test one record, what they withhold, in the order of those records.
@@ -29,13 +20,13 @@ fn withheld_by_record(plan: Plan<Duration>) -> List<List<Int>> {
 }
 
 test "a record that starts at an embargo's last instant is withheld" {
-  plan = split(instants(5, day * 10), day * 10, each(0..seeds))
+  plan = split_periods(instants(5, day * 10), buffer, each(0..seeds), embargo: day * 10)
   expect withheld_by_record(plan) == [[1], [2], [3], [4], []]
   expect plan.cost == folds.Cost { withheld: 4, training: 16 }
 }
 
 test "training resumes a microsecond after an embargo" {
-  plan = split(instants(5, day * 10), day * 10 - 1us, each(0..seeds))
+  plan = split_periods(instants(5, day * 10), buffer, each(0..seeds), embargo: day * 10 - 1us)
   expect withheld_by_record(plan) == [[], [], [], [], []]
 }
 
@@ -44,29 +35,29 @@ test "an embargo runs from a test record's end, and the buffer still applies bef
     period(day * from, day * to)
   })
 
-  expect withheld_by_record(split(periods, day * 9, each(0..seeds)))
+  expect withheld_by_record(split_periods(periods, buffer, each(0..seeds), embargo: day * 9))
     == [[1, 2], [0, 2], [3], [], []]
 }
 
 test "an embargo that leaves too little training data is refused, with the counts" {
-  seed = each(0..seeds)
+  (periods, seed) = (instants(5, day * 10), each(0..seeds))
   (embargo, first) = each((day * 30, (1, 1, 3)), (longest(), (1, 0, 4)))
   :too_little_training(shortage) = model.refusal_of(
-    () => split(instants(5, day * 10), embargo, seed)
+    () => split_periods(periods, buffer, seed, embargo: embargo)
   ) else panic("it's the training data that's short")
   expect shortage.needed == 2
 
   by_record = [first, (1, 1, 3), (1, 2, 2), (1, 3, 1), (1, 4, 0)]
   expect shortage.folds.map(fold => (fold.test, fold.training, fold.withheld))
-    == split(instants(5, day * 10), none, seed).folds.map(fold => by_record[fold.test[0]])
+    == split_periods(periods, buffer, seed).folds.map(fold => by_record[fold.test[0]])
 }
 
 test "two years of days can hold back 2 days before a test day, and 30 after" {
   seed = each(0..seeds)
-  plan = split(instants(730, day), day * 30, seed)
+  plan = split_periods(instants(730, day), buffer, seed, embargo: day * 30)
   model.check_plan(plan, 730, (i, tested) => -2 <= i - tested <= 30)
 
-  plain = split(instants(730, day), none, seed)
+  plain = split_periods(instants(730, day), buffer, seed)
   expect plan.block_of == plain.block_of
   expect plan.folds.map(fold => fold.test) == plain.folds.map(fold => fold.test)
 }
@@ -75,10 +66,10 @@ test "twelve tries with an embargo are twelve single splits with it" {
   seed = each(0..seeds)
   twelve = Options<Duration> { tries: 12 }
   model.check_tries(seed, twelve, (edit rng, options) => {
-    folds.split_periods(instants(730, day), day * 2, edit rng, options, embargo: day * 30)
+    folds.split_periods(instants(730, day), buffer, edit rng, options, embargo: day * 30)
   })
 
-  plan = split(instants(730, day), day * 30, seed, twelve)
+  plan = split_periods(instants(730, day), buffer, seed, twelve, embargo: day * 30)
   for tried in plan.tries {
     :acceptable(counts) = tried.outcome else continue
     expect counts.sum(fold => fold.withheld) >= plan.cost.withheld
@@ -100,7 +91,7 @@ test "a negative embargo is refused after any other bad input, and uses no rando
 
   (periods, seed) = (instants(5, day * 10), each(0..seeds))
   var rng = random.new(seed), unused = random.new(seed)
-  expect model.refusal_of(() => folds.split_periods(periods, day * 2, edit rng, options, -1us))
+  expect model.refusal_of(() => folds.split_periods(periods, buffer, edit rng, options, -1us))
     == reason
   expect folds.split_periods(periods, -1us, edit rng, embargo: -1us) fails :bad_buffer
   expect folds.split_periods(
@@ -116,8 +107,8 @@ test "the longest embargo reaches from the earliest moment to the latest" {
   first = Moment.epoch() - longest() / 2
   ends = [first, first + longest()].map(start => Period { start, end: start })
   options = Options<Duration> { fold_count: 2 }
-  expect split(ends, longest() - 1us, 1, options).cost.withheld == 0
-  expect split(ends, longest(), 1, options) fails :too_little_training(shortage)
+  expect split_periods(ends, buffer, 1, options, longest() - 1us).cost.withheld == 0
+  expect split_periods(ends, buffer, 1, options, longest()) fails :too_little_training(shortage)
     and shortage.folds.sum(fold => fold.withheld) == 1
 }
 
@@ -149,10 +140,11 @@ fn Schedule.periods(self) -> List<Period> {
 test "a plan for any periods follows the rules with an embargo" {
   seed = each(0..300)
   schedule = Schedule(seed)
+  embargo = day * schedule.embargo_days
   model.check_split(
     schedule.spans.map(((from, to)) => from + to),
     schedule.options,
-    options => split(schedule.periods(), day * schedule.embargo_days, seed, options),
+    options => split_periods(schedule.periods(), buffer, seed, options, embargo),
     (i, tested) => {
       ((start, end), (test_start, test_end)) = (schedule.spans[i], schedule.spans[tested])
       is_in_buffer = start <= test_end + 2 and test_start <= end + 2
@@ -165,7 +157,7 @@ test "an embargo counts in the choice of the cheapest try, or the closest refusa
   seed = each(0..300)
   schedule = Schedule(seed)
   model.check_tries(seed, Options { ..schedule.options, tries: 5 }, (edit rng, options) => {
-    folds.split_periods(schedule.periods(), day * 2, edit rng, options, day * schedule.embargo_days)
+    folds.split_periods(schedule.periods(), buffer, edit rng, options, day * schedule.embargo_days)
   })
 }
 
@@ -176,11 +168,11 @@ test "an embargo changes no blocks, test records, random numbers or suggestion" 
   options = Options { ..schedule.options, min_training: 1 }
 
   var rng = random.new(seed), plain_rng = random.new(seed)
-  embargoed = some(folds.split_periods(periods, day * 2, edit rng, options, embargo)) catch _ {
+  embargoed = some(folds.split_periods(periods, buffer, edit rng, options, embargo)) catch _ {
     none
   }
 
-  without = some(folds.split_periods(periods, day * 2, edit plain_rng, options)) catch _ { none }
+  without = some(folds.split_periods(periods, buffer, edit plain_rng, options)) catch _ { none }
   expect rng.next() == plain_rng.next()
 
   plan = embargoed else return
@@ -191,5 +183,6 @@ test "an embargo changes no blocks, test records, random numbers or suggestion" 
 
 test "an embargo that's no longer than the buffer changes nothing" {
   (periods, seed) = (instants(200, day), each(0..10))
-  expect split(periods, each(0s, day, day * 2), seed) == split(periods, none, seed)
+  expect split_periods(periods, buffer, seed, embargo: each(0s, day, buffer))
+    == split_periods(periods, buffer, seed)
 }

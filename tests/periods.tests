@@ -2,20 +2,11 @@ import folds { Options, Period }
 import random
 import ./model
 import ./records { day, instants, period }
+import ./seeded { split_periods }
 
 // Each runs from midnight to 23:00, so the next is an hour away.
 fn whole_days(count: Size) -> List<Period> {
   List.filled_by(count, i => period(day * i, day * i + 23h))
-}
-
-fn split(
-  periods: [Period],
-  buffer: Duration,
-  seed: Int,
-  options: Options<Duration> = Options {},
-) -> folds.Plan<Duration> {
-  var rng = random.new(seed)
-  folds.split_periods(periods, buffer, edit rng, options)
 }
 
 // Goes through every hour of both periods.
@@ -42,7 +33,7 @@ test "a plan for any periods follows the rules" (starts: List<(i8, u8)>, seed: I
   model.check_split(
     spans.map(((from, to)) => from + to),
     options,
-    asked => split(periods, 1h * buffer, seed, asked),
+    asked => split_periods(periods, 1h * buffer, seed, asked),
     (i, j) => come_within(spans[i], spans[j], buffer),
   )
 }
@@ -52,7 +43,7 @@ test "a year of days is refused just when a fold is short" {
   model.check_split(
     List.filled_by(365, i => i),
     Options { block_size: each(none, some(day * 30)) },
-    asked => split(whole_days(365), day * buffer, seed, asked),
+    asked => split_periods(whole_days(365), day * buffer, seed, asked),
     (i, j) => (i - j).abs() <= buffer,
   )
 }
@@ -62,7 +53,7 @@ test "a plan follows the rules with any number of blocks per fold" {
   model.check_split(
     List.filled_by(100, i => i),
     Options<Duration> { blocks_per_fold: each(1, 2, 3, 7, Int.max_value()) },
-    asked => split(whole_days(100), day * buffer, seed, asked),
+    asked => split_periods(whole_days(100), day * buffer, seed, asked),
     (i, j) => (i - j).abs() <= buffer,
   )
 }
@@ -71,51 +62,56 @@ test "blocks are halved just until they're within blocks_per_fold, or are one pl
   // These are a tick apart, so an inner block holds a power of two. An equal fold is 64.
   periods = instants(320, 1us)
   (blocks_per_fold, size) = each((1, 64), (2, 32), (3, 16), (4, 16), (5, 8), (64, 1), (65, 1))
-  sizes = model.block_sizes(split(periods, 0s, each(0..10), Options { blocks_per_fold }))
+  sizes = model.block_sizes(split_periods(periods, 0s, each(0..10), Options { blocks_per_fold }))
   expect sizes.all(block => block <= max(64 / blocks_per_fold, 1))
   expect sizes[1..sizes.size - 1].all(inner => inner == size)
 }
 
 test "a single split has 4 blocks per fold by default" {
   seed = each(0..10)
-  expect split(whole_days(365), 25h, seed, Options { blocks_per_fold: 4 })
-    == split(whole_days(365), 25h, seed)
+  expect split_periods(whole_days(365), 25h, seed, Options { blocks_per_fold: 4 })
+    == split_periods(whole_days(365), 25h, seed)
 }
 
 test "a year of days is split evenly, and a gap of just the buffer is too near" {
   seed = each(0..10)
-  plan = split(whole_days(365), 25h, seed)
+  plan = split_periods(whole_days(365), 25h, seed)
   model.check_plan(plan, 365, (i, j) => (i - j).abs() <= 2)
   expect plan.folds.all(fold => 64 <= fold.test.size <= 82)
 
-  narrower = split(whole_days(365), 25h - 1us, seed)
+  narrower = split_periods(whole_days(365), 25h - 1us, seed)
   model.check_plan(narrower, 365, (i, j) => (i - j).abs() <= 1)
 }
 
 test "the same random numbers give the same plan, and others another" (seed: u32) {
-  expect split(whole_days(200), 1h, seed) == split(whole_days(200), 1h, seed)
-  expect split(whole_days(200), 1h, seed).folds != split(whole_days(200), 1h, Int(seed) + 1).folds
+  expect split_periods(whole_days(200), 1h, seed) == split_periods(whole_days(200), 1h, seed)
+  expect split_periods(whole_days(200), 1h, seed).folds
+    != split_periods(whole_days(200), 1h, Int(seed) + 1).folds
 }
 
 test "a block size is a length of time" {
-  plan = split(whole_days(70), 0s, each(0..5), Options { block_size: day * 7 })
+  plan = split_periods(whole_days(70), 0s, each(0..5), Options { block_size: day * 7 })
   weeks = plan.block_of.chunks_by(block => block)
   expect weeks[1..weeks.size - 1].all(week => week.size == 7)
 }
 
 test "a record that spans all the others leaves its fold nothing to train on" {
-  expect split(whole_days(100) + [period(0s, day * 100)], 0s, 1) fails :too_little_training(_)
+  expect split_periods(whole_days(100) + [period(0s, day * 100)], 0s, 1) fails :too_little_training(
+    _
+  )
 }
 
 test "the earliest and latest moments are no trouble" {
   first = Moment.checked_from_micros(-(1 << 59)) else panic("it's in range")
   last = Moment.checked_from_micros(1 << 59) else panic("it's in range")
   ends = [Period { start: last, end: last }, Period { start: first, end: first }]
-  expect split(ends, last - first - 1us, 1, Options { fold_count: 2 }).cost.withheld == 0
-  expect split(ends, last - first, 1, Options { fold_count: 2 }) fails :too_little_training(_)
+  expect split_periods(ends, last - first - 1us, 1, Options { fold_count: 2 }).cost.withheld == 0
+  expect split_periods(ends, last - first, 1, Options { fold_count: 2 }) fails :too_little_training(
+    _
+  )
 }
 
 test "a backward period or a negative buffer is refused" {
-  expect split(whole_days(20) + [period(5h, 4h)], 1h, 1) fails :ends_before_start(20)
-  expect split(whole_days(20), -1us, 1) fails :bad_buffer
+  expect split_periods(whole_days(20) + [period(5h, 4h)], 1h, 1) fails :ends_before_start(20)
+  expect split_periods(whole_days(20), -1us, 1) fails :bad_buffer
 }

@@ -2,16 +2,7 @@ import folds { Options, Point }
 import random
 import ./model
 import ./records { grid }
-
-fn split(
-  points: [Point],
-  buffer: F64,
-  seed: Int,
-  options: Options<F64> = Options {},
-) -> folds.Plan<F64> {
-  var rng = random.new(seed)
-  folds.split_points(points, buffer, edit rng, options)
-}
+import ./seeded { split_points }
 
 fn squared_distance(a: (i8, i8, i8), b: (i8, i8, i8)) -> Int {
   (Int(a.0) - b.0).pow(2) + (Int(a.1) - b.1).pow(2) + (Int(a.2) - b.2).pow(2)
@@ -30,49 +21,49 @@ test "a plan for any points follows the rules" (cells: List<(i8, i8, i8)>, seed:
   model.check_split(
     cells,
     options,
-    asked => split(points, F64(buffer) * unit, seed, asked),
+    asked => split_points(points, F64(buffer) * unit, seed, asked),
     (i, j) => squared_distance(cells[i], cells[j]) <= buffer * buffer,
   )
 }
 
 test "neighbors on a grid are withheld, however their coordinates were rounded" {
   step = each(0.1, 0.3, 1e-4)
-  plan = split(grid(20, step, each(0.0, -0.7, 5_400_000.1)), step, 1)
+  plan = split_points(grid(20, step, each(0.0, -0.7, 5_400_000.1)), step, 1)
   model.check_plan(plan, 400, (i, j) => (i / 20 - j / 20).abs() + (i % 20 - j % 20).abs() <= 1)
 }
 
 test "a buffer that falls just short withholds nothing" {
-  expect split(grid(20, 1.0), 1.0 - 1e-11, 1).cost.withheld == 0
+  expect split_points(grid(20, 1.0), 1.0 - 1e-11, 1).cost.withheld == 0
 }
 
 test "folds are even when half the records are in one town" {
-  plan = split(grid(30, 100.0) + grid(30, 0.5, 1234.0), 0.5, each(0..10))
+  plan = split_points(grid(30, 100.0) + grid(30, 0.5, 1234.0), 0.5, each(0..10))
   expect plan.folds.all(fold => 320 <= fold.test.size <= 400)
 }
 
 test "repeated readings at a station are tested together" {
-  plan = split(grid(5, 1.0).repeat(4), 0.0, each(0..5))
+  plan = split_points(grid(5, 1.0).repeat(4), 0.0, each(0..5))
   expect plan.folds.all(fold => fold.test.size == 20 and fold.withheld.is_empty())
 }
 
 test "many readings at too few stations are refused, with the number of stations" {
   stations = each(1..5)
   points = List.filled_by(40, i => Point { x: F64(i % stations) })
-  expect split(points, 0.0, each(0..3), Options {
+  expect split_points(points, 0.0, each(0..3), Options {
     block_size: each(none, some(0.5)),
   }) fails :too_few_blocks(few)
     and few == folds.FewBlocks { records: 40, blocks: stations, folds: 5 }
 }
 
 test "a block size is in the coordinates' unit" {
-  plan = split(grid(30, 0.5), 0.0, each(0..5), Options { block_size: 2.5 })
+  plan = split_points(grid(30, 0.5), 0.0, each(0..5), Options { block_size: 2.5 })
   expect model.block_sizes(plan).max() == 25
 }
 
 test "every block between the first and the last is just as wide as was asked" {
   unit = each(0.001, 1.0, 7e9)
   row = List.filled_by(2000, i => Point { x: F64(i) * unit })
-  plan = split(row, 0.0, each(0..3), Options { block_size: 200.0 * unit })
+  plan = split_points(row, 0.0, each(0..3), Options { block_size: 200.0 * unit })
   sizes = model.block_sizes(plan)
   expect plan.block_of.is_sorted() and sizes[1..sizes.size - 1].all(size => size == 200)
 }
@@ -80,15 +71,17 @@ test "every block between the first and the last is just as wide as was asked" {
 test "the largest and smallest floats are no trouble" {
   far = each(F64.max_value(), 5e-324)
   ends = [Point { x: -far }, Point { x: far }]
-  expect split(ends, far, 1, Options { fold_count: 2 }).cost.withheld == 0
-  expect split(grid(5, 1e-9), F64.max_value(), 1) fails :too_little_training(_)
-  expect split(grid(5, 1e9), 0.0, 1, Options { block_size: 5e-324 }).folds.size == 5
+  expect split_points(ends, far, 1, Options { fold_count: 2 }).cost.withheld == 0
+  expect split_points(grid(5, 1e-9), F64.max_value(), 1) fails :too_little_training(_)
+  expect split_points(grid(5, 1e9), 0.0, 1, Options { block_size: 5e-324 }).folds.size == 5
 }
 
 test "numbers that aren't finite, and negative distances, are refused" {
   bad = each(F64.nan(), F64.infinity(), -F64.infinity())
   point = each(Point { x: bad }, Point { x: 0.0, y: bad }, Point { x: 0.0, z: bad })
-  expect split(grid(5, 1.0) + [point], 1.0, 1) fails :bad_coordinate(25)
-  expect split(grid(5, 1.0), each(bad, -1e-9), 1) fails :bad_buffer
-  expect split(grid(5, 1.0), 1.0, 1, Options { block_size: each(bad, 0.0) }) fails :bad_block_size
+  expect split_points(grid(5, 1.0) + [point], 1.0, 1) fails :bad_coordinate(25)
+  expect split_points(grid(5, 1.0), each(bad, -1e-9), 1) fails :bad_buffer
+  expect split_points(grid(5, 1.0), 1.0, 1, Options {
+    block_size: each(bad, 0.0),
+  }) fails :bad_block_size
 }

@@ -2,19 +2,19 @@ import folds { Point, Refusal, Site }
 import random
 import ./model
 import ./records { instants, period }
+import ./seeded { split_periods, split_points, split_sites }
 
 test "of several bad records, the first is named" {
-  var rng = random.new(1)
   periods = [0h, 1h, -1h, 1h, -1h].map(length => period(0s, length))
-  expect folds.split_periods(periods, 0s, edit rng) fails :ends_before_start(2)
+  expect split_periods(periods, 0s, 1) fails :ends_before_start(2)
 
   numbers = [0.0, 1.0, F64.nan(), 1.0, F64.infinity()]
   points = numbers.map(x => Point { x })
-  expect folds.split_points(points, 0.0, edit rng) fails :bad_coordinate(2)
+  expect split_points(points, 0.0, 1) fails :bad_coordinate(2)
   sites = numbers.map(latitude => Site { latitude, longitude: 0.0 })
-  expect folds.split_sites(sites, 0.0, edit rng) fails :off_the_globe(2)
+  expect split_sites(sites, 0.0, 1) fails :off_the_globe(2)
   readings = numbers.map(value => Point { x: 0.0, value })
-  expect folds.split_points(readings, 0.0, edit rng) fails :bad_value(2)
+  expect split_points(readings, 0.0, 1) fails :bad_value(2)
 }
 
 fn message(refusal: Refusal) -> Text { "{refusal}" }
@@ -36,19 +36,17 @@ test message {
 }
 
 test "a sentence has commas in its counts, and speaks of no more folds than are short" {
-  var rng = random.new(1)
   points = List.filled_by(7500, i => Point { x: F64(i % 5) })
   short = List.filled_by(5, number => "; fold {number} keeps 0 (tests 1,500, withholds 6,000)")
-  expect folds.split_points(points, 4.0, edit rng) fails refusal
+  expect split_points(points, 4.0, 1) fails refusal
     and message(refusal)
       == "too little training data: each fold needs 3,000 records{short.join("")}"
 }
 
 test "a sentence describes ten of 3,000 short folds, and the refusal holds them all" {
   set_time_limit(120s)
-  var rng = random.new(1)
   refusal = model.refusal_of(() => {
-    folds.split_periods(instants(3000, 1h), 3000h, edit rng, folds.Options { fold_count: 3000 })
+    split_periods(instants(3000, 1h), 3000h, 1, folds.Options { fold_count: 3000 })
   })
 
   text = message(refusal)

@@ -3,6 +3,7 @@
 import folds { Period, Point, Site, Suggestion }
 import random
 import ./records { day, equator, instants, line, period, wave }
+import ./seeded { split_points }
 
 fn suggest_for_days(value_on: fn(Int) -> F64) -> Suggestion<Duration> {
   folds.suggest_for_periods(instants(720, day, i => value_on(i)))
@@ -14,9 +15,8 @@ test "a ten-day cycle fades after 2 days, and is similar again at 9" {
 }
 
 test "a plan for the same cycle along a line says so too" {
-  var rng = random.new(1)
   points = line(720, i => wave(i, 10.0))
-  suggestion = folds.split_points(points, 2.0, edit rng).suggestion
+  suggestion = split_points(points, 2.0, 1).suggestion
   expect suggestion.buffer == 2.0 and suggestion.similar_again_at == 9.0
 }
 

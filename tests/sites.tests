@@ -1,16 +1,7 @@
 import folds { Options, Site }
 import random
 import ./model
-
-fn split(
-  sites: [Site],
-  buffer: F64,
-  seed: Int,
-  options: Options<F64> = Options {},
-) -> folds.Plan<F64> {
-  var rng = random.new(seed)
-  folds.split_sites(sites, buffer, edit rng, options)
-}
+import ./seeded { split_sites }
 
 fn at(latitude: F64, longitude: F64) -> Site { Site { latitude, longitude } }
 
@@ -23,7 +14,7 @@ fn haversine(a: Site, b: Site) -> F64 {
 
 // Two records in two folds can only be split if they're clear of each other.
 fn are_near(a: Site, b: Site, buffer: F64) -> Bool {
-  _ = split([a, b], buffer, 1, Options { fold_count: 2 }) catch e {
+  _ = split_sites([a, b], buffer, 1, Options { fold_count: 2 }) catch e {
     expect e is :too_little_training(_) | :too_few_blocks(_)
     return true
   }
@@ -48,7 +39,7 @@ test "a plan follows the rules at a pole, across the date line and over the whol
     )
   })
 
-  plan = split(sites, buffer, 1)
+  plan = split_sites(sites, buffer, 1)
   expect plan.cost.withheld > 0
   model.check_plan(plan, 200, (i, j) => haversine(sites[i], sites[j]) <= buffer)
 }
@@ -66,7 +57,7 @@ test "a plan for any sites follows the rules" (cells: List<(i8, i8)>, seed: Int)
   model.check_split(
     cells,
     options,
-    asked => split(sites, buffer, seed, asked),
+    asked => split_sites(sites, buffer, seed, asked),
     (i, j) => haversine(sites[i], sites[j]) <= buffer,
   )
 }
@@ -106,7 +97,7 @@ test "one place is tested in one fold, however it's written" {
 
     others = List.filled_by(2, _ => at(160.0 * rng.float() - 80.0, 360.0 * rng.float()))
     for pair in pairs {
-      plan = split(pair[..] + others, 0.0, 1, Options { fold_count: 2, min_training: 1 })
+      plan = split_sites(pair[..] + others, 0.0, 1, Options { fold_count: 2, min_training: 1 })
       expect plan.block_of[0] == plan.block_of[1]
     }
   }
@@ -120,7 +111,7 @@ test "a buffer of over half the way round reaches everywhere" {
 test "blocks in one region are squares of the size that was asked for" {
   step = 100.0 / 111_195.0
   sites = List.filled_by(900, i => at(60.0 + step * F64(i / 30), 25.0 + 2.0 * step * F64(i % 30)))
-  plan = split(sites, 0.0, each(0..5), Options { block_size: 1000.0 })
+  plan = split_sites(sites, 0.0, each(0..5), Options { block_size: 1000.0 })
   sizes = model.block_sizes(plan)
   expect sizes.size <= 16 and sizes.count(size => 90 <= size <= 110) >= 4
 }
@@ -134,13 +125,13 @@ test "a site that's off the globe, or a bad buffer, is refused" {
     at(F64.nan(), 0.0),
     at(0.0, F64.nan()),
   )
-  expect split([at(0.0, 0.0), bad], 1.0, 1) fails :off_the_globe(1)
-  expect split([at(0.0, 0.0)], each(-1.0, F64.infinity(), F64.nan()), 1) fails :bad_buffer
-  expect split([], 1.0, 1) fails :too_few_blocks(_)
+  expect split_sites([at(0.0, 0.0), bad], 1.0, 1) fails :off_the_globe(1)
+  expect split_sites([at(0.0, 0.0)], each(-1.0, F64.infinity(), F64.nan()), 1) fails :bad_buffer
+  expect split_sites([], 1.0, 1) fails :too_few_blocks(_)
 }
 
 test "a station that's typed as 68.66 west and as 291.34 east is one place" {
   sites = [at(31.0, -68.66), at(31.0, 291.34), at(51.5, 0.0)]
-  plan = split(sites, 0.0, each(0..10), Options { fold_count: 2 })
+  plan = split_sites(sites, 0.0, each(0..10), Options { fold_count: 2 })
   expect plan.folds.map(fold => fold.test).sorted() == [[0, 1], [2]]
 }

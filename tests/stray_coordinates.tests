@@ -3,6 +3,7 @@
 import folds { Options, Point }
 import random
 import ./records { day, equator, grid, instants }
+import ./seeded { split_periods, split_points, split_sites }
 
 fn grid_and(stray: Point) -> List<Point> { grid(100, 1.0) + [stray] }
 
@@ -16,15 +17,13 @@ test "one stray coordinate is refused by its record, with no random numbers used
 }
 
 test "bad tries are reported first, and a buffer of 0 has no limit" {
-  var rng = random.new(1)
   points = grid_and(Point { x: 1e14 })
-  expect folds.split_points(points, 1.0, edit rng, Options { tries: 0 }) fails :bad_tries
-  expect folds.split_points(points, 0.0, edit rng) succeeds
+  expect split_points(points, 1.0, 1, Options { tries: 0 }) fails :bad_tries
+  expect split_points(points, 0.0, 1) succeeds
 }
 
 test "at exactly the limit, only a grid's true neighbors are withheld" {
-  var rng = random.new(each(0..5))
-  for fold in folds.split_points(grid_and(Point { x: 1e12 }), 1.0, edit rng).folds {
+  for fold in split_points(grid_and(Point { x: 1e12 }), 1.0, each(0..5)).folds {
     tested = Set.of(fold.test.filter(i => i < 10_000).map(i => (i / 100, i % 100)))
     expect fold.withheld == List.filled_by(10_000, i => i).filter(i => {
       (x, y) = (i / 100, i % 100)
@@ -35,9 +34,8 @@ test "at exactly the limit, only a grid's true neighbors are withheld" {
 }
 
 fn split_pair(far: F64, buffer: F64) -> folds.Plan<F64> {
-  var rng = random.new(1)
   ends = [Point { x: 0.0 }, Point { x: 0.0, z: far }]
-  folds.split_points(ends, buffer, edit rng, Options { fold_count: 2 })
+  split_points(ends, buffer, 1, Options { fold_count: 2 })
 }
 
 test "the limit itself is allowed, however it was rounded, and the next float isn't" {
@@ -49,19 +47,15 @@ test "the limit itself is allowed, however it was rounded, and the next float is
 }
 
 test "the first such record is named, after any other bad record" {
-  var rng = random.new(1)
   points = [0.0, 1e13, 1e14].map(x => Point { x })
-  expect folds.split_points(points, 1.0, edit rng) fails :coordinate_too_large(1)
-  expect folds.split_points(points + [Point { x: F64.nan() }], 1.0, edit rng) fails :bad_coordinate(
-    3
-  )
+  expect split_points(points, 1.0, 1) fails :coordinate_too_large(1)
+  expect split_points(points + [Point { x: F64.nan() }], 1.0, 1) fails :bad_coordinate(3)
   unknown = Point { x: 0.0, value: F64.nan() }
-  expect folds.split_points(points + [unknown], 1.0, edit rng) fails :bad_value(3)
+  expect split_points(points + [unknown], 1.0, 1) fails :bad_value(3)
 }
 
 test "sites, periods and a suggestion have no such limit" {
-  var rng = random.new(1)
-  expect folds.split_sites(equator(10, 1.0), 1e-9, edit rng) succeeds
-  expect folds.split_periods(instants(10, day * 365), 1us, edit rng) succeeds
+  expect split_sites(equator(10, 1.0), 1e-9, 1) succeeds
+  expect split_periods(instants(10, day * 365), 1us, 1) succeeds
   expect folds.suggest_for_points(grid_and(Point { x: -3.4e38 })) succeeds
 }

@@ -1,6 +1,7 @@
 import folds { Period, Point, Site }
 import random
 import ./records { day, equator, instants, line, period, wave }
+import ./seeded { split_periods, split_points, split_sites }
 
 // A square field of 100 by 100 values. Each is the sum of a patch of 6 by 6 random numbers, so
 // values that are 5 apart are still similar, and those that are 8.5 apart share nothing.
@@ -14,19 +15,17 @@ fn field(seed: Int) -> List<Point> {
 }
 
 test "a plan for points comes with the suggestion, in their unit" {
-  var rng = random.new(1)
   points = field(1).map(p => Point { ..p, x: 10.0 * p.x, y: 10.0 * p.y })
-  plan = folds.split_points(points, 10.0, edit rng)
+  plan = split_points(points, 10.0, 1)
   expect plan.suggestion == folds.suggest_for_points(points)
   expect plan.suggestion.buffer is some(buffer) and 50.0 <= buffer <= 85.0
 }
 
 test "a suggestion for sites is in meters" {
-  var rng = random.new(1)
   kilometer = 1.0 / 111.195
   sites = field(2)
     .map(p => Site { latitude: p.y * kilometer, longitude: p.x * kilometer, value: p.value })
-  plan = folds.split_sites(sites, 1000.0, edit rng)
+  plan = split_sites(sites, 1000.0, 1)
   expect plan.suggestion.buffer is some(buffer) and 4999.0 <= buffer <= 8500.0
 }
 
@@ -43,12 +42,11 @@ test "a suggestion for periods is the time between one's end and the other's sta
     Period { ..period(day * i, day * i + 8h), value: noise[i..i + 3].sum() }
   })
 
-  expect folds.split_periods(shifts, 0s, edit rng).suggestion.buffer == 40h
+  expect split_periods(shifts, 0s, 1).suggestion.buffer == 40h
 }
 
 test "records without values are split, with no suggestion" {
-  var rng = random.new(1)
-  plan = folds.split_points(line(100), 1.0, edit rng)
+  plan = split_points(line(100), 1.0, 1)
   expect plan.suggestion.buffer is none and plan.suggestion.bands.is_empty()
 }
 

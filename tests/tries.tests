@@ -4,13 +4,9 @@ import folds { Counts, FewBlocks, Options, Plan, Point, Refusal, Shortage, Site 
 import random
 import ./model
 import ./records { day, instants, line, period, stations }
+import ./seeded { split_periods, split_points }
 
 const seeds = 40
-
-fn split_points(points: [Point], buffer: F64, seed: Int, options: Options<F64>) -> Plan<F64> {
-  var rng = random.new(seed)
-  folds.split_points(points, buffer, edit rng, options)
-}
 
 // Ten plots of 100 points, which are 1,000 apart.
 fn plots() -> List<Point> {
@@ -18,16 +14,6 @@ fn plots() -> List<Point> {
 }
 
 const whole_plots = List.filled(5, Counts { test: 200, training: 800, withheld: 0 })
-
-fn split_days(
-  count: Size,
-  buffer_days: Int,
-  seed: Int,
-  options: Options<Duration>,
-) -> Plan<Duration> {
-  var rng = random.new(seed)
-  folds.split_periods(instants(count, day), day * buffer_days, edit rng, options)
-}
 
 test "twelve tries keep ten plots whole, and all twelve are made" {
   plan = split_points(plots(), 50.0, each(0..seeds), Options { tries: 12 })
@@ -42,10 +28,10 @@ test "if every try is short, the refusal has the counts of the closest" {
 }
 
 test "twelve tries find a plan for two years with a 45-day buffer" {
-  seed = each(0..seeds)
-  expect split_days(730, 45, seed, Options { tries: 12 }).cost.share() < 0.23
+  (two_years, seed) = (instants(730, day), each(0..seeds))
+  expect split_periods(two_years, day * 45, seed, Options { tries: 12 }).cost.share() < 0.23
 
-  even = split_days(730, 45, seed, Options { tries: 12, max_fold_ratio: 1.5 })
+  even = split_periods(two_years, day * 45, seed, Options { tries: 12, max_fold_ratio: 1.5 })
   coarsest = even.tries.filter(tried => tried.blocks_per_fold == 1)
   expect coarsest.size == 4 and coarsest.all(tried => tried.outcome is :refused(:uneven_folds(_)))
 }
@@ -64,7 +50,8 @@ test "twelve tries are twelve single splits in a row" {
 }
 
 test "of tries that cost the same, the earliest of the most even is chosen" {
-  plan = split_days(365, 3, each(0..seeds), Options { block_size: day * 90, tries: 30 })
+  options = Options { block_size: day * 90, tries: 30 }
+  plan = split_periods(instants(365, day), day * 3, each(0..seeds), options)
   expect plan.cost.withheld == 24
   expect plan.tries.size == 30 and plan.tries.all(tried => tried.blocks_per_fold is none)
 
