@@ -3,6 +3,7 @@
 import folds { Period, Point, Site }
 import math { tau }
 import random
+import ./model
 import ./records { instants, line, period, wave }
 
 fn day_or_night(i: Int) -> F64 {
@@ -59,32 +60,32 @@ test "zeros with a single 1 need no buffer on a grid" {
   expect folds.suggest_for_points(points).buffer == 0.0
 }
 
-// Works out each band that ends within `reach` from all of its pairs. The points have to be in
-// order of x. A similarity that's below 0 has no limit, so there the tolerance grows with it.
-fn expect_like_all_pairs(points: [Point], reach: F64 = F64.infinity()) {
-  values = points.map(point => point.value else panic("it has one"))
-  mean = values.sum() / F64(values.size)
-  variance = values.sum(value => (value - mean).powi(2)) / F64(values.size - 1)
-  bands = folds.suggest_for_points(points).bands.filter(band => band.up_to <= reach)
-  expect not bands.is_empty()
+// Up to 140 records are few enough for the sample to take every pair.
+test "the bands of a few records are a plain variogram of all their pairs" (seed: Int) {
+  var rng = random.new(seed)
+  side = rng.between(2, 30)
+  points = List.filled_by(rng.between(30, 140), _ => {
+    (x, y, z) = (F64(rng.below(side)), F64(rng.below(side)), F64(rng.below(2)))
+    Point { x, y, z, value: x + rng.normal() }
+  })
 
-  var pairs = List.filled(bands.size, 0), squares = List.filled(bands.size, 0.0)
-  for i, a in points {
-    for j in i + 1..points.size {
-      b = points[j]
-      if b.x - a.x > reach { break }
-      distance = ((a.x - b.x).powi(2) + (a.y - b.y).powi(2) + (a.z - b.z).powi(2)).sqrt()
-      at = bands.partition_point(band => band.up_to + 1e-9 < distance)
-      if at == bands.size { continue }
-      pairs[at] += 1
-      squares[at] += (values[i] - values[j]).powi(2)
-    }
+  bands = folds.suggest_for_points(points).bands
+  for at, exact in model.bands_of_all_pairs(points, bands.map(band => band.up_to)) {
+    expect bands[at].pairs == exact.pairs
+    expect bands[at].similarity.is_near(exact.similarity, 1e-9)
   }
 
-  for at, band in bands {
-    unlikeness = squares[at] / F64(pairs[at]) / 2.0 / variance
-    expect band.pairs <= pairs[at]
-    expect band.similarity.is_near(1.0 - unlikeness, 0.05 * max(unlikeness, 1.0))
+  expect bands.sum(band => band.pairs) == points.size * (points.size - 1) / 2
+}
+
+// Checks each band that ends within `reach`. A similarity that's below 0 has no limit, so there the
+// tolerance grows with it.
+fn expect_like_all_pairs(points: [Point], reach: F64 = F64.infinity()) {
+  bands = folds.suggest_for_points(points).bands.filter(band => band.up_to <= reach)
+  expect not bands.is_empty()
+  for at, exact in model.bands_of_all_pairs(points, bands.map(band => band.up_to)) {
+    expect bands[at].pairs <= exact.pairs
+    expect bands[at].similarity.is_near(exact.similarity, 0.05 * max(1.0 - exact.similarity, 1.0))
   }
 }
 

@@ -1,6 +1,8 @@
 // The spec's rules, checked the slow and obvious way, with none of the package's own code.
 
-import folds { Counts, FewBlocks, Imbalance, Options, Outcome, Plan, Refusal, Shortage }
+import folds {
+  Band, Counts, FewBlocks, Imbalance, Options, Outcome, Plan, Point, Refusal, Shortage,
+}
 import random
 
 // `is_near` says whether a record is within the buffer of a test record, or starts during its
@@ -226,4 +228,34 @@ fn first_highest(tries: Map<Int, Int>) -> Int? {
 pub fn refusal_of<D: Owned>(split: fn() -> Plan<D> fails Refusal) -> Refusal {
   _ = split() catch refusal { return refusal }
   panic("it should have been refused")
+}
+
+// The bands that reach to `ends`, each worked out from every one of its pairs.
+pub fn bands_of_all_pairs(points: [Point], ends: [F64]) -> List<Band<F64>> {
+  in_order = points.sorted_by(point => point.x)
+  values = in_order.map(point => point.value else panic("it has one"))
+  mean = values.sum() / F64(values.size)
+  variance = values.sum(value => (value - mean).powi(2)) / F64(values.size - 1)
+
+  // A band's end may have been rounded down a little.
+  limits = ends.map(end => end + 1e-9)
+  farthest = limits.last() else panic("there's a band")
+  var pairs = List.filled(ends.size, 0), squares = List.filled(ends.size, 0.0)
+  for i, a in in_order {
+    for j in i + 1..in_order.size {
+      b = in_order[j]
+      if b.x - a.x > farthest { break }
+      distance = ((a.x - b.x).powi(2) + (a.y - b.y).powi(2) + (a.z - b.z).powi(2)).sqrt()
+      at = limits.partition_point(limit => limit < distance)
+      if at == ends.size { continue }
+      pairs[at] += 1
+      squares[at] += (values[i] - values[j]).powi(2)
+    }
+  }
+
+  List.filled_by(ends.size, at => Band {
+    up_to: ends[at],
+    pairs: pairs[at],
+    similarity: 1.0 - squares[at] / F64(pairs[at]) / 2.0 / variance,
+  })
 }

@@ -66,43 +66,6 @@ test "any records get bands in rising order, and a buffer that ends one of them"
   if suggestion.buffer is some(buffer) { expect buffer == 0.0 or ends.has(buffer) }
 }
 
-// Every pair's distance, and half the square of its difference, as a part of the values' variance.
-fn every_pair(points: [Point]) -> List<(F64, F64)> {
-  values = points.map(point => point.value else panic("it has one"))
-  mean = values.sum() / F64(values.size)
-  variance = values.sum(value => (value - mean).powi(2)) / F64(values.size - 1)
-  var pairs = List<(F64, F64)>()
-  for i, a in points {
-    for j, b in points[..i] {
-      distance = ((a.x - b.x).powi(2) + (a.y - b.y).powi(2) + (a.z - b.z).powi(2)).sqrt()
-      pairs.push((distance, (values[i] - values[j]).powi(2) / 2.0 / variance))
-    }
-  }
-
-  pairs
-}
-
-// Up to 140 records are few enough for the sample to take every pair.
-test "the bands of a few records are a plain variogram of all their pairs" (seed: Int) {
-  var rng = random.new(seed)
-  side = rng.between(2, 30)
-  points = List.filled_by(rng.between(30, 140), _ => {
-    (x, y, z) = (F64(rng.below(side)), F64(rng.below(side)), F64(rng.below(2)))
-    Point { x, y, z, value: x + rng.normal() }
-  })
-
-  pairs = every_pair(points)
-  var from = -1.0
-  for band in folds.suggest_for_points(points).bands {
-    inside = pairs.filter(((distance, _)) => from < distance <= band.up_to + 1e-9)
-    expect band.pairs == inside.size
-    expect band.similarity.is_near(1.0 - inside.sum(pair => pair.1) / F64(inside.size), 1e-9)
-    from = band.up_to + 1e-9
-  }
-
-  expect pairs.all(((distance, _)) => distance < from)
-}
-
 test "the order of the records makes no difference" {
   var rng = random.new(1), points = field(3)
   in_rows = folds.suggest_for_points(points)
