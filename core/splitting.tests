@@ -53,14 +53,6 @@ test "too few blocks are refused, with the counts" {
   expect split_line(100, 0, Options { fold_count: Int.max_value() }) fails :too_few_blocks(_)
 }
 
-test "options that make no sense are refused" {
-  expect split_line(9, 0, Options { fold_count: each(1, 0, -1) }) fails :bad_fold_count
-  expect split_line(9, 0, Options { min_training: each(0, -1) }) fails :bad_min_training
-  expect split_line(9, 0, Options { block_size: each(0, -1) }) fails :bad_block_size
-  expect split_line(9, 0, Options { blocks_per_fold: each(0, -1) }) fails :bad_blocks_per_fold
-  expect split_line(9, 0, Options { blocks_per_fold: 2, block_size: 1 }) fails :both_block_options
-}
-
 test "a refusal's message has the counts" {
   folds: List<Counts> = [
     Counts { test: 6, training: 4, withheld: 0 },

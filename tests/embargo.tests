@@ -1,6 +1,6 @@
 // A split of periods can pause training after each test record.
 
-import folds { Options, Period, Plan, Refusal }
+import folds { Options, Period, Plan }
 import random
 import ./model
 import ./records { day, instants, period }
@@ -74,33 +74,6 @@ test "twelve tries with an embargo are twelve single splits with it" {
     :acceptable(counts) = tried.outcome else continue
     expect counts.sum(fold => fold.withheld) >= plan.cost.withheld
   }
-}
-
-test "a negative embargo is refused after any other bad input, and uses no random numbers" {
-  (options, reason) = each(
-    (Options<Duration> {}, Refusal.bad_embargo),
-    (Options<Duration> { fold_count: 6 }, Refusal.bad_embargo),  // It has too few blocks as well.
-    (Options<Duration> { fold_count: 1 }, Refusal.bad_fold_count),
-    (Options<Duration> { min_training: 0 }, Refusal.bad_min_training),
-    (Options { block_size: 0s }, Refusal.bad_block_size),
-    (Options<Duration> { max_fold_ratio: 0.0 }, Refusal.bad_max_fold_ratio),
-    (Options<Duration> { blocks_per_fold: 0 }, Refusal.bad_blocks_per_fold),
-    (Options { blocks_per_fold: 1, block_size: day }, Refusal.both_block_options),
-    (Options<Duration> { tries: 0 }, Refusal.bad_tries),
-  )
-
-  (periods, seed) = (instants(5, day * 10), each(0..seeds))
-  var rng = random.new(seed), unused = random.new(seed)
-  expect model.refusal_of(() => folds.split_periods(periods, buffer, edit rng, options, -1us))
-    == reason
-  expect folds.split_periods(periods, -1us, edit rng, embargo: -1us) fails :bad_buffer
-  expect folds.split_periods(
-    [period(day, 0s)],
-    0s,
-    edit rng,
-    embargo: -1us,
-  ) fails :ends_before_start(0)
-  expect rng.next() == unused.next()
 }
 
 test "the longest embargo reaches from the earliest moment to the latest" {

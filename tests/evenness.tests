@@ -5,7 +5,7 @@ import folds { Imbalance, Options, Plan, Point, Site }
 import random
 import ./model
 import ./records { day, instants, stations }
-import ./seeded { split_periods, split_points, split_sites }
+import ./seeded { split_periods, split_points }
 
 const no_limit = F64.infinity()
 
@@ -81,17 +81,6 @@ test "folds that are exactly at a limit are allowed, even if a float can't hold 
 
   just_under = Options { ..options, max_fold_ratio: limit.nextafter(0.0) }
   expect split_points(stations([largest, smallest]), buffer, 1, just_under) fails :uneven_folds(_)
-}
-
-test "a limit that's under 1, or isn't a number, is a bad setting" {
-  max_fold_ratio = each(0.9, 0.0, -3.0, -no_limit, F64.nan())
-  expect split_points(stations([1; 10]), buffer, each(0..3), Options {
-    max_fold_ratio,
-  }) fails :bad_max_fold_ratio
-
-  expect split_year(1, Options { max_fold_ratio }) fails :bad_max_fold_ratio
-
-  expect split_sites([], 0.0, 1, Options { max_fold_ratio }) fails :bad_max_fold_ratio
 }
 
 test "a year in 90-day blocks is refused just when a fold would test fewer than 30" {

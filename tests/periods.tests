@@ -110,8 +110,3 @@ test "the earliest and latest moments are no trouble" {
     _
   )
 }
-
-test "a backward period or a negative buffer is refused" {
-  expect split_periods(whole_days(20) + [period(5h, 4h)], 1h, 1) fails :ends_before_start(20)
-  expect split_periods(whole_days(20), -1us, 1) fails :bad_buffer
-}

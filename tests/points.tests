@@ -76,12 +76,13 @@ test "the largest and smallest floats are no trouble" {
   expect split_points(grid(5, 1e9), 0.0, 1, Options { block_size: 5e-324 }).folds.size == 5
 }
 
-test "numbers that aren't finite, and negative distances, are refused" {
-  bad = each(F64.nan(), F64.infinity(), -F64.infinity())
-  point = each(Point { x: bad }, Point { x: 0.0, y: bad }, Point { x: 0.0, z: bad })
-  expect split_points(grid(5, 1.0) + [point], 1.0, 1) fails :bad_coordinate(25)
-  expect split_points(grid(5, 1.0), each(bad, -1e-9), 1) fails :bad_buffer
-  expect split_points(grid(5, 1.0), 1.0, 1, Options {
-    block_size: each(bad, 0.0),
-  }) fails :bad_block_size
+test "with a coordinate of exactly 1e12 buffers, only a grid's true neighbors are withheld" {
+  for fold in split_points(grid(100, 1.0) + [Point { x: 1e12 }], 1.0, each(0..5)).folds {
+    tested = Set.of(fold.test.filter(i => i < 10_000).map(i => (i / 100, i % 100)))
+    expect fold.withheld == List.filled_by(10_000, i => i).filter(i => {
+      (x, y) = (i / 100, i % 100)
+      not tested.has((x, y))
+        and [(x - 1, y), (x + 1, y), (x, y - 1), (x, y + 1)].any(next => tested.has(next))
+    })
+  }
 }

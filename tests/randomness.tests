@@ -3,9 +3,7 @@
 import crc
 import folds { Fold, Options }
 import random
-import ./records { equator, instants, line }
-
-type Kind = periods | points | sites
+import ./records { Kind, equator, instants, line }
 
 // The parts of a plan that are of the same type for every kind of record.
 type Layout { folds: List<Fold>, block_of: List<Int> }

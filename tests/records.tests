@@ -5,6 +5,8 @@ import math { tau }
 
 pub const day = 24h
 
+pub type Kind = periods | points | sites
+
 // Both ends are counted from the epoch.
 pub fn period(from: Duration, to: Duration) -> Period {
   Period { start: Moment.epoch() + from, end: Moment.epoch() + to }

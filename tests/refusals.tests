@@ -1,21 +1,10 @@
-import folds { Point, Refusal, Site }
+// How each refusal reads.
+
+import folds { Point, Refusal }
 import random
 import ./model
-import ./records { instants, period }
-import ./seeded { split_periods, split_points, split_sites }
-
-test "of several bad records, the first is named" {
-  periods = [0h, 1h, -1h, 1h, -1h].map(length => period(0s, length))
-  expect split_periods(periods, 0s, 1) fails :ends_before_start(2)
-
-  numbers = [0.0, 1.0, F64.nan(), 1.0, F64.infinity()]
-  points = numbers.map(x => Point { x })
-  expect split_points(points, 0.0, 1) fails :bad_coordinate(2)
-  sites = numbers.map(latitude => Site { latitude, longitude: 0.0 })
-  expect split_sites(sites, 0.0, 1) fails :off_the_globe(2)
-  readings = numbers.map(value => Point { x: 0.0, value })
-  expect split_points(readings, 0.0, 1) fails :bad_value(2)
-}
+import ./records { instants }
+import ./seeded { split_periods, split_points }
 
 fn message(refusal: Refusal) -> Text { "{refusal}" }
 

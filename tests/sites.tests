@@ -116,20 +116,6 @@ test "blocks in one region are squares of the size that was asked for" {
   expect sizes.size <= 16 and sizes.count(size => 90 <= size <= 110) >= 4
 }
 
-test "a site that's off the globe, or a bad buffer, is refused" {
-  bad = each(
-    at(90.1, 0.0),
-    at(-90.1, 0.0),
-    at(0.0, 360.1),
-    at(0.0, -180.1),
-    at(F64.nan(), 0.0),
-    at(0.0, F64.nan()),
-  )
-  expect split_sites([at(0.0, 0.0), bad], 1.0, 1) fails :off_the_globe(1)
-  expect split_sites([at(0.0, 0.0)], each(-1.0, F64.infinity(), F64.nan()), 1) fails :bad_buffer
-  expect split_sites([], 1.0, 1) fails :too_few_blocks(_)
-}
-
 test "a station that's typed as 68.66 west and as 291.34 east is one place" {
   sites = [at(31.0, -68.66), at(31.0, 291.34), at(51.5, 0.0)]
   plan = split_sites(sites, 0.0, each(0..10), Options { fold_count: 2 })

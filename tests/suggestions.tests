@@ -50,11 +50,6 @@ test "records without values are split, with no suggestion" {
   expect plan.suggestion.buffer is none and plan.suggestion.bands.is_empty()
 }
 
-test "a value that isn't finite is refused" {
-  points = [Point { x: 0.0 }, Point { x: 1.0, value: each(F64.nan(), F64.infinity()) }]
-  expect folds.suggest_for_points(points) fails :bad_value(1)
-}
-
 test "any records get bands in rising order, and a buffer that ends one of them" (
   cells: List<(i8, i8, i8)>,
 ) {

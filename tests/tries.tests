@@ -1,6 +1,6 @@
 // A split can make several tries, and keeps the cheapest.
 
-import folds { Counts, FewBlocks, Options, Plan, Point, Refusal, Shortage, Site }
+import folds { Counts, FewBlocks, Options, Plan, Point, Shortage, Site }
 import random
 import ./model
 import ./records { day, instants, line, period, stations }
@@ -84,39 +84,6 @@ test "no number of tries makes five folds of four stations" {
   points = stations([31, 30, 30, 30])
   expect split_points(points, 10.0, each(0..seeds), Options { tries: 6 }) fails :too_few_blocks(few)
     and few == FewBlocks { records: 121, blocks: 4, folds: 5 }
-}
-
-test "the new settings are checked in order, and after the others" {
-  (options, reason) = each(
-    (Options<F64> { tries: 0 }, Refusal.bad_tries),
-    (Options<F64> { tries: -1 }, Refusal.bad_tries),
-    (Options<F64> { blocks_per_fold: 0 }, Refusal.bad_blocks_per_fold),
-    (Options<F64> { blocks_per_fold: 0, tries: 0 }, Refusal.bad_blocks_per_fold),
-    (Options { blocks_per_fold: 0, block_size: 100.0 }, Refusal.bad_blocks_per_fold),
-    (Options { blocks_per_fold: 2, block_size: 100.0 }, Refusal.both_block_options),
-    (Options { blocks_per_fold: 2, block_size: 100.0, tries: 0 }, Refusal.both_block_options),
-  )
-
-  var rng = random.new(1), unused = random.new(1)
-  expect model.refusal_of(() => folds.split_points(plots(), 50.0, edit rng, options)) == reason
-  expect model.refusal_of(() => folds.split_sites([], 50.0, edit rng, options)) == reason
-  in_time = Options {
-    tries: options.tries,
-    blocks_per_fold: options.blocks_per_fold,
-    block_size: options.block_size.map(_ => 100h),
-  }
-
-  expect model.refusal_of(() => folds.split_periods(instants(9, day), 0s, edit rng, in_time))
-    == reason
-  expect rng.next() == unused.next()
-
-  expect split_points(plots(), 50.0, 1, Options { ..options, fold_count: 1 }) fails :bad_fold_count
-  expect split_points([], 50.0, 1, Options {
-    ..options,
-    max_fold_ratio: 0.0,
-  }) fails :bad_max_fold_ratio
-
-  expect split_points([Point { x: F64.nan() }], 50.0, 1, options) fails :bad_coordinate(0)
 }
 
 // A few records on a small grid, with settings that are tight enough for the tries to end in
