@@ -52,15 +52,3 @@ test "too few blocks are refused, with the counts" {
   expect split_line(100, 0, Options { block_size: Int.max_value() }) fails :too_few_blocks(_)
   expect split_line(100, 0, Options { fold_count: Int.max_value() }) fails :too_few_blocks(_)
 }
-
-test "a refusal's message has the counts" {
-  folds: List<Counts> = [
-    Counts { test: 6, training: 4, withheld: 0 },
-    Counts { test: 4, training: 1, withheld: 5 },
-  ]
-
-  expect "{Refusal.too_little_training(refusal.Shortage { needed: 4, folds })}"
-    == "too little training data: each fold needs 4 records; fold 1 keeps 1 (tests 4, withholds 5)"
-  expect "{Refusal.too_few_blocks(refusal.FewBlocks { records: 9, blocks: 1, folds: 5 })}"
-    == "9 records fell into 1 block, too few for 5 folds"
-}

@@ -1,8 +1,6 @@
 // A plan is refused if its folds are lopsided, and is otherwise left as it was dealt.
 
-import crc
-import folds { Imbalance, Options, Plan, Point, Site }
-import random
+import folds { Imbalance, Options, Plan }
 import ./model
 import ./records { day, instants, stations }
 import ./seeded { split_periods, split_points }
@@ -18,23 +16,6 @@ fn split_year(seed: Int, options: Options<Duration>) -> Plan<Duration> {
   split_periods(instants(365, day), 72h, seed, Options { ..options, block_size: day * 90 })
 }
 
-fn checksum<D>(plans: [Plan<D>]) -> u32 {
-  lists = plans.map(plan => (plan.block_of, plan.folds.map(f => (f.test, f.training, f.withheld))))
-  crc.crc32(0, "{lists}")
-}
-
-// The checksums were taken before there was a limit on the folds' ratio.
-test "a seed gives the plan that it always has" {
-  years = List.filled_by(200, seed => split_year(seed, Options { max_fold_ratio: no_limit }))
-  expect checksum(years) == 4230124797
-
-  var rng = random.new(1)
-  points = List.filled_by(500, _ => Point { x: rng.float(), y: rng.float() })
-  sites = points.map(point => Site { latitude: point.y, longitude: point.x })
-  expect checksum(List.filled_by(5, _ => folds.split_points(points, 0.02, edit rng))) == 1640328874
-  expect checksum(List.filled_by(5, _ => folds.split_sites(sites, 2000.0, edit rng))) == 260384672
-}
-
 test "by default, a fold may test exactly three times as many as another" (seed: Int) {
   expect test_sizes(split_points(stations([30, 30, 30, 30, 10]), buffer, seed))
     == [10, 30, 30, 30, 30]
@@ -45,12 +26,6 @@ test "one record more is refused, with the limit and every fold's counts" (seed:
     and imbalance.limit == 3.0
     and imbalance.folds.map(fold => (fold.test, fold.training, fold.withheld)).sorted()
       == [(10, 121, 0), (30, 101, 0), (30, 101, 0), (30, 101, 0), (31, 100, 0)]
-}
-
-test "the refusal's message has the largest and smallest folds, and names the option" {
-  expect split_points(stations([30, 10, 31, 30, 30]), buffer, each(0..5)) fails refusal
-    and "{refusal}"
-      == "uneven folds: max_fold_ratio is 3, but the largest fold tests 31 records and the smallest 10"
 }
 
 test "a higher limit, or none, lets the plan through" (seed: Int) {

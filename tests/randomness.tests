@@ -1,9 +1,10 @@
 // Every kind of split takes its chances from the caller's generator, and from nothing else.
 
 import crc
-import folds { Fold, Options }
+import folds { Fold, Options, Plan, Point, Site }
 import random
-import ./records { Kind, equator, instants, line }
+import ./records { Kind, day, equator, instants, line, plateaus }
+import ./seeded { split_periods }
 
 // The parts of a plan that are of the same type for every kind of record.
 type Layout { folds: List<Fold>, block_of: List<Int> }
@@ -26,9 +27,7 @@ fn split_row(kind: Kind, count: Size, block_steps: Int?, edit rng: random.Rng) -
   }
 }
 
-fn layout_of<D>(plan: folds.Plan<D>) -> Layout {
-  Layout { folds: plan.folds, block_of: plan.block_of }
-}
+fn layout_of<D>(plan: Plan<D>) -> Layout { Layout { folds: plan.folds, block_of: plan.block_of } }
 
 fn split_by_seed(kind: Kind, count: Size, block_steps: Int?, seed: Int) -> Layout {
   var rng = random.new(seed)
@@ -72,9 +71,9 @@ test "the caller's random numbers deal the blocks, and any two may share a fold"
   expect pairs.size == 10 * 9 / 2
 }
 
-// The checksums were taken before a split could make several tries.
+// Callers repeat a validation from its seed, so the checksums in this file must never change.
 test "plans and refusals use the random numbers that they always have" {
-  (kind, checksum) =
+  (kind, expected) =
     each((Kind.periods, 2664252243), (Kind.points, 510048490), (Kind.sites, 2751642505))
   var rng = random.new(1), log = ""
   for count in 0..60 {
@@ -85,5 +84,30 @@ test "plans and refusals use the random numbers that they always have" {
   }
 
   expect log.contains("too few") and log.contains("uneven") and log.contains("withheld")
-  expect crc.crc32(0, log) == checksum
+  expect crc.crc32(0, log) == expected
+}
+
+fn checksum<D>(plans: [Plan<D>]) -> u32 {
+  lists = plans.map(plan => (plan.block_of, plan.folds.map(f => (f.test, f.training, f.withheld))))
+  crc.crc32(0, "{lists}")
+}
+
+test "a seed gives the plan that it always has" {
+  options = Options { block_size: day * 90, max_fold_ratio: F64.infinity() }
+  years = List.filled_by(200, seed => split_periods(instants(365, day), 72h, seed, options))
+  expect checksum(years) == 4230124797
+
+  var rng = random.new(1)
+  points = List.filled_by(500, _ => Point { x: rng.float(), y: rng.float() })
+  sites = points.map(point => Site { latitude: point.y, longitude: point.x })
+  expect checksum(List.filled_by(5, _ => folds.split_points(points, 0.02, edit rng))) == 1640328874
+  expect checksum(List.filled_by(5, _ => folds.split_sites(sites, 2000.0, edit rng))) == 260384672
+}
+
+test "a suggestion that's sampled uses none of the caller's random numbers" {
+  seed = each(0..3)
+  var rng = random.new(seed), bare_rng = random.new(seed)
+  plan = folds.split_points(line(20_000, plateaus), 10.0, edit rng)
+  bare = folds.split_points(line(20_000), 10.0, edit bare_rng)
+  expect plan.folds == bare.folds and rng.next() == bare_rng.next()
 }

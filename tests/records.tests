@@ -44,3 +44,6 @@ pub fn no_value(_record: Int) -> F64? { none }
 
 // A sine wave that repeats every `length` records.
 pub fn wave(record: Int, length: F64) -> F64 { (tau * F64(record) / length).sin() }
+
+// A value that stays the same for 50 records, and then jumps to an unrelated one.
+pub fn plateaus(record: Int) -> F64? { F64((record / 50).pow(3) % 1009) }

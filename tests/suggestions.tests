@@ -1,6 +1,6 @@
 import folds { Period, Point, Site }
 import random
-import ./records { day, equator, instants, line, period, wave }
+import ./records { day, equator, instants, line, period, plateaus, wave }
 import ./seeded { split_periods, split_points, split_sites }
 
 // A square field of 100 by 100 values. Each is the sum of a patch of 6 by 6 random numbers, so
@@ -141,4 +141,21 @@ test "the order of sites makes no difference, even if they cover the Earth evenl
   })
 
   expect folds.suggest_for_sites(sites) == folds.suggest_for_sites(shuffled(sites, edit rng))
+}
+
+test "30 rising values have these exact bands" {
+  suggestion = folds.suggest_for_periods(instants(30, 1h, i => F64(i)))
+  expect suggestion.buffer == 12h and suggestion.similar_again_at is none
+  bands = suggestion.bands
+  expect bands.map(band => band.up_to) == [2h, 4h, 6h, 8h, 10h, 12h, 14h, 17h, 20h, 29h]
+  expect bands.map(band => band.pairs) == [57, 53, 49, 45, 41, 37, 33, 42, 33, 45]
+  expect bands[0].similarity.is_near(1.0 - 141.0 / 8835.0, 5e-10)
+}
+
+test "20,000 values always get the same sample of pairs" {
+  suggestion = folds.suggest_for_points(line(20_000, plateaus))
+  expect suggestion.buffer == 45.0 and suggestion.similar_again_at is none
+  expect suggestion.bands.size == 98
+  expect suggestion.bands[..3].map(band => (band.up_to, band.pairs, band.similarity.to_fixed(4)))
+    == [(1.0, 10_177, "0.9795"), (2.0, 10_231, "0.9590"), (3.0, 7847, "0.9385")]
 }
