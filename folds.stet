@@ -15,10 +15,11 @@ import ./core/search
 import ./core/similarity
 import ./core/splitting { is_short, is_uneven }
 import ./core/withholding { Reach }
+import ./core/settings
 
 part terms
 
-pub type Options<D> = splitting.Options<D>
+pub type Options<D> = settings.Options<D>
 pub type Fold = withholding.Fold
 pub type Cost = splitting.Cost
 pub type Try = search.Try
@@ -144,10 +145,10 @@ pub fn split_periods(
   if buffer < 0s { fail Refusal.bad_buffer }
   suggestion = suggest_for_periods(periods)
   extents = period_extents(periods)
-  in_ticks = splitting.in_ticks(options, side => side.micros())
+  in_ticks = settings.in_ticks(options, side => side.micros())
 
   // Any other bad setting is reported before a bad embargo.
-  splitting.check_options(in_ticks)
+  settings.check_options(in_ticks)
   if embargo is some(pause) and pause < 0s { fail Refusal.bad_embargo }
   reach = Reach { buffer: buffer.micros(), embargo: embargo.map(pause => pause.micros()) }
 
@@ -245,7 +246,7 @@ pub fn split_points(
   coordinates = point_coordinates(points)
 
   // Any other bad input is reported before a coordinate that's too large.
-  splitting.check_options(splitting.in_ticks(options, _ => 1))
+  settings.check_options(settings.in_ticks(options, _ => 1))
   if coordinates.find_where(point => point.any(c => scale.is_too_large(c, buffer)))
       is some(record) {
     fail Refusal.coordinate_too_large(record)
@@ -377,7 +378,7 @@ fn split_coordinates(
   claim if fails Refusal.too_few_blocks(few) { is_too_few(few, coordinates, options) }
 
   (extents, ticks) = scale.place(coordinates)
-  in_ticks = splitting.in_ticks(options, side => ticks.block_side(side))
+  in_ticks = settings.in_ticks(options, side => ticks.block_side(side))
   reach = Reach { buffer: ticks.buffer(buffer) }
 
   // A plan's folds and a refusal's both need this.

@@ -2,6 +2,8 @@
 
 part of folds
 
+import ./core/settings
+
 // Whether each record is tested once, along with the rest of its block, the folds are of similar
 // size and within `max_fold_ratio`, each has enough to train on, and the cost is what they
 // withhold.
@@ -101,7 +103,7 @@ pub spec fn is_fitted(
   has_small_blocks(
     block_of,
     options.fold_count,
-    splitting.asked_per_fold(options, number),
+    settings.asked_per_fold(options, number),
     (i, j) => is_close(coordinates, i, [j], scale.widened(0.0, largest)),
   )
 }
@@ -125,7 +127,7 @@ pub spec fn is_fitted_in_time(
       has_small_blocks(
         block_of,
         options.fold_count,
-        splitting.asked_per_fold(options, number),
+        settings.asked_per_fold(options, number),
         (i, j) => midpoint(periods[i]) == midpoint(periods[j]),
       )
     }

@@ -3,6 +3,8 @@
 
 part of search
 
+import ./settings
+
 // A try, and the random numbers that it leaves.
 type Replayed { tried: Try, rng: random.Rng }
 
@@ -11,10 +13,10 @@ fn try_on_copy(
   extents: [Extent],
   reach: Reach,
   take rng: random.Rng,
-  options: Options<Int>,
+  options: settings.Options<Int>,
   number: Int,
 ) -> Replayed {
-  proved require splitting.are_valid(options), number >= 0
+  proved require settings.are_valid(options), number >= 0
 
   (tried, _) = make_try(extents, reach, edit rng, options, number)
   Replayed { tried, rng }
@@ -25,10 +27,10 @@ spec fn replay(
   extents: [Extent],
   reach: Reach,
   start: random.Rng,
-  single: Options<Int>,
+  single: settings.Options<Int>,
   number: Int,
 ) -> Replayed {
-  require splitting.are_valid(single), 0 <= number <= Int.max_value(), extents.size <= 1 << 48
+  require settings.are_valid(single), 0 <= number <= Int.max_value(), extents.size <= 1 << 48
 
   rng = if number == 0 { start } else { replay(extents, reach, start, single, number - 1).rng }
   try_on_copy(extents, reach, rng, single, number)
@@ -40,12 +42,15 @@ spec fn are_in_a_row(
   extents: [Extent],
   reach: Reach,
   start: random.Rng,
-  options: Options<Int>,
+  options: settings.Options<Int>,
 ) -> Bool {
-  require splitting.are_valid(options), tries.size <= 1 << 48, extents.size <= 1 << 48
+  require settings.are_valid(options), tries.size <= 1 << 48, extents.size <= 1 << 48
 
   every number, tried in tries {
-    identical(tried, replay(extents, reach, start, Options { ..options, tries: 1 }, number).tried)
+    identical(
+      tried,
+      replay(extents, reach, start, settings.Options { ..options, tries: 1 }, number).tried,
+    )
   }
 }
 
@@ -54,7 +59,7 @@ pub fn more_tries_do_no_worse(
   extents: [Extent],
   reach: Reach,
   start: random.Rng,
-  options: Options<Int>,
+  options: settings.Options<Int>,
   more: Int,
 ) -> Bool {
   require more >= options.tries
@@ -63,7 +68,10 @@ pub fn more_tries_do_no_worse(
 
   var rng = copy start, same_rng = copy start
   before = cheapest(extents, reach, edit rng, options) catch _ { return true }
-  after = cheapest(extents, reach, edit same_rng, Options { ..options, tries: more }) catch _ {
+  after = cheapest(extents, reach, edit same_rng, settings.Options {
+    ..options,
+    tries: more,
+  }) catch _ {
     return false
   }
 
@@ -77,10 +85,10 @@ pub fn embargo_only_withholds(
   extents: [Extent],
   reach: Reach,
   start: random.Rng,
-  options: Options<Int>,
+  options: settings.Options<Int>,
   number: Int,
 ) -> ProofOnly<Bool> {
-  proved require splitting.are_valid(options), number >= 0
+  proved require settings.are_valid(options), number >= 0
 
   claim result
 

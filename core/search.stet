@@ -5,8 +5,9 @@ import ./blocks { is_numbered }
 import ./extent { Extent }
 import ./ranking { Outcome, beats }
 import ./refusal { Refusal }
-import ./splitting { Options, Split }
+import ./splitting { Split }
 import ./withholding { Fold, Reach }
+import ./settings
 
 part replay
 
@@ -25,13 +26,13 @@ pub data Choice { split: Split, tries: List<Try>, chosen: Int }
 type Made = split(Split) | refused(Refusal)
 
 // Whether `tried` has the blocks per fold that the options ask of try `number`.
-spec fn is_as_asked<D>(tried: Try, options: Options<D>, number: Int) -> Bool {
+spec fn is_as_asked<D>(tried: Try, options: settings.Options<D>, number: Int) -> Bool {
   if options.block_size is not none { return tried.blocks_per_fold is none }
-  tried.blocks_per_fold is some(used) and used == splitting.asked_per_fold(options, number)
+  tried.blocks_per_fold is some(used) and used == settings.asked_per_fold(options, number)
 }
 
 // Whether these are the tries that the options ask for, and `chosen` is the earliest of the best.
-pub spec fn is_best<D>(tries: [Try], chosen: Int, options: Options<D>) -> Bool {
+pub spec fn is_best<D>(tries: [Try], chosen: Int, options: settings.Options<D>) -> Bool {
   0 <= chosen < tries.size and every number, tried in tries {
     is_as_asked(tried, options, number)
       and not beats(tried.outcome, tries[chosen].outcome)
@@ -52,7 +53,7 @@ pub spec fn suits(
   block_of: [Int],
   extents: [Extent],
   reach: Reach,
-  options: Options<Int>,
+  options: settings.Options<Int>,
   number: Int,
 ) -> Bool {
   splitting.is_laid(block_of, extents, options, number)
@@ -64,7 +65,7 @@ pub spec fn is_acceptable(
   split: Split,
   extents: [Extent],
   reach: Reach,
-  options: Options<Int>,
+  options: settings.Options<Int>,
   number: Int,
 ) -> Bool {
   splitting.is_sound(
@@ -79,7 +80,7 @@ pub spec fn is_true_refusal(
   refusal: Refusal,
   extents: [Extent],
   reach: Reach,
-  options: Options<Int>,
+  options: settings.Options<Int>,
   number: Int,
 ) -> Bool {
   match refusal {
@@ -106,9 +107,9 @@ pub fn cheapest(
   extents: [Extent],
   reach: Reach,
   edit rng: random.Rng,
-  options: Options<Int>,
+  options: settings.Options<Int>,
 ) -> Choice {
-  claim splitting.are_valid(options)
+  claim settings.are_valid(options)
     == (succeeds
       or fails Refusal.too_little_training(_)
       or fails Refusal.too_few_blocks(_)
@@ -124,14 +125,14 @@ pub fn cheapest(
       and describes(result.tries[result.chosen], result.split.folds, result.split.block_of)
   }
 
-  claim if splitting.are_valid(options) and fails refusal {
+  claim if settings.are_valid(options) and fails refusal {
     any number in 0..options.tries { is_true_refusal(refusal, extents, reach, options, number) }
   }
 
   // Every try is made, each with the random numbers that the last one left.
   spec start = old rng
   claim if succeeds { are_in_a_row(result.tries, extents, reach, start, options) }
-  claim if splitting.are_valid(options) and fails refusal {
+  claim if settings.are_valid(options) and fails refusal {
     any tries: List<Try> {
       tries.size == options.tries
         and are_in_a_row(tries, extents, reach, start, options)
@@ -141,17 +142,23 @@ pub fn cheapest(
     }
   }
 
-  claim if splitting.are_valid(options) {
+  claim if settings.are_valid(options) {
     identical(
       rng,
-      replay(extents, reach, start, Options { ..options, tries: 1 }, options.tries - 1).rng,
+      replay(
+        extents,
+        reach,
+        start,
+        settings.Options { ..options, tries: 1 },
+        options.tries - 1,
+      ).rng,
     )
   }
 
-  splitting.check_options(options)
+  settings.check_options(options)
 
   // A try mustn't depend on how many will follow it.
-  single = Options { ..options, tries: 1 }
+  single = settings.Options { ..options, tries: 1 }
   (first, first_made) = make_try(extents, reach, edit rng, single, 0)
 
   // Only the best try's records are kept, so that memory doesn't grow with the number of tries.
@@ -194,7 +201,7 @@ spec fn is_true_try(
   made: Made,
   extents: [Extent],
   reach: Reach,
-  options: Options<Int>,
+  options: settings.Options<Int>,
   number: Int,
 ) -> Bool {
   match made {
@@ -209,10 +216,10 @@ fn make_try(
   extents: [Extent],
   reach: Reach,
   edit rng: random.Rng,
-  options: Options<Int>,
+  options: settings.Options<Int>,
   number: Int,
 ) -> (Try, Made) {
-  proved require splitting.are_valid(options), number >= 0
+  proved require settings.are_valid(options), number >= 0
 
   claim is_as_asked(result.0, options, number), ranking.is_possible(result.0.outcome)
   claim is_true_try(result.0, result.1, extents, reach, options, number)
@@ -229,7 +236,7 @@ fn make_try(
   }
 
   blocks_per_fold = if options.block_size is none {
-    some(splitting.blocks_per_fold_of(options, number))
+    some(settings.blocks_per_fold_of(options, number))
   } else {
     none
   }

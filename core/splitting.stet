@@ -6,45 +6,7 @@ import ./dealing
 import ./extent { Extent }
 import ./refusal { Counts, FewBlocks, Imbalance, Refusal, Shortage }
 import ./withholding { Fold, Reach }
-
-// `D` is the type of a distance.
-pub data Options<D> {
-  fold_count: Int = 5,
-  // The fewest training records that any fold may be left with. By default it's half of what an
-  // ordinary split into equal folds would train on.
-  min_training: Int? = none,
-  // The side of every block. By default blocks are fitted to the records, and are smaller where
-  // those are dense.
-  block_size: D? = none,
-  // The largest fold may test up to this many times as many records as the smallest. It has to be
-  // at least 1, and infinity means no limit.
-  max_fold_ratio: F64 = 3.0,
-  // Fitted blocks are halved until each holds at most an equal fold divided by this, or just one
-  // place. Smaller blocks balance the folds better, but have more edge to buffer. It can't be given
-  // along with `block_size`. By default the tries use 4, 2 and 1 in turn.
-  blocks_per_fold: Int? = none,
-  // How many plans to try. Of those that aren't refused, the one that withholds least is returned.
-  tries: Int = 1,
-}
-
-// The blocks per fold of try `number`, if its blocks are fitted.
-pub fn blocks_per_fold_of(options: Options<Int>, number: Int) -> Int {
-  require number >= 0
-
-  options.blocks_per_fold else [4, 2, 1][number % 3]
-}
-
-// The same options, with the block size in ticks.
-pub fn in_ticks<D: Copy>(options: Options<D>, to_ticks: fn(D) -> Int) -> Options<Int> {
-  Options {
-    fold_count: options.fold_count,
-    min_training: options.min_training,
-    block_size: options.block_size.map(side => to_ticks(side)),
-    max_fold_ratio: options.max_fold_ratio,
-    blocks_per_fold: options.blocks_per_fold,
-    tries: options.tries,
-  }
-}
+import ./settings
 
 // What the buffers and any embargo cost, added up over the folds. Without them, both would have
 // been trained on.
@@ -129,35 +91,24 @@ pub spec fn is_sound(
     }
 }
 
-pub spec fn are_valid(options: Options<Int>) -> Bool {
-  options.fold_count >= 2
-    and (options.min_training else 1) >= 1
-    and (options.block_size else 1) >= 1
-    and options.max_fold_ratio >= 1.0
-    and (options.blocks_per_fold else 1) >= 1
-    and (options.blocks_per_fold is none or options.block_size is none)
-    and options.tries >= 1
-}
-
-// The blocks per fold that the options ask of try `number`, unless they give a size.
-pub spec fn asked_per_fold<D>(options: Options<D>, number: Int) -> Int {
-  if options.blocks_per_fold is some(asked) { return asked }
-  if number % 3 == 0 { 4 } else if number % 3 == 1 { 2 } else { 1 }
-}
-
 // Whether the blocks part no place, and are no larger than the options ask of try `number`. Without
 // this, one block for each fold would meet `has_similar_sizes` whatever the sizes.
 pub spec fn is_laid(
   block_of: [Int],
   extents: [Extent],
-  options: Options<Int>,
+  options: settings.Options<Int>,
   number: Int,
 ) -> Bool {
   blocks.keeps_places_whole(block_of, extents)
     and if options.block_size is some(side) {
       every block in block_of { blocks.block_fits(block_of, extents, block, side) }
     } else {
-      blocks.are_small(block_of, extents, options.fold_count, asked_per_fold(options, number))
+      blocks.are_small(
+        block_of,
+        extents,
+        options.fold_count,
+        settings.asked_per_fold(options, number),
+      )
     }
 }
 
@@ -174,7 +125,7 @@ pub spec fn has_counts(reported: [Counts], folds: [Fold]) -> Bool {
 pub spec fn is_short<D>(
   shortage: Shortage,
   count: Int,
-  options: Options<D>,
+  options: settings.Options<D>,
   suits_records: fn([Fold], [Int]) -> Bool,
 ) -> Bool {
   (every training: Size {
@@ -196,7 +147,7 @@ pub spec fn is_short<D>(
 pub spec fn is_uneven<D>(
   imbalance: Imbalance,
   count: Int,
-  options: Options<D>,
+  options: settings.Options<D>,
   suits_records: fn([Fold], [Int]) -> Bool,
 ) -> Bool {
   imbalance.limit == options.max_fold_ratio
@@ -227,30 +178,14 @@ pub spec fn is_too_few(few: FewBlocks, extents: [Extent], fold_count: Int, side:
     }
 }
 
-pub fn check_options(options: Options<Int>) {
-  claim succeeds == are_valid(options)
-
-  if options.fold_count < 2 { fail Refusal.bad_fold_count }
-  if options.min_training is some(least) and least < 1 { fail Refusal.bad_min_training }
-  if options.block_size is some(side) and side < 1 { fail Refusal.bad_block_size }
-  limit = options.max_fold_ratio
-  if limit.is_nan() or limit < 1.0 { fail Refusal.bad_max_fold_ratio }
-  if options.blocks_per_fold is some(blocks_per_fold) {
-    if blocks_per_fold < 1 { fail Refusal.bad_blocks_per_fold }
-    if options.block_size is not none { fail Refusal.both_block_options }
-  }
-
-  if options.tries < 1 { fail Refusal.bad_tries }
-}
-
 // Lays the blocks of try `number`.
 pub fn lay_blocks(
   extents: [Extent],
   edit rng: random.Rng,
-  options: Options<Int>,
+  options: settings.Options<Int>,
   number: Int,
 ) -> Blocks {
-  proved require are_valid(options), number >= 0
+  proved require settings.are_valid(options), number >= 0
 
   claim blocks.is_numbered(result.block_of, result.count)
   claim is_laid(result.block_of, extents, options, number)
@@ -261,7 +196,12 @@ pub fn lay_blocks(
   if options.block_size is some(side) {
     blocks.regular(extents, side, edit rng)
   } else {
-    blocks.fitted(extents, options.fold_count, blocks_per_fold_of(options, number), edit rng)
+    blocks.fitted(
+      extents,
+      options.fold_count,
+      settings.blocks_per_fold_of(options, number),
+      edit rng,
+    )
   }
 }
 
@@ -271,9 +211,9 @@ pub fn split(
   take laid: Blocks,
   reach: Reach,
   edit rng: random.Rng,
-  options: Options<Int>,
+  options: settings.Options<Int>,
 ) -> Split {
-  proved require are_valid(options)
+  proved require settings.are_valid(options)
   proved require laid.block_of.size == extents.size, blocks.is_numbered(laid.block_of, laid.count)
 
   claim if succeeds {
