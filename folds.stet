@@ -6,22 +6,23 @@ pub module
 must only panic explicitly
 
 import random
+import ./core/counting
 import ./core/extent { Extent }
 import ./core/globe
 import ./core/ranking
 import ./core/refusal
 import ./core/scale { Coordinates }
 import ./core/search
+import ./core/settings
 import ./core/similarity
 import ./core/splitting { is_short, is_uneven }
 import ./core/withholding { Reach }
-import ./core/settings
 
 part terms
 
 pub type Options<D> = settings.Options<D>
 pub type Fold = withholding.Fold
-pub type Cost = splitting.Cost
+pub type Cost = counting.Cost
 pub type Try = search.Try
 pub type Outcome = ranking.Outcome
 pub type Suggestion<D> = similarity.Suggestion<D>
@@ -29,7 +30,7 @@ pub type Band<D> = similarity.Band<D>
 pub type Refusal = refusal.Refusal
 pub type Shortage = refusal.Shortage
 pub type Imbalance = refusal.Imbalance
-pub type Counts = refusal.Counts
+pub type Counts = counting.Counts
 pub type FewBlocks = refusal.FewBlocks
 
 // In each kind of record, `value` is what was observed there. Only the suggestion looks at it.

@@ -1,7 +1,7 @@
 // Which of two tries is better.
 
-import ./refusal { Counts, Refusal }
-import ./splitting { fold_ratio, largest_over_smallest, lowest }
+import ./counting { Counts, fold_ratio, largest_over_smallest, lowest }
+import ./refusal { Refusal }
 
 // An acceptable try is one that a single split would return. It has the counts of every fold.
 pub type Outcome = acceptable(List<Counts>) | refused(Refusal)

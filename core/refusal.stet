@@ -1,10 +1,9 @@
 // Why a plan can be refused.
 
+import ./counting { Counts }
+
 // A sentence describes this many short folds, and counts the rest.
 const max_described = 10
-
-// How many records one fold would have had of each kind.
-pub data Counts { test: Int, training: Int, withheld: Int }
 
 // `folds` has the counts for every fold, and at least one has less training than `needed`.
 pub data Shortage { needed: Int, folds: List<Counts> }

@@ -13,7 +13,7 @@ fn try_on_copy(
   extents: [Extent],
   reach: Reach,
   take rng: random.Rng,
-  options: settings.Options<Int>,
+  options: Options<Int>,
   number: Int,
 ) -> Replayed {
   proved require settings.are_valid(options), number >= 0
@@ -27,7 +27,7 @@ spec fn replay(
   extents: [Extent],
   reach: Reach,
   start: random.Rng,
-  single: settings.Options<Int>,
+  single: Options<Int>,
   number: Int,
 ) -> Replayed {
   require settings.are_valid(single), 0 <= number <= Int.max_value(), extents.size <= 1 << 48
@@ -42,15 +42,12 @@ spec fn are_in_a_row(
   extents: [Extent],
   reach: Reach,
   start: random.Rng,
-  options: settings.Options<Int>,
+  options: Options<Int>,
 ) -> Bool {
   require settings.are_valid(options), tries.size <= 1 << 48, extents.size <= 1 << 48
 
   every number, tried in tries {
-    identical(
-      tried,
-      replay(extents, reach, start, settings.Options { ..options, tries: 1 }, number).tried,
-    )
+    identical(tried, replay(extents, reach, start, Options { ..options, tries: 1 }, number).tried)
   }
 }
 
@@ -59,7 +56,7 @@ pub fn more_tries_do_no_worse(
   extents: [Extent],
   reach: Reach,
   start: random.Rng,
-  options: settings.Options<Int>,
+  options: Options<Int>,
   more: Int,
 ) -> Bool {
   require more >= options.tries
@@ -68,10 +65,7 @@ pub fn more_tries_do_no_worse(
 
   var rng = copy start, same_rng = copy start
   before = cheapest(extents, reach, edit rng, options) catch _ { return true }
-  after = cheapest(extents, reach, edit same_rng, settings.Options {
-    ..options,
-    tries: more,
-  }) catch _ {
+  after = cheapest(extents, reach, edit same_rng, Options { ..options, tries: more }) catch _ {
     return false
   }
 
@@ -85,7 +79,7 @@ pub fn embargo_only_withholds(
   extents: [Extent],
   reach: Reach,
   start: random.Rng,
-  options: settings.Options<Int>,
+  options: Options<Int>,
   number: Int,
 ) -> ProofOnly<Bool> {
   proved require settings.are_valid(options), number >= 0

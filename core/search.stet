@@ -2,12 +2,13 @@
 
 import random
 import ./blocks { is_numbered }
+import ./counting { counts_of, has_counts }
 import ./extent { Extent }
 import ./ranking { Outcome, beats }
 import ./refusal { Refusal }
+import ./settings { Options }
 import ./splitting { Split }
 import ./withholding { Fold, Reach }
-import ./settings
 
 part replay
 
@@ -26,13 +27,13 @@ pub data Choice { split: Split, tries: List<Try>, chosen: Int }
 type Made = split(Split) | refused(Refusal)
 
 // Whether `tried` has the blocks per fold that the options ask of try `number`.
-spec fn is_as_asked<D>(tried: Try, options: settings.Options<D>, number: Int) -> Bool {
+spec fn is_as_asked<D>(tried: Try, options: Options<D>, number: Int) -> Bool {
   if options.block_size is not none { return tried.blocks_per_fold is none }
   tried.blocks_per_fold is some(used) and used == settings.asked_per_fold(options, number)
 }
 
 // Whether these are the tries that the options ask for, and `chosen` is the earliest of the best.
-pub spec fn is_best<D>(tries: [Try], chosen: Int, options: settings.Options<D>) -> Bool {
+pub spec fn is_best<D>(tries: [Try], chosen: Int, options: Options<D>) -> Bool {
   0 <= chosen < tries.size and every number, tried in tries {
     is_as_asked(tried, options, number)
       and not beats(tried.outcome, tries[chosen].outcome)
@@ -43,7 +44,7 @@ pub spec fn is_best<D>(tries: [Try], chosen: Int, options: settings.Options<D>) 
 // Whether `tried` is acceptable, with the counts of these folds and blocks.
 pub spec fn describes(tried: Try, folds: [Fold], block_of: [Int]) -> Bool {
   tried.outcome is :acceptable(counts)
-    and splitting.has_counts(counts, folds)
+    and has_counts(counts, folds)
     and is_numbered(block_of, tried.blocks)
 }
 
@@ -53,7 +54,7 @@ pub spec fn suits(
   block_of: [Int],
   extents: [Extent],
   reach: Reach,
-  options: settings.Options<Int>,
+  options: Options<Int>,
   number: Int,
 ) -> Bool {
   splitting.is_laid(block_of, extents, options, number)
@@ -65,7 +66,7 @@ pub spec fn is_acceptable(
   split: Split,
   extents: [Extent],
   reach: Reach,
-  options: settings.Options<Int>,
+  options: Options<Int>,
   number: Int,
 ) -> Bool {
   splitting.is_sound(
@@ -80,7 +81,7 @@ pub spec fn is_true_refusal(
   refusal: Refusal,
   extents: [Extent],
   reach: Reach,
-  options: settings.Options<Int>,
+  options: Options<Int>,
   number: Int,
 ) -> Bool {
   match refusal {
@@ -107,7 +108,7 @@ pub fn cheapest(
   extents: [Extent],
   reach: Reach,
   edit rng: random.Rng,
-  options: settings.Options<Int>,
+  options: Options<Int>,
 ) -> Choice {
   claim settings.are_valid(options)
     == (succeeds
@@ -145,20 +146,14 @@ pub fn cheapest(
   claim if settings.are_valid(options) {
     identical(
       rng,
-      replay(
-        extents,
-        reach,
-        start,
-        settings.Options { ..options, tries: 1 },
-        options.tries - 1,
-      ).rng,
+      replay(extents, reach, start, Options { ..options, tries: 1 }, options.tries - 1).rng,
     )
   }
 
   settings.check_options(options)
 
   // A try mustn't depend on how many will follow it.
-  single = settings.Options { ..options, tries: 1 }
+  single = Options { ..options, tries: 1 }
   (first, first_made) = make_try(extents, reach, edit rng, single, 0)
 
   // Only the best try's records are kept, so that memory doesn't grow with the number of tries.
@@ -201,7 +196,7 @@ spec fn is_true_try(
   made: Made,
   extents: [Extent],
   reach: Reach,
-  options: settings.Options<Int>,
+  options: Options<Int>,
   number: Int,
 ) -> Bool {
   match made {
@@ -216,7 +211,7 @@ fn make_try(
   extents: [Extent],
   reach: Reach,
   edit rng: random.Rng,
-  options: settings.Options<Int>,
+  options: Options<Int>,
   number: Int,
 ) -> (Try, Made) {
   proved require settings.are_valid(options), number >= 0
@@ -231,7 +226,7 @@ fn make_try(
   }
 
   outcome: Outcome = match made {
-    :split(split) => :acceptable(splitting.counts_of(split.folds))
+    :split(split) => :acceptable(counts_of(split.folds))
     :refused(refusal) => :refused(refusal)
   }
 

@@ -1,6 +1,6 @@
 // The options of a split, and what they ask of each try.
 
-import ./refusal
+import ./refusal { Refusal }
 
 // `D` is the type of a distance.
 pub data Options<D> {
@@ -60,15 +60,15 @@ pub spec fn asked_per_fold<D>(options: Options<D>, number: Int) -> Int {
 pub fn check_options(options: Options<Int>) {
   claim succeeds == are_valid(options)
 
-  if options.fold_count < 2 { fail refusal.Refusal.bad_fold_count }
-  if options.min_training is some(least) and least < 1 { fail refusal.Refusal.bad_min_training }
-  if options.block_size is some(side) and side < 1 { fail refusal.Refusal.bad_block_size }
+  if options.fold_count < 2 { fail Refusal.bad_fold_count }
+  if options.min_training is some(least) and least < 1 { fail Refusal.bad_min_training }
+  if options.block_size is some(side) and side < 1 { fail Refusal.bad_block_size }
   limit = options.max_fold_ratio
-  if limit.is_nan() or limit < 1.0 { fail refusal.Refusal.bad_max_fold_ratio }
+  if limit.is_nan() or limit < 1.0 { fail Refusal.bad_max_fold_ratio }
   if options.blocks_per_fold is some(blocks_per_fold) {
-    if blocks_per_fold < 1 { fail refusal.Refusal.bad_blocks_per_fold }
-    if options.block_size is not none { fail refusal.Refusal.both_block_options }
+    if blocks_per_fold < 1 { fail Refusal.bad_blocks_per_fold }
+    if options.block_size is not none { fail Refusal.both_block_options }
   }
 
-  if options.tries < 1 { fail refusal.Refusal.bad_tries }
+  if options.tries < 1 { fail Refusal.bad_tries }
 }

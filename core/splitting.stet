@@ -2,18 +2,12 @@
 
 import random
 import ./blocks { Blocks }
+import ./counting { Cost, cost_of, counts_of, fold_ratio, has_counts }
 import ./dealing
 import ./extent { Extent }
-import ./refusal { Counts, FewBlocks, Imbalance, Refusal, Shortage }
+import ./refusal { FewBlocks, Imbalance, Refusal, Shortage }
+import ./settings { Options }
 import ./withholding { Fold, Reach }
-import ./settings
-
-// What the buffers and any embargo cost, added up over the folds. Without them, both would have
-// been trained on.
-pub data Cost { withheld: Int, training: Int }
-
-// The part of the training data that was given up, from 0 to 1.
-pub fn Cost.share(self) -> F64 { F64(@withheld) / (F64(@withheld) + F64(@training)) }
 
 pub data Split { folds: List<Fold>, block_of: List<Int>, cost: Cost }
 
@@ -96,7 +90,7 @@ pub spec fn is_sound(
 pub spec fn is_laid(
   block_of: [Int],
   extents: [Extent],
-  options: settings.Options<Int>,
+  options: Options<Int>,
   number: Int,
 ) -> Bool {
   blocks.keeps_places_whole(block_of, extents)
@@ -112,20 +106,12 @@ pub spec fn is_laid(
     }
 }
 
-pub spec fn has_counts(reported: [Counts], folds: [Fold]) -> Bool {
-  reported.size == folds.size and every f, counts in reported {
-    counts.test == folds[f].test.size
-      and counts.training == folds[f].training.size
-      and counts.withheld == folds[f].withheld.size
-  }
-}
-
 // Whether `needed` is just what the options ask for, a fold has less, and the counts are those of
 // a plan that breaks no other rule. `suits_records` judges its folds and its blocks.
 pub spec fn is_short<D>(
   shortage: Shortage,
   count: Int,
-  options: settings.Options<D>,
+  options: Options<D>,
   suits_records: fn([Fold], [Int]) -> Bool,
 ) -> Bool {
   (every training: Size {
@@ -147,7 +133,7 @@ pub spec fn is_short<D>(
 pub spec fn is_uneven<D>(
   imbalance: Imbalance,
   count: Int,
-  options: settings.Options<D>,
+  options: Options<D>,
   suits_records: fn([Fold], [Int]) -> Bool,
 ) -> Bool {
   imbalance.limit == options.max_fold_ratio
@@ -182,7 +168,7 @@ pub spec fn is_too_few(few: FewBlocks, extents: [Extent], fold_count: Int, side:
 pub fn lay_blocks(
   extents: [Extent],
   edit rng: random.Rng,
-  options: settings.Options<Int>,
+  options: Options<Int>,
   number: Int,
 ) -> Blocks {
   proved require settings.are_valid(options), number >= 0
@@ -211,7 +197,7 @@ pub fn split(
   take laid: Blocks,
   reach: Reach,
   edit rng: random.Rng,
-  options: settings.Options<Int>,
+  options: Options<Int>,
 ) -> Split {
   proved require settings.are_valid(options)
   proved require laid.block_of.size == extents.size, blocks.is_numbered(laid.block_of, laid.count)
@@ -263,13 +249,6 @@ pub fn split(
   check_evenness(folds, options.max_fold_ratio)
   cost = cost_of(folds)
   Split { folds, block_of: laid.block_of, cost }
-}
-
-fn cost_of(folds: [Fold]) -> Cost {
-  Cost {
-    withheld: Int.of(folds.sum(fold => i128(fold.withheld.size))) else panic("they fit in memory"),
-    training: Int.of(folds.sum(fold => i128(fold.training.size))) else panic("they fit in memory"),
-  }
 }
 
 fn build_folds(extents: [Extent], fold_of: [Int], fold_count: Int, reach: Reach) -> List<Fold> {
@@ -338,70 +317,4 @@ fn check_evenness(folds: [Fold], limit: F64) {
   // at the limit, since in floats 1.4 * 45 is under 63.
   if fold_ratio(counts) <= limit { return }
   fail Refusal.uneven_folds(Imbalance { limit, folds: counts })
-}
-
-pub spec fn largest_over_smallest(folds: [Counts]) -> F64 {
-  claim if every fold in folds { fold.test > 0 } { result.is_finite() }
-
-  sizes = folds.map(fold => fold.test)
-  F64(highest(sizes) else 1) / F64(lowest(sizes) else 1)
-}
-
-// A list's own `max` and `min` are ordinary code, which can't take a proof's list, since that has
-// no limit on its size. A spec function that calls them can stop a caller's release.
-spec fn highest(counts: [Int]) -> Int? {
-  claim (result is none) == counts.is_empty()
-  claim if result is some(most) {
-    counts.has(most) and every count in counts { count <= most }
-  }
-
-  last = try counts.last()
-  max(highest(counts[..counts.size - 1]) else last, last)
-}
-
-pub spec fn lowest(counts: [Int]) -> Int? {
-  claim (result is none) == counts.is_empty()
-  claim if result is some(least) {
-    counts.has(least) and every count in counts { count >= least }
-  }
-
-  last = try counts.last()
-  min(lowest(counts[..counts.size - 1]) else last, last)
-}
-
-// How many times as many records the largest fold tests as the smallest.
-pub fn fold_ratio(folds: [Counts]) -> F64 {
-  require not folds.is_empty()
-  proved require every fold in folds { fold.test > 0 }
-
-  claim result == largest_over_smallest(folds)
-  claim every one in folds {
-    every other in folds { F64(one.test) / F64(other.test) <= result }
-  }
-
-  sizes = folds.map(fold => fold.test).sorted()
-  (smallest, largest) = (sizes[0], sizes[sizes.size - 1])
-  prove every one in folds {
-    every other in folds {
-      F64(one.test) / F64(other.test) <= F64(largest) / F64(smallest)
-    }
-  } by {
-    quotients_keep_order(one.test, other.test, largest, smallest)
-  }
-
-  F64(largest) / F64(smallest)
-}
-
-proof fn quotients_keep_order(a: Int, b: Int, more: Int, less: Int) {
-  require 0 < a <= more <= Int.max_value(), 0 < less <= b <= Int.max_value()
-
-  claim F64(a) / F64(b) <= F64(more) / F64(less)
-}
-
-pub fn counts_of(folds: [Fold]) -> List<Counts> {
-  folds.map(fold => Counts {
-    test: fold.test.size,
-    training: fold.training.size,
-    withheld: fold.withheld.size,
-  })
 }
