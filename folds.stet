@@ -11,11 +11,11 @@ import ./core/extent { Extent }
 import ./core/globe
 import ./core/ranking
 import ./core/refusal
+import ./core/rules
 import ./core/scale { Coordinates }
 import ./core/search
 import ./core/settings
 import ./core/similarity
-import ./core/splitting { is_short, is_uneven }
 import ./core/withholding { Reach }
 
 part terms
@@ -122,7 +122,7 @@ pub fn split_periods(
 
   claim if fails :too_little_training(shortage) {
     any number in 0..options.tries {
-      is_short(shortage, periods.size, options, (folds, block_of) => {
+      rules.is_short(shortage, periods.size, options, (folds, block_of) => {
         is_buffered_with_embargo(folds, periods, buffer, embargo)
           and is_fitted_in_time(block_of, periods, options, number)
       })
@@ -131,7 +131,7 @@ pub fn split_periods(
 
   claim if fails :uneven_folds(imbalance) {
     any number in 0..options.tries {
-      is_uneven(imbalance, periods.size, options, (folds, block_of) => {
+      rules.is_uneven(imbalance, periods.size, options, (folds, block_of) => {
         is_buffered_with_embargo(folds, periods, buffer, embargo)
           and is_fitted_in_time(block_of, periods, options, number)
       })
@@ -140,7 +140,7 @@ pub fn split_periods(
 
   claim if fails :too_few_blocks(few) {
     side = options.block_size.map(size => size.micros()) else 1
-    splitting.is_too_few(few, period_extents(periods), options.fold_count, side)
+    rules.is_too_few(few, period_extents(periods), options.fold_count, side)
   }
 
   if buffer < 0s { fail Refusal.bad_buffer }
@@ -162,7 +162,7 @@ pub fn split_periods(
 
   prove every block_of: List<Int> {
     every number in 0..options.tries {
-      if splitting.is_laid(block_of, extents, in_ticks, number) {
+      if rules.is_laid(block_of, extents, in_ticks, number) {
         is_fitted_in_time(block_of, periods, options, number)
       }
     }
@@ -223,7 +223,7 @@ pub fn split_points(
   claim if fails :too_little_training(shortage) {
     coordinates = points.map(p => [p.x, p.y, p.z])
     any number in 0..options.tries {
-      is_short(shortage, points.size, options, (folds, block_of) => {
+      rules.is_short(shortage, points.size, options, (folds, block_of) => {
         is_buffered(folds, coordinates, buffer)
           and is_fitted(block_of, coordinates, options, number)
       })
@@ -233,7 +233,7 @@ pub fn split_points(
   claim if fails :uneven_folds(imbalance) {
     coordinates = points.map(p => [p.x, p.y, p.z])
     any number in 0..options.tries {
-      is_uneven(imbalance, points.size, options, (folds, block_of) => {
+      rules.is_uneven(imbalance, points.size, options, (folds, block_of) => {
         is_buffered(folds, coordinates, buffer)
           and is_fitted(block_of, coordinates, options, number)
       })
@@ -287,7 +287,7 @@ pub fn split_sites(
   claim if fails :too_little_training(shortage) {
     coordinates = site_coordinates(sites)
     any number in 0..options.tries {
-      is_short(shortage, sites.size, options, (folds, block_of) => {
+      rules.is_short(shortage, sites.size, options, (folds, block_of) => {
         is_buffered(folds, coordinates, globe.chord_of(buffer))
           and is_fitted(block_of, coordinates, options, number)
       })
@@ -297,7 +297,7 @@ pub fn split_sites(
   claim if fails :uneven_folds(imbalance) {
     coordinates = site_coordinates(sites)
     any number in 0..options.tries {
-      is_uneven(imbalance, sites.size, options, (folds, block_of) => {
+      rules.is_uneven(imbalance, sites.size, options, (folds, block_of) => {
         is_buffered(folds, coordinates, globe.chord_of(buffer))
           and is_fitted(block_of, coordinates, options, number)
       })
@@ -360,7 +360,7 @@ fn split_coordinates(
 
   claim if fails Refusal.too_little_training(shortage) {
     any number in 0..options.tries {
-      is_short(shortage, coordinates.size, options, (folds, block_of) => {
+      rules.is_short(shortage, coordinates.size, options, (folds, block_of) => {
         is_buffered(folds, coordinates, buffer)
           and is_fitted(block_of, coordinates, options, number)
       })
@@ -369,7 +369,7 @@ fn split_coordinates(
 
   claim if fails Refusal.uneven_folds(imbalance) {
     any number in 0..options.tries {
-      is_uneven(imbalance, coordinates.size, options, (folds, block_of) => {
+      rules.is_uneven(imbalance, coordinates.size, options, (folds, block_of) => {
         is_buffered(folds, coordinates, buffer)
           and is_fitted(block_of, coordinates, options, number)
       })
@@ -403,7 +403,7 @@ fn split_coordinates(
 
   prove every block_of: List<Int> {
     every number in 0..options.tries {
-      if splitting.is_laid(block_of, extents, in_ticks, number) {
+      if rules.is_laid(block_of, extents, in_ticks, number) {
         is_fitted(block_of, coordinates, options, number)
       }
     }

@@ -2,15 +2,11 @@
 
 part of folds
 
-import ./core/settings
-
 // Whether each record is tested once, along with the rest of its block, the folds are of similar
 // size and within `max_fold_ratio`, each has enough to train on, and the cost is what they
 // withhold.
 pub spec fn is_sound<D>(plan: Plan<D>, count: Int, options: Options<D>) -> Bool {
-  splitting.is_sound(
-    plan.folds, plan.block_of, plan.cost, count, options.fold_count, options.min_training,
-  ) and splitting.is_even(plan.folds, options.max_fold_ratio)
+  rules.is_sound(plan.folds, plan.block_of, plan.cost, count, options)
 }
 
 // Whether the plan lists the tries that the options ask for, is the earliest of the best of them,
@@ -137,7 +133,7 @@ pub spec fn is_fitted_in_time(
 pub spec fn is_too_few(few: FewBlocks, coordinates: [Coordinates], options: Options<F64>) -> Bool {
   (extents, ticks) = scale.place(coordinates)
   side = options.block_size.map(size => ticks.block_side(size)) else 1
-  splitting.is_too_few(few, extents, options.fold_count, side)
+  rules.is_too_few(few, extents, options.fold_count, side)
 }
 
 // Whether record `i` lies within `distance` of one of the records in `test`.
@@ -231,7 +227,7 @@ pub spec fn are_valid_distances(buffer: F64, block_size: F64?) -> Bool {
 // The ratio in `is_sound` is a float, but its rounding never lets a fold past a whole-number limit,
 // such as the default, by even one record.
 pub proof fn whole_limit_is_exact(folds: [Fold], times: Int) {
-  require 1 <= times <= 1 << 48, splitting.is_even(folds, F64(times))
+  require 1 <= times <= 1 << 48, rules.is_even(folds, F64(times))
   require every fold in folds { fold.test.size > 0 }
 
   claim every one in folds {

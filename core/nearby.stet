@@ -7,7 +7,7 @@ import ./z_order { Position }
 const leaf_size = 8
 
 pub type Index { root: Node }
-  claim is_sound(@root)
+  claim is_well_bounded(@root)
 
 // A branch's extent covers everything below it.
 type Node = leaf(List<Extent>) | branch(Extent, Node, Node)
@@ -19,9 +19,11 @@ spec fn extents_in(node: Node) -> [Extent] {
   }
 }
 
-spec fn is_sound(node: Node) -> Bool {
+spec fn is_well_bounded(node: Node) -> Bool {
   :branch(bounds, left, right) = node else return true
-  is_sound(left) and is_sound(right) and every e in extents_in(node) { extent.covers(bounds, e) }
+  is_well_bounded(left)
+    and is_well_bounded(right)
+    and every e in extents_in(node) { extent.covers(bounds, e) }
 }
 
 pub spec fn Index.extents(self) -> [Extent] { extents_in(@root) }
@@ -37,7 +39,7 @@ pub fn Index.new(take extents: List<Extent>) -> Index {
 fn build(extents: [Extent], positions: [Position]) -> Node {
   require positions.size == extents.size
 
-  claim extents_in(result) == extents and is_sound(result)
+  claim extents_in(result) == extents and is_well_bounded(result)
   claim terminates
 
   if extents.size <= leaf_size { return :leaf(copy extents) }
@@ -56,7 +58,7 @@ pub fn Index.has_near(self, target: Extent, buffer: Distance) -> Bool {
 }
 
 fn search(node: Node, target: Extent, buffer: Distance) -> Bool {
-  proved require is_sound(node)
+  proved require is_well_bounded(node)
 
   claim result == any e in extents_in(node) { is_within(target, e, buffer) }
 
@@ -84,7 +86,7 @@ pub fn Index.has_just_before(self, target: Extent, embargo: Distance) -> Bool {
 }
 
 fn has_end_between(node: Node, first: i128, last: i128) -> Bool {
-  proved require is_sound(node)
+  proved require is_well_bounded(node)
 
   claim result == any e in extents_in(node) { first <= e.x.high <= last }
 

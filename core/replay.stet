@@ -3,8 +3,6 @@
 
 part of search
 
-import ./settings
-
 // A try, and the random numbers that it leaves.
 type Replayed { tried: Try, rng: random.Rng }
 

@@ -42,7 +42,7 @@ spec fn is_bounded(point: Coordinates, largest: F64) -> Bool {
 }
 
 // Whether `ticks` is within 2 of what `gap` scales to.
-spec fn is_close(ticks: Int, gap: F64, factor: F64) -> Bool {
+spec fn is_scaled_gap(ticks: Int, gap: F64, factor: F64) -> Bool {
   0 <= ticks <= 570_000_000_000_002
     and 0.0 <= gap <= 3e20
     and 0.0 <= gap * factor <= 5.7e14
@@ -192,7 +192,7 @@ proof fn is_under_side(ticks: Int, side: F64) {
 
 proof fn gap_fits(ticks: Int, gap: F64, side: F64, largest: F64, factor: F64) {
   require 1e-7 <= factor <= 1e36, is_in_range(largest, side), 1.4e14 <= largest * factor <= 2.82e14
-  require is_close(ticks, gap, factor), F64(ticks - 1) <= side * factor
+  require is_scaled_gap(ticks, gap, factor), F64(ticks - 1) <= side * factor
 
   claim gap <= widened(side, largest)
 }
@@ -249,7 +249,7 @@ proof fn axis_is_close(a: F64, b: F64, a_tick: Tick, b_tick: Tick, scale: Scale,
   require fits(scale, largest), a.abs() <= largest, b.abs() <= largest
   require is_nearest(a_tick, a.ldexp(scale.exponent)), is_nearest(b_tick, b.ldexp(scale.exponent))
 
-  claim is_close((a_tick - b_tick).abs(), (a - b).abs(), factor_for(largest))
+  claim is_scaled_gap((a_tick - b_tick).abs(), (a - b).abs(), factor_for(largest))
 
   factor = factor_for(largest)
   largest_fills_the_precision(largest)
@@ -292,7 +292,7 @@ proof fn near_stays_near(
   factor: F64,
 ) {
   require 1e-7 <= factor <= 1e36, 0.0 <= buffer <= 1e20, is_padded(ticks, buffer * factor)
-  require is_close(i, x, factor), is_close(j, y, factor), is_close(k, z, factor)
+  require is_scaled_gap(i, x, factor), is_scaled_gap(j, y, factor), is_scaled_gap(k, z, factor)
   require x * x + y * y + z * z <= buffer * buffer
 
   claim i * i + j * j + k * k <= ticks * ticks
@@ -319,7 +319,7 @@ proof fn far_stays_far(
 ) {
   require 1e-7 <= factor <= 1e36, is_in_range(largest, buffer), is_padded(ticks, buffer * factor)
   require 1.4e14 <= largest * factor <= 2.82e14
-  require is_close(i, x, factor), is_close(j, y, factor), is_close(k, z, factor)
+  require is_scaled_gap(i, x, factor), is_scaled_gap(j, y, factor), is_scaled_gap(k, z, factor)
   require i * i + j * j + k * k <= ticks * ticks
 
   claim x * x + y * y + z * z <= widened(buffer, largest) * widened(buffer, largest)

@@ -6,6 +6,7 @@ import ./counting { counts_of, has_counts }
 import ./extent { Extent }
 import ./ranking { Outcome, beats }
 import ./refusal { Refusal }
+import ./rules
 import ./settings { Options }
 import ./splitting { Split }
 import ./withholding { Fold, Reach }
@@ -57,7 +58,7 @@ pub spec fn suits(
   options: Options<Int>,
   number: Int,
 ) -> Bool {
-  splitting.is_laid(block_of, extents, options, number)
+  rules.is_laid(block_of, extents, options, number)
     and every fold in folds { withholding.is_buffered(fold, extents, reach) }
 }
 
@@ -69,10 +70,7 @@ pub spec fn is_acceptable(
   options: Options<Int>,
   number: Int,
 ) -> Bool {
-  splitting.is_sound(
-    split.folds, split.block_of, split.cost, extents.size, options.fold_count, options.min_training,
-  )
-    and splitting.is_even(split.folds, options.max_fold_ratio)
+  rules.is_sound(split.folds, split.block_of, split.cost, extents.size, options)
     and suits(split.folds, split.block_of, extents, reach, options, number)
 }
 
@@ -85,20 +83,20 @@ pub spec fn is_true_refusal(
   number: Int,
 ) -> Bool {
   match refusal {
-    :too_little_training(shortage) => splitting.is_short(
+    :too_little_training(shortage) => rules.is_short(
       shortage,
       extents.size,
       options,
       (folds, block_of) => suits(folds, block_of, extents, reach, options, number),
     )
-    :uneven_folds(imbalance) => splitting.is_uneven(
+    :uneven_folds(imbalance) => rules.is_uneven(
       imbalance,
       extents.size,
       options,
       (folds, block_of) => suits(folds, block_of, extents, reach, options, number),
     )
     :too_few_blocks(few) =>
-      splitting.is_too_few(few, extents, options.fold_count, options.block_size else 1)
+      rules.is_too_few(few, extents, options.fold_count, options.block_size else 1)
     else => false
   }
 }

@@ -28,7 +28,7 @@ pub spec fn is_in_reach(record: Extent, tested: Extent, reach: Reach) -> Bool {
 }
 
 // Whether record `i` is in reach of one of the records in `test`.
-pub spec fn is_close(extents: [Extent], i: Int, test: [Int], reach: Reach) -> Bool {
+pub spec fn is_in_reach_of_any(extents: [Extent], i: Int, test: [Int], reach: Reach) -> Bool {
   0 <= i < extents.size and any j in test {
     0 <= j < extents.size and is_in_reach(extents[i], extents[j], reach)
   }
@@ -36,8 +36,8 @@ pub spec fn is_close(extents: [Extent], i: Int, test: [Int], reach: Reach) -> Bo
 
 // Whether the fold trains on nothing that's close to its test records, and withholds nothing else.
 pub spec fn is_buffered(fold: Fold, extents: [Extent], reach: Reach) -> Bool {
-  (every i in fold.training { not is_close(extents, i, fold.test, reach) })
-    and (every i in fold.withheld { is_close(extents, i, fold.test, reach) })
+  (every i in fold.training { not is_in_reach_of_any(extents, i, fold.test, reach) })
+    and (every i in fold.withheld { is_in_reach_of_any(extents, i, fold.test, reach) })
 }
 
 // Builds fold `number`, where `fold_of` says which fold tests each record.
