@@ -12,13 +12,13 @@ import ./core/globe
 import ./core/ranking
 import ./core/refusal
 import ./core/rules
-import ./core/scale { Coordinates }
+import ./core/scale { Coordinates, Scale }
 import ./core/search
 import ./core/settings
 import ./core/similarity
 import ./core/withholding { Reach }
 
-part terms
+part checks, terms
 
 pub type Options<D> = settings.Options<D>
 pub type Fold = withholding.Fold
@@ -143,14 +143,18 @@ pub fn split_periods(
     rules.is_too_few(few, period_extents(periods), options.fold_count, side)
   }
 
-  if buffer < 0s { fail Refusal.bad_buffer }
-  suggestion = suggest_for_periods(periods)
-  extents = period_extents(periods)
-  in_ticks = settings.in_ticks(options, side => side.micros())
+  // Bad input is reported in this order.
+  check_buffer_in_time(buffer)
+  check_periods(periods)
+  settings.check_fold_count(options)
+  settings.check_min_training(options)
+  settings.check_block_size(options, side => side > 0s)
+  settings.check_other_options(options)
+  check_embargo(embargo)
 
-  // Any other bad setting is reported before a bad embargo.
-  settings.check_options(in_ticks)
-  if embargo is some(pause) and pause < 0s { fail Refusal.bad_embargo }
+  extents = period_extents(periods)
+  suggestion = suggestion_for_periods(periods, extents)
+  in_ticks = settings.in_ticks(options, side => side.micros())
   reach = Reach { buffer: buffer.micros(), embargo: embargo.map(pause => pause.micros()) }
 
   // A plan's folds and a refusal's both need these.
@@ -242,19 +246,20 @@ pub fn split_points(
 
   claim if fails :too_few_blocks(few) { is_too_few(few, points.map(p => [p.x, p.y, p.z]), options) }
 
-  check_distances(buffer, options)
-  suggestion = suggest_for_points(points)
+  // Bad input is reported in this order.
+  check_buffer_in_space(buffer)
+  settings.check_block_size(options, side => side.is_finite() and side > 0.0)
+  check_points(points)
+  settings.check_fold_count(options)
+  settings.check_min_training(options)
+  settings.check_other_options(options)
+  check_scale(points, buffer)
+
   coordinates = point_coordinates(points)
-
-  // Any other bad input is reported before a coordinate that's too large.
-  settings.check_options(settings.in_ticks(options, _ => 1))
-  if coordinates.find_where(point => point.any(c => scale.is_too_large(c, buffer)))
-      is some(record) {
-    fail Refusal.coordinate_too_large(record)
-  }
-
   proof scale.widens_little(coordinates, buffer)
-  split_coordinates(coordinates, buffer, edit rng, options, suggestion)
+  split_coordinates(coordinates, buffer, edit rng, options, (extents, ticks) => {
+    suggestion_for_points(points, extents, ticks)
+  })
 }
 
 // Splits records on the Earth. A fold trains on no record that's within `buffer` meters of one that
@@ -306,9 +311,18 @@ pub fn split_sites(
 
   claim if fails :too_few_blocks(few) { is_too_few(few, site_coordinates(sites), options) }
 
-  check_distances(buffer, options)
-  suggestion = suggest_for_sites(sites)
-  split_coordinates(site_coordinates(sites), globe.chord_of(buffer), edit rng, options, suggestion)
+  // Bad input is reported in this order.
+  check_buffer_in_space(buffer)
+  settings.check_block_size(options, side => side.is_finite() and side > 0.0)
+  check_sites(sites)
+  settings.check_fold_count(options)
+  settings.check_min_training(options)
+  settings.check_other_options(options)
+
+  chord = globe.chord_of(buffer)
+  split_coordinates(site_coordinates(sites), chord, edit rng, options, (extents, ticks) => {
+    suggestion_for_sites(sites, extents, ticks)
+  })
 }
 
 // Suggests a buffer for `split_periods`, from how far apart the values still resemble each other.
@@ -316,9 +330,8 @@ pub fn suggest_for_periods(periods: [Period]) -> Suggestion<Duration> fails Refu
   claim succeeds == are_valid_periods(periods)
   claim if fails refusal { refusal is :ends_before_start(_) | :bad_value(_) }
 
-  similarity.suggest(period_extents(periods), periods.map(period => period.value), micros => {
-    1us * (micros.round().to_int() else panic("a gap is finite"))
-  })
+  check_periods(periods)
+  suggestion_for_periods(periods, period_extents(periods))
 }
 
 // The same, for `split_points`.
@@ -326,8 +339,9 @@ pub fn suggest_for_points(points: [Point]) -> Suggestion<F64> fails Refusal {
   claim succeeds == are_valid_points(points)
   claim if fails refusal { refusal is :bad_coordinate(_) | :bad_value(_) }
 
+  check_points(points)
   (extents, ticks) = scale.place(point_coordinates(points))
-  similarity.suggest(extents, points.map(point => point.value), gap => ticks.distance(gap))
+  suggestion_for_points(points, extents, ticks)
 }
 
 // The same, for `split_sites`.
@@ -335,7 +349,28 @@ pub fn suggest_for_sites(sites: [Site]) -> Suggestion<F64> fails Refusal {
   claim succeeds == are_valid_sites(sites)
   claim if fails refusal { refusal is :off_the_globe(_) | :bad_value(_) }
 
+  check_sites(sites)
   (extents, ticks) = scale.place(site_coordinates(sites))
+  suggestion_for_sites(sites, extents, ticks)
+}
+
+fn suggestion_for_periods(periods: [Period], extents: [Extent]) -> Suggestion<Duration> {
+  require extents.size == periods.size
+
+  similarity.suggest(extents, periods.map(period => period.value), micros => {
+    1us * (micros.round().to_int() else panic("a gap is finite"))
+  })
+}
+
+fn suggestion_for_points(points: [Point], extents: [Extent], ticks: Scale) -> Suggestion<F64> {
+  require extents.size == points.size
+
+  similarity.suggest(extents, points.map(point => point.value), gap => ticks.distance(gap))
+}
+
+fn suggestion_for_sites(sites: [Site], extents: [Extent], ticks: Scale) -> Suggestion<F64> {
+  require extents.size == sites.size
+
   similarity.suggest(
     extents,
     sites.map(site => site.value),
@@ -344,13 +379,16 @@ pub fn suggest_for_sites(sites: [Site]) -> Suggestion<F64> fails Refusal {
   )
 }
 
+// `suggest` is given the records once they're on the lattice.
 fn split_coordinates(
   coordinates: [Coordinates],
   buffer: F64,
   edit rng: random.Rng,
   options: Options<F64>,
-  take suggestion: Suggestion<F64>,
+  suggest: fn([Extent], Scale) -> Suggestion<F64>,
 ) -> Plan<F64> {
+  proved require are_valid_counts(options)
+
   claim if succeeds { is_sound(result, coordinates.size, options) }
   claim if succeeds { is_cheapest(result, options) }
   claim if succeeds { is_buffered(result.folds, coordinates, buffer) }
@@ -379,6 +417,7 @@ fn split_coordinates(
   claim if fails Refusal.too_few_blocks(few) { is_too_few(few, coordinates, options) }
 
   (extents, ticks) = scale.place(coordinates)
+  suggestion = suggest(extents, ticks)
   in_ticks = settings.in_ticks(options, side => ticks.block_side(side))
   reach = Reach { buffer: ticks.buffer(buffer) }
 
@@ -423,52 +462,34 @@ fn plan_of<D>(take choice: search.Choice, take suggestion: Suggestion<D>) -> Pla
   }
 }
 
-fn check_distances(buffer: F64, options: Options<F64>) {
-  if not (buffer.is_finite() and buffer >= 0.0) { fail Refusal.bad_buffer }
-  if options.block_size is some(side) and not (side.is_finite() and side > 0.0) {
-    fail Refusal.bad_block_size
-  }
+fn Point.coordinates(self) -> Coordinates { [@x, @y, @z] }
+
+fn Site.degrees(self) -> globe.Degrees {
+  globe.Degrees { latitude: @latitude, longitude: @longitude }
 }
 
 fn point_coordinates(points: [Point]) -> List<Coordinates> {
-  coordinates = points.map(point => [point.x, point.y, point.z])
-  if coordinates.find_where(point => point.any(c => not c.is_finite())) is some(record) {
-    fail Refusal.bad_coordinate(record)
-  }
-
-  coordinates
+  points.map(point => point.coordinates())
 }
 
 fn site_coordinates(sites: [Site]) -> List<Coordinates> {
-  places = sites.map(site => globe.Degrees { latitude: site.latitude, longitude: site.longitude })
-  if places.find_where(place => not place.is_valid()) is some(record) {
-    fail Refusal.off_the_globe(record)
-  }
-
-  globe.coordinates(places)
+  globe.coordinates(sites.map(site => site.degrees()))
 }
 
 // A tick is a microsecond, as in a Moment, so nothing is rounded.
 fn period_extents(periods: [Period]) -> List<Extent> {
-  claim if succeeds { result.size == periods.size }
-  claim if succeeds {
-    every i, period in periods { extent.midpoint(result[i].x) == midpoint(period) }
-  }
+  proved require every period in periods { period.start <= period.end }
 
-  claim if succeeds {
-    every i, a in periods {
-      every j, b in periods {
-        every buffer: Duration {
-          if buffer >= 0s {
-            extent.is_within(result[i], result[j], buffer.micros()) == (not are_apart(a, b, buffer))
-          }
+  claim result.size == periods.size
+  claim every i, period in periods { extent.midpoint(result[i].x) == midpoint(period) }
+  claim every i, a in periods {
+    every j, b in periods {
+      every buffer: Duration {
+        if buffer >= 0s {
+          extent.is_within(result[i], result[j], buffer.micros()) == (not are_apart(a, b, buffer))
         }
       }
     }
-  }
-
-  if periods.find_where(period => period.end < period.start) is some(record) {
-    fail Refusal.ends_before_start(record)
   }
 
   periods.map(period => extent.interval(period.start.micros(), period.end.micros()))

@@ -58,6 +58,7 @@ pub fn more_tries_do_no_worse(
   more: Int,
 ) -> Bool {
   require more >= options.tries
+  proved require settings.are_valid(options)
 
   claim result
 

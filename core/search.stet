@@ -108,11 +108,7 @@ pub fn cheapest(
   edit rng: random.Rng,
   options: Options<Int>,
 ) -> Choice {
-  claim settings.are_valid(options)
-    == (succeeds
-      or fails Refusal.too_little_training(_)
-      or fails Refusal.too_few_blocks(_)
-      or fails Refusal.uneven_folds(_))
+  proved require settings.are_valid(options)
 
   claim if succeeds {
     is_acceptable(result.split, extents, reach, options, result.chosen)
@@ -124,14 +120,14 @@ pub fn cheapest(
       and describes(result.tries[result.chosen], result.split.folds, result.split.block_of)
   }
 
-  claim if settings.are_valid(options) and fails refusal {
+  claim if fails refusal {
     any number in 0..options.tries { is_true_refusal(refusal, extents, reach, options, number) }
   }
 
   // Every try is made, each with the random numbers that the last one left.
   spec start = old rng
   claim if succeeds { are_in_a_row(result.tries, extents, reach, start, options) }
-  claim if settings.are_valid(options) and fails refusal {
+  claim if fails refusal {
     any tries: List<Try> {
       tries.size == options.tries
         and are_in_a_row(tries, extents, reach, start, options)
@@ -141,14 +137,10 @@ pub fn cheapest(
     }
   }
 
-  claim if settings.are_valid(options) {
-    identical(
-      rng,
-      replay(extents, reach, start, Options { ..options, tries: 1 }, options.tries - 1).rng,
-    )
-  }
-
-  settings.check_options(options)
+  claim identical(
+    rng,
+    replay(extents, reach, start, Options { ..options, tries: 1 }, options.tries - 1).rng,
+  )
 
   // A try mustn't depend on how many will follow it.
   single = Options { ..options, tries: 1 }

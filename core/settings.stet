@@ -57,12 +57,20 @@ pub spec fn asked_per_fold<D>(options: Options<D>, number: Int) -> Int {
   if number % 3 == 0 { 4 } else if number % 3 == 1 { 2 } else { 1 }
 }
 
-pub fn check_options(options: Options<Int>) {
-  claim succeeds == are_valid(options)
-
+pub fn check_fold_count<D>(options: Options<D>) {
   if options.fold_count < 2 { fail Refusal.bad_fold_count }
+}
+
+pub fn check_min_training<D>(options: Options<D>) {
   if options.min_training is some(least) and least < 1 { fail Refusal.bad_min_training }
-  if options.block_size is some(side) and side < 1 { fail Refusal.bad_block_size }
+}
+
+pub fn check_block_size<D>(options: Options<D>, is_length: fn(D) -> Bool) {
+  if options.block_size is some(side) and not is_length(side) { fail Refusal.bad_block_size }
+}
+
+// These come after the three above, in every kind of split.
+pub fn check_other_options<D>(options: Options<D>) {
   limit = options.max_fold_ratio
   if limit.is_nan() or limit < 1.0 { fail Refusal.bad_max_fold_ratio }
   if options.blocks_per_fold is some(blocks_per_fold) {

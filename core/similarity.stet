@@ -3,7 +3,6 @@
 
 import ./extent { Extent }
 import ./groups { Reading }
-import ./refusal { Refusal }
 import ./variogram { Tally }
 
 // A variogram's usual "practical range" is where it reaches 95% of the variance.
@@ -33,6 +32,7 @@ pub data Suggestion<D> {
   similar_again_at: D? = none,
 }
 
+// The values have to be finite.
 // `from_ticks` turns a distance into the caller's unit. If the caller measures along a curve,
 // `path_length` gives that curve's length, in any unit, for a straight distance in ticks.
 pub fn suggest<D: Copy>(
@@ -68,7 +68,6 @@ fn standardized(extents: [Extent], values: [F64?]) -> List<Reading>? {
   var readings = List<Reading>(), largest = 0.0
   for i, known in values {
     value = known else continue
-    if not value.is_finite() { fail Refusal.bad_value(i) }
     readings.push(Reading { place: groups.place_of(extents[i]), value })
     largest = max(largest, value.abs())
   }

@@ -5,7 +5,6 @@ fn line(count: Size) -> List<Extent> { List.filled_by(count, i => point(i, 0, 0)
 
 fn split_line(count: Size, buffer: Distance, options: Options<Int>) -> Split {
   var rng = random.new(7)
-  settings.check_options(options)
   laid = lay_blocks(line(count), edit rng, options, 0)
   split(line(count), laid, Reach { buffer }, edit rng, options)
 }
