@@ -73,74 +73,18 @@ pub fn split_periods(
     and buffer >= 0s
     and (options.block_size else 1us) > 0s
     and (embargo else 0s) >= 0s
-  claim is_good
-    == (succeeds
-      or fails :too_little_training(_)
-      or fails :too_few_blocks(_)
-      or fails :uneven_folds(_))
-
-  claim if succeeds { is_sound(result, periods.size, options) }
-  claim if succeeds { is_cheapest(result, options) }
-  claim if succeeds {
-    every fold in result.folds {
-      every i in fold.training {
-        every j in fold.test { are_apart(periods[i], periods[j], buffer) }
-      }
-    }
-  }
+  claim is_good == (succeeds or (fails refusal and is_about_folds(refusal)))
 
   claim if succeeds {
-    every fold in result.folds {
-      every i in fold.training {
-        every j in fold.test { not is_embargoed(periods[i], periods[j], embargo) }
-      }
-    }
+    is_sound(result, periods.size, options)
+      and is_cheapest(result, options)
+      and is_buffered_with_embargo(result.folds, periods, buffer, embargo)
+      and is_fitted_in_time(result.block_of, periods, options, result.chosen)
+      and keeps_midpoints_together(result.block_of, periods)
   }
 
-  claim if succeeds {
-    every fold in result.folds {
-      every i in fold.withheld {
-        any j in fold.test {
-          not are_apart(periods[i], periods[j], buffer)
-            or is_embargoed(periods[i], periods[j], embargo)
-        }
-      }
-    }
-  }
-
-  claim if succeeds {
-    is_fitted_in_time(result.block_of, periods, options, result.chosen)
-  }
-
-  claim if succeeds {
-    every i, a in periods {
-      every j, b in periods {
-        if midpoint(a) == midpoint(b) { result.block_of[i] == result.block_of[j] }
-      }
-    }
-  }
-
-  claim if fails :too_little_training(shortage) {
-    any number in 0..options.tries {
-      rules.is_short(shortage, periods.size, options, (folds, block_of) => {
-        is_buffered_with_embargo(folds, periods, buffer, embargo)
-          and is_fitted_in_time(block_of, periods, options, number)
-      })
-    }
-  }
-
-  claim if fails :uneven_folds(imbalance) {
-    any number in 0..options.tries {
-      rules.is_uneven(imbalance, periods.size, options, (folds, block_of) => {
-        is_buffered_with_embargo(folds, periods, buffer, embargo)
-          and is_fitted_in_time(block_of, periods, options, number)
-      })
-    }
-  }
-
-  claim if fails :too_few_blocks(few) {
-    side = options.block_size.map(size => size.micros()) else 1
-    rules.is_too_few(few, period_extents(periods), options.fold_count, side)
+  claim if is_good and fails refusal {
+    is_true_refusal_in_time(refusal, periods, buffer, embargo, options)
   }
 
   // Bad input is reported in this order.
@@ -196,12 +140,7 @@ pub fn split_points(
     and are_valid_counts(options)
     and are_valid_distances(buffer, options.block_size)
   spec is_good = is_well_formed and every point in points { is_in_scale(point, buffer) }
-  claim is_good
-    == (succeeds
-      or fails :too_little_training(_)
-      or fails :too_few_blocks(_)
-      or fails :uneven_folds(_))
-
+  claim is_good == (succeeds or (fails refusal and is_about_folds(refusal)))
   claim (fails :coordinate_too_large(_)) == (is_well_formed and not is_good)
   claim if fails :coordinate_too_large(record) {
     0 <= record < points.size
@@ -209,42 +148,17 @@ pub fn split_points(
       and every i in 0..record { is_in_scale(points[i], buffer) }
   }
 
-  claim if succeeds { is_sound(result, points.size, options) }
-  claim if succeeds { is_cheapest(result, options) }
+  spec places = points.map(p => [p.x, p.y, p.z])
   claim if succeeds {
-    is_buffered(result.folds, points.map(p => [p.x, p.y, p.z]), buffer)
+    is_sound(result, points.size, options)
+      and is_cheapest(result, options)
+      and is_buffered(result.folds, places, buffer)
+      and is_fitted(result.block_of, places, options, result.chosen)
   }
 
   // However large one coordinate is, rounding can't widen the others' buffer by much.
-  claim if succeeds and buffer > 0.0 {
-    is_hardly_widened(result.folds, points.map(p => [p.x, p.y, p.z]), buffer)
-  }
-
-  claim if succeeds {
-    is_fitted(result.block_of, points.map(p => [p.x, p.y, p.z]), options, result.chosen)
-  }
-
-  claim if fails :too_little_training(shortage) {
-    coordinates = points.map(p => [p.x, p.y, p.z])
-    any number in 0..options.tries {
-      rules.is_short(shortage, points.size, options, (folds, block_of) => {
-        is_buffered(folds, coordinates, buffer)
-          and is_fitted(block_of, coordinates, options, number)
-      })
-    }
-  }
-
-  claim if fails :uneven_folds(imbalance) {
-    coordinates = points.map(p => [p.x, p.y, p.z])
-    any number in 0..options.tries {
-      rules.is_uneven(imbalance, points.size, options, (folds, block_of) => {
-        is_buffered(folds, coordinates, buffer)
-          and is_fitted(block_of, coordinates, options, number)
-      })
-    }
-  }
-
-  claim if fails :too_few_blocks(few) { is_too_few(few, points.map(p => [p.x, p.y, p.z]), options) }
+  claim if succeeds and buffer > 0.0 { is_hardly_widened(result.folds, places, buffer) }
+  claim if is_good and fails refusal { is_true_refusal(refusal, places, buffer, options) }
 
   // Bad input is reported in this order.
   check_buffer_in_space(buffer)
@@ -273,43 +187,19 @@ pub fn split_sites(
   spec is_good = are_valid_sites(sites)
     and are_valid_counts(options)
     and are_valid_distances(buffer, options.block_size)
-  claim is_good
-    == (succeeds
-      or fails :too_little_training(_)
-      or fails :too_few_blocks(_)
-      or fails :uneven_folds(_))
+  claim is_good == (succeeds or (fails refusal and is_about_folds(refusal)))
 
-  claim if succeeds { is_sound(result, sites.size, options) }
-  claim if succeeds { is_cheapest(result, options) }
+  spec places = site_coordinates(sites)
   claim if succeeds {
-    is_buffered(result.folds, site_coordinates(sites), globe.chord_of(buffer))
+    is_sound(result, sites.size, options)
+      and is_cheapest(result, options)
+      and is_buffered(result.folds, places, globe.chord_of(buffer))
+      and is_fitted(result.block_of, places, options, result.chosen)
   }
 
-  claim if succeeds {
-    is_fitted(result.block_of, site_coordinates(sites), options, result.chosen)
+  claim if is_good and fails refusal {
+    is_true_refusal(refusal, places, globe.chord_of(buffer), options)
   }
-
-  claim if fails :too_little_training(shortage) {
-    coordinates = site_coordinates(sites)
-    any number in 0..options.tries {
-      rules.is_short(shortage, sites.size, options, (folds, block_of) => {
-        is_buffered(folds, coordinates, globe.chord_of(buffer))
-          and is_fitted(block_of, coordinates, options, number)
-      })
-    }
-  }
-
-  claim if fails :uneven_folds(imbalance) {
-    coordinates = site_coordinates(sites)
-    any number in 0..options.tries {
-      rules.is_uneven(imbalance, sites.size, options, (folds, block_of) => {
-        is_buffered(folds, coordinates, globe.chord_of(buffer))
-          and is_fitted(block_of, coordinates, options, number)
-      })
-    }
-  }
-
-  claim if fails :too_few_blocks(few) { is_too_few(few, site_coordinates(sites), options) }
 
   // Bad input is reported in this order.
   check_buffer_in_space(buffer)
@@ -389,32 +279,14 @@ fn split_coordinates(
 ) -> Plan<F64> {
   proved require are_valid_counts(options)
 
-  claim if succeeds { is_sound(result, coordinates.size, options) }
-  claim if succeeds { is_cheapest(result, options) }
-  claim if succeeds { is_buffered(result.folds, coordinates, buffer) }
   claim if succeeds {
-    is_fitted(result.block_of, coordinates, options, result.chosen)
+    is_sound(result, coordinates.size, options)
+      and is_cheapest(result, options)
+      and is_buffered(result.folds, coordinates, buffer)
+      and is_fitted(result.block_of, coordinates, options, result.chosen)
   }
 
-  claim if fails Refusal.too_little_training(shortage) {
-    any number in 0..options.tries {
-      rules.is_short(shortage, coordinates.size, options, (folds, block_of) => {
-        is_buffered(folds, coordinates, buffer)
-          and is_fitted(block_of, coordinates, options, number)
-      })
-    }
-  }
-
-  claim if fails Refusal.uneven_folds(imbalance) {
-    any number in 0..options.tries {
-      rules.is_uneven(imbalance, coordinates.size, options, (folds, block_of) => {
-        is_buffered(folds, coordinates, buffer)
-          and is_fitted(block_of, coordinates, options, number)
-      })
-    }
-  }
-
-  claim if fails Refusal.too_few_blocks(few) { is_too_few(few, coordinates, options) }
+  claim if fails refusal { is_true_refusal(refusal, coordinates, buffer, options) }
 
   (extents, ticks) = scale.place(coordinates)
   suggestion = suggest(extents, ticks)

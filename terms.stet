@@ -43,6 +43,15 @@ pub spec fn midpoint(period: Period) -> Int {
   (period.start.micros() + period.end.micros()).floor_div(2)
 }
 
+// Whether periods with the same midpoint share a block.
+pub spec fn keeps_midpoints_together(block_of: [Int], periods: [Period]) -> Bool {
+  block_of.size == periods.size and every i, a in periods {
+    every j, b in periods {
+      if midpoint(a) == midpoint(b) { block_of[i] == block_of[j] }
+    }
+  }
+}
+
 // Whether more than `buffer` passes between the end of one period and the start of the other.
 pub spec fn are_apart(a: Period, b: Period, buffer: Duration) -> Bool {
   a.start.micros() - b.end.micros() > buffer.micros()
@@ -129,13 +138,6 @@ pub spec fn is_fitted_in_time(
     }
 }
 
-// Whether the records fill fewer blocks than there are folds, once they're rounded to ticks.
-pub spec fn is_too_few(few: FewBlocks, coordinates: [Coordinates], options: Options<F64>) -> Bool {
-  (extents, ticks) = scale.place(coordinates)
-  side = options.block_size.map(size => ticks.block_side(size)) else 1
-  rules.is_too_few(few, extents, options.fold_count, side)
-}
-
 // Whether record `i` lies within `distance` of one of the records in `test`.
 pub spec fn is_close(coordinates: [Coordinates], i: Int, test: [Int], distance: F64) -> Bool {
   0 <= i < coordinates.size and any j in test {
@@ -179,6 +181,58 @@ pub spec fn is_held_back(
       and (not are_apart(periods[i], periods[j], buffer)
         or is_embargoed(periods[i], periods[j], embargo))
   }
+}
+
+// These say when good input may be refused.
+
+// Whether a refusal is one of the three that good input can get.
+pub spec fn is_about_folds(refusal: Refusal) -> Bool {
+  refusal is :too_little_training(_) | :too_few_blocks(_) | :uneven_folds(_)
+}
+
+// Whether a split of these coordinates could rightly be refused like this.
+pub spec fn is_true_refusal(
+  refusal: Refusal,
+  coordinates: [Coordinates],
+  buffer: F64,
+  options: Options<F64>,
+) -> Bool {
+  if refusal is :too_few_blocks(few) { return is_too_few(few, coordinates, options) }
+  any number in 0..options.tries {
+    rules.is_short_or_uneven(refusal, coordinates.size, options, (folds, block_of) => {
+      is_buffered(folds, coordinates, buffer) and is_fitted(block_of, coordinates, options, number)
+    })
+  }
+}
+
+// The same, for periods.
+pub spec fn is_true_refusal_in_time(
+  refusal: Refusal,
+  periods: [Period],
+  buffer: Duration,
+  embargo: Duration?,
+  options: Options<Duration>,
+) -> Bool {
+  require are_valid_periods(periods)
+
+  if refusal is :too_few_blocks(few) {
+    side = options.block_size.map(size => size.micros()) else 1
+    return rules.is_too_few(few, period_extents(periods), options.fold_count, side)
+  }
+
+  any number in 0..options.tries {
+    rules.is_short_or_uneven(refusal, periods.size, options, (folds, block_of) => {
+      is_buffered_with_embargo(folds, periods, buffer, embargo)
+        and is_fitted_in_time(block_of, periods, options, number)
+    })
+  }
+}
+
+// Whether the records fill fewer blocks than there are folds, once they're rounded to ticks.
+pub spec fn is_too_few(few: FewBlocks, coordinates: [Coordinates], options: Options<F64>) -> Bool {
+  (extents, ticks) = scale.place(coordinates)
+  side = options.block_size.map(size => ticks.block_side(size)) else 1
+  rules.is_too_few(few, extents, options.fold_count, side)
 }
 
 // These say what good input is.

@@ -3,7 +3,7 @@
 import ./blocks
 import ./counting { Cost, has_counts }
 import ./extent { Extent }
-import ./refusal { FewBlocks, Imbalance, Shortage }
+import ./refusal { FewBlocks, Imbalance, Refusal, Shortage }
 import ./settings { Options, asked_per_fold }
 import ./withholding { Fold }
 
@@ -141,6 +141,20 @@ pub spec fn is_uneven<D>(
           and suits_records(folds, block_of)
       }
     }
+}
+
+// Whether a refusal is one of those two, and is true.
+pub spec fn is_short_or_uneven<D>(
+  refusal: Refusal,
+  count: Int,
+  options: Options<D>,
+  suits_records: fn([Fold], [Int]) -> Bool,
+) -> Bool {
+  match refusal {
+    :too_little_training(shortage) => is_short(shortage, count, options, suits_records)
+    :uneven_folds(imbalance) => is_uneven(imbalance, count, options, suits_records)
+    else => false
+  }
 }
 
 // Whether the records fill just `few.blocks` blocks of this side, and that's fewer than the folds.

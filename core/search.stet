@@ -82,23 +82,13 @@ pub spec fn is_true_refusal(
   options: Options<Int>,
   number: Int,
 ) -> Bool {
-  match refusal {
-    :too_little_training(shortage) => rules.is_short(
-      shortage,
-      extents.size,
-      options,
-      (folds, block_of) => suits(folds, block_of, extents, reach, options, number),
-    )
-    :uneven_folds(imbalance) => rules.is_uneven(
-      imbalance,
-      extents.size,
-      options,
-      (folds, block_of) => suits(folds, block_of, extents, reach, options, number),
-    )
-    :too_few_blocks(few) =>
-      rules.is_too_few(few, extents, options.fold_count, options.block_size else 1)
-    else => false
+  if refusal is :too_few_blocks(few) {
+    return rules.is_too_few(few, extents, options.fold_count, options.block_size else 1)
   }
+
+  rules.is_short_or_uneven(refusal, extents.size, options, (folds, block_of) => {
+    suits(folds, block_of, extents, reach, options, number)
+  })
 }
 
 // If no try is acceptable, it fails with the refusal of the one that came closest.
