@@ -3,7 +3,7 @@
 
 import ./extent { Extent }
 import ./groups { Reading }
-import ./variogram { Tally }
+import ./variogram { Interval }
 
 // A variogram's usual "practical range" is where it reaches 95% of the variance.
 const faded = 0.05
@@ -50,8 +50,8 @@ pub fn suggest<D: Copy>(
     buffer: reach(bands).map(distance => from_ticks(distance)),
     bands: bands.map(band => Band {
       up_to: from_ticks(band.farthest),
-      pairs: band.measured.to_int() else panic("a band has under 2^63 pairs"),
-      similarity: band.similarity(),
+      pairs: band.tally.measured_pairs.to_int() else panic("a band has under 2^63 pairs"),
+      similarity: band.tally.similarity(),
     }),
     similar_again_at: comeback(bands, path_length).map(distance => from_ticks(distance)),
   }
@@ -89,40 +89,42 @@ fn standardized(extents: [Extent], values: [F64?]) -> List<Reading>? {
 }
 
 // Joins neighboring bins until each is worth at least `band_size` pairs.
-fn merge_bins(bins: [Tally], band_size: Int) -> List<Tally> {
-  var bands = List<Tally>(), open = Tally {}
+fn merge_bins(bins: [Interval], band_size: Int) -> List<Interval> {
+  var bands = List<Interval>(), open = Interval {}
   for bin in bins {
-    open.add(bin)
-    if open.worth() >= F64(band_size) { bands.push(replace(edit open, Tally {})) }
+    open.join(bin)
+    if open.tally.worth() >= F64(band_size) { bands.push(replace(edit open, Interval {})) }
   }
 
-  if edit bands.last() is some(last) { last.add(open) }
+  if edit bands.last() is some(last) { last.join(open) }
   bands
 }
 
 // The band where similarity has faded. One can dip by chance, so the next has to agree with it.
-fn find_fade(bands: [Tally]) -> Int? {
+fn find_fade(bands: [Interval]) -> Int? {
   for i in 0..bands.size {
-    if bands[i..].first_items(2).all(band => band.similarity() <= faded) { return i }
+    if bands[i..].first_items(2).all(band => band.tally.similarity() <= faded) { return i }
   }
 
   none
 }
 
 // How far records are still similar.
-fn reach(bands: [Tally]) -> F64? {
+fn reach(bands: [Interval]) -> F64? {
   fade = try find_fade(bands)
   if fade == 0 { 0.0 } else { bands[fade - 1].farthest }
 }
 
 // Where similarity comes back after it has faded, for two bands in a row. The far bands are left
 // out, since their pairs come only from the edges of the data.
-fn comeback(bands: [Tally], path_length: fn(F64) -> F64) -> F64? {
+fn comeback(bands: [Interval], path_length: fn(F64) -> F64) -> F64? {
   fade = try find_fade(bands)
   halfway = path_length(bands[bands.size - 1].farthest) / 2.0
   later = bands[fade + 1..].filter(band => path_length(band.farthest) <= halfway)
   for i in 0..later.size - 1 {
-    if later[i..i + 2].all(band => band.similarity() >= similar_again) { return later[i].farthest }
+    if later[i..i + 2].all(band => band.tally.similarity() >= similar_again) {
+      return later[i].farthest
+    }
   }
 
   none

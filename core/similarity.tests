@@ -12,8 +12,9 @@ fn moving_sums(count: Size, window: Size, seed: Int) -> List<F64?> {
   List.filled_by(count, i => some(noise[i..i + window].sum()))
 }
 
-fn band(farthest: F64, similarity: F64) -> Tally {
-  Tally { pairs: 1.0, squared_differences: 2.0 * (1.0 - similarity), farthest }
+fn band(farthest: F64, similarity: F64) -> Interval {
+  tally = variogram.Tally { weighted_pairs: 1.0, weighted_squares: 2.0 * (1.0 - similarity) }
+  Interval { farthest, tally }
 }
 
 test "the suggestion is near the distance that similarity really reaches" {

@@ -14,79 +14,112 @@ const bin_count = 1 + 61 * bins_per_doubling
 // About how many batches a bin keeps at a time. With up to 140 readings, it keeps them all.
 const sample_size = 20_000.0
 
+// Small batches are sorted into this many pools by their likeness, so those in one pool differ in
+// it by at most an eighth. With more pools, each draw would end with more that are only part full,
+// and each of those adds a batch to the work.
 const pool_count = 8
 
-// A pair that was measured has a weight, which is how many pairs it stands for. Values are in
-// standard deviations from the mean.
+// Totals over some pairs. A pair that was measured has a weight, which is how many pairs it stands
+// for. Values are in standard deviations from the mean.
 pub data Tally {
-  measured: F64 = 0.0,
-  // These two are weighted.
-  pairs: F64 = 0.0,
-  squared_differences: F64 = 0.0,
+  measured_pairs: F64 = 0.0,
+  weighted_pairs: F64 = 0.0,
+  // The weighted sum of the squares of the pairs' differences.
+  weighted_squares: F64 = 0.0,
   // How much a weighted sum varies by chance, where one pair's own variance is 1.
   noise: F64 = 0.0,
-  farthest: F64 = 0.0,
 }
 
-pub fn Tally.add(edit self, other: Tally) {
-  @measured += other.measured
-  @pairs += other.pairs
-  @squared_differences += other.squared_differences
+fn Tally.add(edit self, other: Tally) {
+  @measured_pairs += other.measured_pairs
+  @weighted_pairs += other.weighted_pairs
+  @weighted_squares += other.weighted_squares
   @noise += other.noise
-  @farthest = max(@farthest, other.farthest)
 }
 
-pub fn Tally.similarity(self) -> F64 { 1.0 - @squared_differences / (2.0 * @pairs) }
+pub fn Tally.similarity(self) -> F64 { 1.0 - @weighted_squares / (2.0 * @weighted_pairs) }
 
 // How many separate pairs would give as steady a similarity (the effective sample size).
 pub fn Tally.worth(self) -> F64 {
-  if @measured == 0.0 { 0.0 } else { @pairs / @noise * @pairs }
+  if @measured_pairs == 0.0 { 0.0 } else { @weighted_pairs / @noise * @weighted_pairs }
 }
 
 // How much these pairs add to both of the sums in a similarity. An outlier's few pairs can hold
 // most of the differences, so they have to be measured, and not left to chance.
-fn Tally.importance(self) -> F64 { @pairs + @squared_differences / 2.0 }
+fn Tally.importance(self) -> F64 { @weighted_pairs + @weighted_squares / 2.0 }
 
-// The pairs between two groups, or within one that's given twice. Its tally's `farthest` is only a
-// bound.
-type Batch { one: read Group, other: read Group, is_within: Bool, tally: Tally }
+// The part of the importance that comes from the number of pairs, and not from their differences,
+// since this formula comes to `weighted_pairs / importance`. It's 1 for equal values, a half for
+// unrelated ones, and near 0 for an outlier's pairs.
+fn Tally.likeness(self) -> F64 { 1.0 / (2.0 - @similarity()) }
 
-fn Batch.new(one: Group, other: Group, is_within: Bool, weight: F64) -> Batch {
-  // Within a group, the product counts each pair twice, and each reading with itself.
-  product = one.count * other.count
-  pairs = if is_within { (product - one.count) / 2.0 } else { product }
-  squares = product * one.mean_squared_difference(other)
-  tally = Tally {
-    measured: pairs,
-    pairs,
-    squared_differences: if is_within { squares / 2.0 } else { squares },
-    farthest: one.bounds.farthest(other.bounds),
+// The pairs in a range of distance. `farthest` is the distance of a real pair, and no pair in the
+// tally is farther apart.
+pub data Interval { farthest: F64 = 0.0, tally: Tally = Tally {} }
+
+pub fn Interval.join(edit self, other: Interval) {
+  @farthest = max(@farthest, other.farthest)
+  @tally.add(other.tally)
+}
+
+// The pairs between two groups, or within one, which is then both `one` and `other`.
+type Batch {
+  one: read Group,
+  other: read Group,
+  is_one_group: Bool,
+  // No pair is farther apart than this, but there may be none that's as far.
+  distance_bound: F64,
+  tally: Tally,
+}
+
+fn Batch.between(one: Group, other: Group) -> Batch {
+  pairs = one.count * other.count
+  tally = unweighted(pairs, pairs * one.mean_squared_difference(other))
+  Batch {
+    one,
+    other,
+    is_one_group: false,
+    distance_bound: one.bounds.farthest(other.bounds),
+    tally,
   }
+}
 
-  Batch { one, other, is_within, tally }.weighted(weight)
+fn Batch.within(group: Group) -> Batch {
+  // The product counts each pair twice, and each reading with itself.
+  product = group.count * group.count
+  squares = product * group.mean_squared_difference(group)
+  tally = unweighted((product - group.count) / 2.0, squares / 2.0)
+  distance_bound = group.bounds.farthest(group.bounds)
+  Batch { one: group, other: group, is_one_group: true, distance_bound, tally }
+}
+
+// A tally of pairs that each stand only for themselves.
+fn unweighted(pairs: F64, squares: F64) -> Tally {
+  Tally { measured_pairs: pairs, weighted_pairs: pairs, weighted_squares: squares, noise: pairs }
 }
 
 // The same batch, standing for `factor` times as many pairs.
 fn Batch.weighted(take self, factor: F64) -> Batch {
-  @tally.pairs *= factor
-  @tally.squared_differences *= factor
+  @tally.weighted_pairs *= factor
+  @tally.weighted_squares *= factor
 
   // The pairs that weren't measured all rest on this one draw, so their errors don't cancel.
-  @tally.noise = @tally.pairs * (1.0 + (@tally.pairs - @tally.measured))
+  unmeasured = @tally.weighted_pairs - @tally.measured_pairs
+  @tally.noise = @tally.weighted_pairs * (1.0 + unmeasured)
   self
 }
 
 // A batch waits in the farthest bin that it may reach, so its parts only move to nearer ones.
-type Bin { start: F64, waiting: List<Batch> = [], tally: Tally = Tally {} }
+type Bin { start: F64, waiting: List<Batch> = [], accepted: Interval = Interval {} }
 
-// Returns a tally for each bin of distance, nearest first.
-pub fn tally_pairs(take readings: List<Reading>) -> List<Tally> {
+// Returns the pairs in each bin of distance, nearest first.
+pub fn tally_pairs(take readings: List<Reading>) -> List<Interval> {
   all = Group.new(edit readings)
   var bins = List.filled_by(bin_count, number => Bin {
     start: if number == 0 { 0.0 } else { (F64(number - 1) / F64(bins_per_doubling)).exp2() },
   })
 
-  enqueue(Batch(all, all, true, 1.0), edit bins)
+  enqueue(Batch.within(all), edit bins)
 
   // The seed is fixed, so that a suggestion depends only on the records.
   var rng = random.new(0)
@@ -98,12 +131,12 @@ pub fn tally_pairs(take readings: List<Reading>) -> List<Tally> {
     }
   }
 
-  bins.map(bin => bin.tally)
+  bins.map(bin => bin.accepted)
 }
 
 fn enqueue(take batch: Batch, edit bins: [Bin]) {
-  if batch.tally.measured == 0.0 { return }
-  edit bin = bins.last_where(bin => bin.start <= batch.tally.farthest)
+  if batch.tally.measured_pairs == 0.0 { return }
+  edit bin = bins.last_where(bin => bin.start <= batch.distance_bound)
     else panic("the first bin starts at 0")
   bin.waiting.push(batch)
 }
@@ -112,12 +145,13 @@ fn enqueue(take batch: Batch, edit bins: [Bin]) {
 // distance, so a batch's bound mustn't extend it.
 fn Bin.accept(edit self, batch: Batch) -> Bool {
   if batch.one.bounds.nearest(batch.other.bounds) < @start { return false }
-  if batch.tally.farthest > @tally.farthest {
-    @tally.farthest = max(@tally.farthest, batch.one.one_place().nearest(batch.other.one_place()))
-    if batch.tally.farthest > @tally.farthest { return false }
+  if batch.distance_bound > @accepted.farthest {
+    real_distance = batch.one.one_place().nearest(batch.other.one_place())
+    @accepted.farthest = max(@accepted.farthest, real_distance)
+    if batch.distance_bound > @accepted.farthest { return false }
   }
 
-  @tally.add(batch.tally)
+  @accepted.tally.add(batch.tally)
   true
 }
 
@@ -132,14 +166,14 @@ fn divide(batch: Batch, edit bins: [Bin]) {
   }
 
   (low, high) = (wide.halves else panic("a batch of two places is always accepted")).value
-  weight = batch.tally.pairs / batch.tally.measured
-  if batch.is_within {
-    enqueue(Batch(low, low, true, weight), edit bins)
-    enqueue(Batch(low, high, false, weight), edit bins)
-    enqueue(Batch(high, high, true, weight), edit bins)
+  weight = batch.tally.weighted_pairs / batch.tally.measured_pairs
+  if batch.is_one_group {
+    enqueue(Batch.within(low).weighted(weight), edit bins)
+    enqueue(Batch.between(low, high).weighted(weight), edit bins)
+    enqueue(Batch.within(high).weighted(weight), edit bins)
   } else {
-    enqueue(Batch(low, narrow, false, weight), edit bins)
-    enqueue(Batch(high, narrow, false, weight), edit bins)
+    enqueue(Batch.between(low, narrow).weighted(weight), edit bins)
+    enqueue(Batch.between(high, narrow).weighted(weight), edit bins)
   }
 }
 
@@ -147,7 +181,8 @@ fn divide(batch: Batch, edit bins: [Bin]) {
 // of the bin's importance are pooled, and one is drawn from each pool that fills. So on average
 // every pair counts once. Taking every nth would keep step with a daily cycle or a grid.
 fn Bin.draw(edit self, edit rng: random.Rng) -> List<Batch> {
-  share = (@tally.importance() + @waiting.sum(batch => batch.tally.importance())) / sample_size
+  total = @accepted.tally.importance() + @waiting.sum(batch => batch.tally.importance())
+  share = total / sample_size
   var kept = List<Batch>(), pools = List.filled(pool_count, Pool {})
   for batch in take replace(edit @waiting, []) {
     if batch.tally.importance() >= share {
@@ -155,9 +190,10 @@ fn Bin.draw(edit self, edit rng: random.Rng) -> List<Batch> {
       continue
     }
 
-    // A pool's batches are of like similarity, so that it matters little which is drawn.
-    likeness = 1.0 / (2.0 - batch.tally.similarity())  // From 0 to 1.
-    edit pool = pools[(likeness * F64(pool_count)).to_int_clamped(0, pool_count - 1)]
+    // The batch that's drawn takes on its whole pool's importance. Batches of equal likeness would
+    // then add just the same to both sums, so pooling by likeness makes it matter little which.
+    number = (batch.tally.likeness() * F64(pool_count)).to_int_clamped(0, pool_count - 1)
+    edit pool = pools[number]
     pool.add(batch, edit rng)
     if pool.importance >= share { pool.empty_into(edit kept) }
   }

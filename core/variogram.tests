@@ -5,15 +5,15 @@ fn station(x: Int, count: Size) -> Group {
 
 test "a batch that stands for others is worth one pair, however many it has" {
   (one, other) = (station(0, 10), station(1, 10))
-  expect Batch(one, other, false, 1.0).tally.worth() == 100.0
-  expect Batch(one, other, false, 100.0).tally.worth().is_near(1.0, 0.02)
+  expect Batch.between(one, other).tally.worth() == 100.0
+  expect Batch.between(one, other).weighted(100.0).tally.worth().is_near(1.0, 0.02)
 }
 
 test "a few heavy pairs make a tally worth little" {
   (one, other) = (station(0, 1), station(1, 1))
   var tally = Tally {}
-  for _ in 0..100 { tally.add(Batch(one, other, false, 5.0).tally) }
+  for _ in 0..100 { tally.add(Batch.between(one, other).weighted(5.0).tally) }
   expect tally.worth() == 100.0
-  tally.add(Batch(one, other, false, 500.0).tally)
-  expect tally.measured == 101.0 and tally.worth() < 4.0
+  tally.add(Batch.between(one, other).weighted(500.0).tally)
+  expect tally.measured_pairs == 101.0 and tally.worth() < 4.0
 }
