@@ -247,7 +247,8 @@ pub fn suggest_for_sites(sites: [Site]) -> Suggestion<F64> fails Refusal {
 fn suggestion_for_periods(periods: [Period], extents: [Extent]) -> Suggestion<Duration> {
   require extents.size == periods.size
 
-  similarity.suggest(extents, periods.map(period => period.value), micros => {
+  suggestion = similarity.suggest(extents, periods.map(period => period.value))
+  similarity.from_ticks(suggestion, micros => {
     1us * (micros.round().to_int() else panic("a gap is finite"))
   })
 }
@@ -255,18 +256,17 @@ fn suggestion_for_periods(periods: [Period], extents: [Extent]) -> Suggestion<Du
 fn suggestion_for_points(points: [Point], extents: [Extent], ticks: Scale) -> Suggestion<F64> {
   require extents.size == points.size
 
-  similarity.suggest(extents, points.map(point => point.value), gap => ticks.distance(gap))
+  // The work is done in ticks, since a distance in the caller's unit can be too large for a float.
+  suggestion = similarity.suggest(extents, points.map(point => point.value))
+  similarity.from_ticks(suggestion, gap => ticks.distance(gap))
 }
 
 fn suggestion_for_sites(sites: [Site], extents: [Extent], ticks: Scale) -> Suggestion<F64> {
   require extents.size == sites.size
 
-  similarity.suggest(
-    extents,
-    sites.map(site => site.value),
-    gap => globe.arc_of(ticks.distance(gap)),
-    path_length: gap => globe.arc_of(ticks.distance(gap)),
-  )
+  similarity.suggest(extents, sites.map(site => site.value), gap => {
+    globe.arc_of(ticks.distance(gap))
+  })
 }
 
 // `suggest` is given the records once they're on the lattice.

@@ -32,50 +32,67 @@ pub data Suggestion<D> {
   similar_again_at: D? = none,
 }
 
-// The values have to be finite.
-// `from_ticks` turns a distance into the caller's unit. If the caller measures along a curve,
-// `path_length` gives that curve's length, in any unit, for a straight distance in ticks.
-pub fn suggest<D: Copy>(
+// The values have to be finite. The suggestion's distances are in ticks, unless the caller measures
+// along a curve. Then `path_length` gives that curve's length for a straight distance in ticks.
+pub fn suggest(
   extents: [Extent],
   values: [F64?],
-  from_ticks: fn(F64) -> D,
   path_length: fn(F64) -> F64 = straight,
-) -> Suggestion<D> {
+) -> Suggestion<F64> {
   require values.size == extents.size
 
-  readings = standardized(extents, values) else return Suggestion { buffer: none, bands: [] }
-  band_size = (readings.size / 2).clamp(min_sample, ample_sample)
-  bands = merge_bins(variogram.tally_pairs(readings), band_size)
-  Suggestion {
-    buffer: reach(bands).map(distance => from_ticks(distance)),
-    bands: bands.map(band => Band {
-      up_to: from_ticks(band.farthest),
-      pairs: band.tally.measured_pairs.to_int() else panic("a band has under 2^63 pairs"),
-      similarity: band.tally.similarity(),
-    }),
-    similar_again_at: comeback(bands, path_length).map(distance => from_ticks(distance)),
+  var readings = readings_of(extents, values)
+  if readings.size < min_sample or readings.all(r => r.value == readings[0].value) {
+    return Suggestion { buffer: none, bands: [] }
   }
+
+  // From here on, the caller's order leaves no trace, even in the rounding of a sum.
+  readings.sort_by(r => (r.place[0], r.place[1], r.place[2], r.place[3], r.value))
+  standardize(edit readings)
+
+  band_size = (readings.size / 2).clamp(min_sample, ample_sample)
+  bands = merge_bins(variogram.tally_pairs(readings), band_size).map(band => Band {
+    up_to: path_length(band.farthest),
+    pairs: band.tally.measured_pairs.to_int() else panic("a band has under 2^63 pairs"),
+    similarity: band.tally.similarity(),
+  })
+
+  Suggestion { buffer: similar_up_to(bands), similar_again_at: comeback(bands), bands }
 }
 
 // The path length where distances are measured in a straight line.
 pub fn straight(gap: F64) -> F64 { gap }
 
-// Gives each value in standard deviations from the mean. Returns none if they're too few, or all
-// equal.
-fn standardized(extents: [Extent], values: [F64?]) -> List<Reading>? {
+// The same suggestion, with its distances in the caller's unit.
+pub fn from_ticks<D>(suggestion: Suggestion<F64>, convert: fn(F64) -> D) -> Suggestion<D> {
+  Suggestion {
+    buffer: suggestion.buffer.map(gap => convert(gap)),
+    bands: suggestion.bands.map(band => {
+      Band { up_to: convert(band.up_to), pairs: band.pairs, similarity: band.similarity }
+    }),
+    similar_again_at: suggestion.similar_again_at.map(gap => convert(gap)),
+  }
+}
+
+// Leaves out the records that have no value.
+fn readings_of(extents: [Extent], values: [F64?]) -> List<Reading> {
   require values.size == extents.size
 
-  var readings = List<Reading>(), largest = 0.0
+  var readings = List<Reading>()
   for i, known in values {
     value = known else continue
     readings.push(Reading { place: groups.place_of(extents[i]), value })
-    largest = max(largest, value.abs())
   }
 
-  if readings.size < min_sample or readings.all(r => r.value == readings[0].value) { return none }
+  readings
+}
 
-  // From here on, the caller's order leaves no trace, even in the rounding of a sum.
-  readings.sort_by(r => (r.place[0], r.place[1], r.place[2], r.place[3], r.value))
+// Gives each value in standard deviations from the mean. They mustn't all be equal.
+fn standardize(edit readings: [Reading]) {
+  require not readings.is_empty()
+
+  var largest = 0.0
+  for reading in readings { largest = max(largest, reading.value.abs()) }
 
   // Values are brought near 1 first, so that their squares neither overflow nor vanish. They're
   // measured from one of them, so that their sum's rounding error is small beside their spread.
@@ -85,7 +102,6 @@ fn standardized(extents: [Extent], values: [F64?]) -> List<Reading>? {
   mean = readings.sum(r => r.value) / F64(readings.size)
   variance = readings.sum(r => (r.value - mean).powi(2)) / F64(readings.size - 1)
   for edit reading in readings { reading.value = (reading.value - mean) / variance.sqrt() }
-  readings
 }
 
 // Joins neighboring bins until each is worth at least `band_size` pairs.
@@ -101,30 +117,28 @@ fn merge_bins(bins: [Interval], band_size: Int) -> List<Interval> {
 }
 
 // The band where similarity has faded. One can dip by chance, so the next has to agree with it.
-fn find_fade(bands: [Interval]) -> Int? {
+fn find_fade(bands: [Band<F64>]) -> Int? {
   for i in 0..bands.size {
-    if bands[i..].first_items(2).all(band => band.tally.similarity() <= faded) { return i }
+    if bands[i..].first_items(2).all(band => band.similarity <= faded) { return i }
   }
 
   none
 }
 
-// How far records are still similar.
-fn reach(bands: [Interval]) -> F64? {
+// How far apart records are still similar.
+fn similar_up_to(bands: [Band<F64>]) -> F64? {
   fade = try find_fade(bands)
-  if fade == 0 { 0.0 } else { bands[fade - 1].farthest }
+  if fade == 0 { 0.0 } else { bands[fade - 1].up_to }
 }
 
 // Where similarity comes back after it has faded, for two bands in a row. The far bands are left
 // out, since their pairs come only from the edges of the data.
-fn comeback(bands: [Interval], path_length: fn(F64) -> F64) -> F64? {
+fn comeback(bands: [Band<F64>]) -> F64? {
   fade = try find_fade(bands)
-  halfway = path_length(bands[bands.size - 1].farthest) / 2.0
-  later = bands[fade + 1..].filter(band => path_length(band.farthest) <= halfway)
+  halfway = bands[bands.size - 1].up_to / 2.0
+  later = bands[fade + 1..].filter(band => band.up_to <= halfway)
   for i in 0..later.size - 1 {
-    if later[i..i + 2].all(band => band.tally.similarity() >= similar_again) {
-      return later[i].farthest
-    }
+    if later[i..i + 2].all(band => band.similarity >= similar_again) { return later[i].up_to }
   }
 
   none

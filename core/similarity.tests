@@ -2,7 +2,7 @@ import random
 import ./extent { point }
 
 fn suggest_on_line(values: [F64?]) -> Suggestion<F64> {
-  suggest(List.filled_by(values.size, i => point(i, 0, 0)), values, ticks => ticks)
+  suggest(List.filled_by(values.size, i => point(i, 0, 0)), values)
 }
 
 // Sums of `window` random numbers, whose similarity falls in a straight line to 0 at that distance.
@@ -12,10 +12,7 @@ fn moving_sums(count: Size, window: Size, seed: Int) -> List<F64?> {
   List.filled_by(count, i => some(noise[i..i + window].sum()))
 }
 
-fn band(farthest: F64, similarity: F64) -> Interval {
-  tally = variogram.Tally { weighted_pairs: 1.0, weighted_squares: 2.0 * (1.0 - similarity) }
-  Interval { farthest, tally }
-}
+fn band(up_to: F64, similarity: F64) -> Band<F64> { Band { up_to, pairs: 1, similarity } }
 
 test "the suggestion is near the distance that similarity really reaches" {
   window = each(5, 40)
@@ -59,21 +56,26 @@ test "too few values, or equal ones, suggest nothing" {
   expect suggest_on_line(moving_sums(30, 3, 1)).buffer is not none
 }
 
-test "one band that dips doesn't end the reach" {
-  expect reach([band(1.0, 0.9), band(2.0, 0.0), band(3.0, 0.06), band(4.0, 0.04), band(5.0, 0.0)])
-    == 3.0
-  expect reach([band(1.0, 0.9), band(2.0, 0.0)]) == 1.0
-  expect reach([band(1.0, 0.9), band(2.0, 0.5)]) is none
+test "one band that dips doesn't end the similarity" {
+  expect similar_up_to([
+    band(1.0, 0.9),
+    band(2.0, 0.0),
+    band(3.0, 0.06),
+    band(4.0, 0.04),
+    band(5.0, 0.0),
+  ]) == 3.0
+  expect similar_up_to([band(1.0, 0.9), band(2.0, 0.0)]) == 1.0
+  expect similar_up_to([band(1.0, 0.9), band(2.0, 0.5)]) is none
 }
 
 test "similarity has faded at 0.05" {
-  expect reach([band(1.0, 0.9), band(2.0, 0.049), band(3.0, 0.0)]) == 1.0
-  expect reach([band(1.0, 0.9), band(2.0, 0.051), band(3.0, 0.0)]) == 2.0
+  expect similar_up_to([band(1.0, 0.9), band(2.0, 0.049), band(3.0, 0.0)]) == 1.0
+  expect similar_up_to([band(1.0, 0.9), band(2.0, 0.051), band(3.0, 0.0)]) == 2.0
 }
 
 test "repeated readings at one place have a band of their own" {
   extents = List.filled_by(100, i => point(i / 2, 0, 0))
-  bands = suggest(extents, List.filled_by(100, i => some(F64(i / 2))), ticks => ticks).bands
+  bands = suggest(extents, List.filled_by(100, i => some(F64(i / 2)))).bands
   expect bands[0] == Band { up_to: 0.0, pairs: 50, similarity: 1.0 }
 }
 
@@ -107,7 +109,7 @@ test "where the values' zero lies makes no difference" (seed: Int) {
 // The bands reach to 1, 2, 3 and so on, and then a last one that isn't similar reaches to `end`.
 fn comeback_among(similarities: [F64], end: F64) -> F64? {
   near = List.filled_by(similarities.size, i => band(F64(i + 1), similarities[i]))
-  comeback(near + [band(end, 0.0)], straight)
+  comeback(near + [band(end, 0.0)])
 }
 
 test "similarity is back at the first two bands in a row that have 0.5" {
@@ -119,7 +121,7 @@ test "similarity is back at the first two bands in a row that have 0.5" {
 test "similarity can only come back after it has faded, which may be at once" {
   expect comeback_among([0.9, 0.0, 0.9, 0.9, 0.0, 0.0], 99.0) is none
   expect comeback_among([0.0, 0.0, 0.9, 0.9], 99.0) == 3.0
-  expect comeback(List.filled_by(each(0, 9), i => band(F64(i), 0.9)), straight) is none
+  expect comeback(List.filled_by(each(0, 9), i => band(F64(i), 0.9))) is none
 }
 
 test "both bands may reach half as far as the last one, and no farther" {
