@@ -101,7 +101,7 @@ pub fn split_periods(
   in_ticks = settings.in_ticks(options, side => side.micros())
   reach = Reach { buffer: buffer.micros(), embargo: embargo.map(pause => pause.micros()) }
 
-  // A plan's folds and a refusal's both need these.
+  // What holds in ticks holds in time, whether the folds are a plan's or a refusal's.
   prove every folds: List<Fold> {
     if every fold in folds { withholding.is_buffered(fold, extents, reach) } {
       is_buffered_with_embargo(folds, periods, buffer, embargo)
@@ -293,7 +293,7 @@ fn split_coordinates(
   in_ticks = settings.in_ticks(options, side => ticks.block_side(side))
   reach = Reach { buffer: ticks.buffer(buffer) }
 
-  // A plan's folds and a refusal's both need this.
+  // What holds in ticks holds in the caller's unit, whether the folds are a plan's or a refusal's.
   prove every folds: List<Fold> {
     if every fold in folds { withholding.is_buffered(fold, extents, reach) } {
       is_buffered(folds, coordinates, buffer)

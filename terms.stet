@@ -145,13 +145,8 @@ pub spec fn is_close(coordinates: [Coordinates], i: Int, test: [Int], distance: 
   }
 }
 
-// Whether each fold trains on no period that comes within `buffer` of one that it tests, and
-// withholds only those that do.
-pub spec fn is_buffered_in_time(folds: [Fold], periods: [Period], buffer: Duration) -> Bool {
-  is_buffered_with_embargo(folds, periods, buffer, none)
-}
-
-// The same, where a fold also withholds the periods that start during a test record's embargo.
+// Whether each fold trains on no period that comes within `buffer` of one that it tests, or starts
+// during its embargo, and withholds only those that do.
 pub spec fn is_buffered_with_embargo(
   folds: [Fold],
   periods: [Period],
@@ -162,10 +157,6 @@ pub spec fn is_buffered_with_embargo(
     (every i in fold.training { not is_held_back(periods, i, fold.test, buffer, embargo) })
       and every i in fold.withheld { is_held_back(periods, i, fold.test, buffer, embargo) }
   }
-}
-
-pub spec fn is_close_in_time(periods: [Period], i: Int, test: [Int], buffer: Duration) -> Bool {
-  is_held_back(periods, i, test, buffer, none)
 }
 
 // Whether record `i` comes within `buffer` of one of those in `test`, or starts during its embargo.
@@ -181,6 +172,20 @@ pub spec fn is_held_back(
       and (not are_apart(periods[i], periods[j], buffer)
         or is_embargoed(periods[i], periods[j], embargo))
   }
+}
+
+// The package's own claims don't use the next two. They're kept for the proofs of callers who give
+// no embargo.
+
+// Whether each fold trains on no period that comes within `buffer` of one that it tests, and
+// withholds only those that do.
+pub spec fn is_buffered_in_time(folds: [Fold], periods: [Period], buffer: Duration) -> Bool {
+  is_buffered_with_embargo(folds, periods, buffer, none)
+}
+
+// Whether record `i` comes within `buffer` of one of those in `test`.
+pub spec fn is_close_in_time(periods: [Period], i: Int, test: [Int], buffer: Duration) -> Bool {
+  is_held_back(periods, i, test, buffer, none)
 }
 
 // These say when good input may be refused.

@@ -100,14 +100,12 @@ pub proof fn cover_is_no_farther(target: Extent, outer: Extent, inner: Extent, b
 
   claim if is_within(target, inner, buffer) { is_within(target, outer, buffer) }
 
-  // On each axis, the gap to the outer box is no larger.
-  squares_keep_order(gap_between(target.x, outer.x), gap_between(target.x, inner.x))
-
-  // The second axis is the same.
-  squares_keep_order(gap_between(target.y, outer.y), gap_between(target.y, inner.y))
-
-  // The prover can find the third by itself, but the argument needs all three.
-  squares_keep_order(gap_between(target.z, outer.z), gap_between(target.z, inner.z))
+  // On each axis the gap to the outer box is no larger, so neither is the sum of their squares.
+  proof {
+    squares_keep_order(gap_between(target.x, outer.x), gap_between(target.x, inner.x))
+    squares_keep_order(gap_between(target.y, outer.y), gap_between(target.y, inner.y))
+    squares_keep_order(gap_between(target.z, outer.z), gap_between(target.z, inner.z))
+  }
 }
 
 proof fn squares_keep_order(a: Int, b: Int) {

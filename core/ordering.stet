@@ -30,6 +30,8 @@ proof fn lines_nest(a: u64, b: u64, c: u64) {
   nearer_pair_agrees(c, a, b)
 }
 
+// If `a` shares more high bits with `b` than with `c`, then `b` parts from `c` at the same bit as
+// `a` does, and lies on the same side of it.
 proof fn nearer_pair_agrees(a: u64, b: u64, c: u64) {
   spec is_nearer = (a ^ b).leading_zeros() > (a ^ c).leading_zeros()
   claim if is_nearer {
@@ -40,11 +42,14 @@ proof fn nearer_pair_agrees(a: u64, b: u64, c: u64) {
     higher_bit_stays(a ^ b, a ^ c)
     prove ((a ^ b) ^ (a ^ c)) == (b ^ c)
 
-    // Above the bits where `a` and `b` differ, they compare with `c` alike.
     low_bits = 64 - (a ^ b).leading_zeros()
-    high_bits_decide(a, b, low_bits)
-    high_bits_decide(a, c, low_bits)  // The argument needs this pair too.
-    high_bits_decide(b, c, low_bits)  // The same bits order each of the three pairs.
+
+    // `a` and `b` are equal above these bits, and `c` isn't, so it compares with both alike.
+    proof {
+      high_bits_decide(a, b, low_bits)
+      high_bits_decide(a, c, low_bits)
+      high_bits_decide(b, c, low_bits)
+    }
   }
 }
 
