@@ -271,7 +271,7 @@ fn suggestion_for_sites(sites: [Site], extents: [Extent], ticks: Scale) -> Sugge
 
 // `suggest` is given the records once they're on the lattice.
 fn split_coordinates(
-  coordinates: [Coordinates],
+  take coordinates: List<Coordinates>,
   buffer: F64,
   edit rng: random.Rng,
   options: Options<F64>,
@@ -279,16 +279,18 @@ fn split_coordinates(
 ) -> Plan<F64> {
   proved require are_valid_counts(options)
 
+  spec places = old coordinates
   claim if succeeds {
-    is_sound(result, coordinates.size, options)
+    is_sound(result, places.size, options)
       and is_cheapest(result, options)
-      and is_buffered(result.folds, coordinates, buffer)
-      and is_fitted(result.block_of, coordinates, options, result.chosen)
+      and is_buffered(result.folds, places, buffer)
+      and is_fitted(result.block_of, places, options, result.chosen)
   }
 
-  claim if fails refusal { is_true_refusal(refusal, coordinates, buffer, options) }
+  claim if fails refusal { is_true_refusal(refusal, places, buffer, options) }
 
   (extents, ticks) = scale.place(coordinates)
+  _ = take coordinates  // The suggestion needs the most memory, so these are freed first.
   suggestion = suggest(extents, ticks)
   in_ticks = settings.in_ticks(options, side => ticks.block_side(side))
   reach = Reach { buffer: ticks.buffer(buffer) }
@@ -296,26 +298,26 @@ fn split_coordinates(
   // What holds in ticks holds in the caller's unit, whether the folds are a plan's or a refusal's.
   prove every folds: List<Fold> {
     if every fold in folds { withholding.is_buffered(fold, extents, reach) } {
-      is_buffered(folds, coordinates, buffer)
+      is_buffered(folds, places, buffer)
     }
   }
 
   // Points with the same center are within any buffer, so they differ only by rounding.
-  spec largest = scale.largest_of(coordinates)
+  spec largest = scale.largest_of(places)
   prove if scale.is_in_range(largest, 0.0) {
     every i, a in extents {
       every j, b in extents {
-        if extent.same_center(a, b) { is_close(coordinates, i, [j], scale.widened(0.0, largest)) }
+        if extent.same_center(a, b) { is_close(places, i, [j], scale.widened(0.0, largest)) }
       }
     }
   } by {
-    prove scale.errs_toward_near(coordinates, 0.0, extents, ticks.buffer(0.0))
+    prove scale.errs_toward_near(places, 0.0, extents, ticks.buffer(0.0))
   }
 
   prove every block_of: List<Int> {
     every number in 0..options.tries {
       if rules.is_laid(block_of, extents, in_ticks, number) {
-        is_fitted(block_of, coordinates, options, number)
+        is_fitted(block_of, places, options, number)
       }
     }
   }
