@@ -311,6 +311,7 @@ fn split_coordinates(
       }
     }
   } by {
+    // Such points are within a buffer of 0 in ticks, and `place` says how wide that can be.
     prove scale.errs_toward_near(places, 0.0, extents, ticks.buffer(0.0))
   }
 
