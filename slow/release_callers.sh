@@ -22,7 +22,7 @@ release() {
   )
 }
 
-awk '/^```stet/ { inside = 1; next } /^```/ { exit } inside' README.md | release readme
+awk '/^```stet/ { inside = 1; next } inside && /^```/ { exit } inside' README.md | release readme
 
 release points_and_sites <<'END'
 import local/folds
@@ -46,8 +46,29 @@ const options: folds.Options<Duration> = folds.Options { tries: 3 }
 
 fn split_with_embargo(periods: [folds.Period], edit rng: random.Rng) -> folds.Plan<Duration> {
   claim if succeeds { folds.is_sound(result, periods.size, options) }
+  claim if succeeds {
+    every fold in result.folds {
+      every i in fold.training {
+        every j in fold.test {
+          folds.are_apart(periods[i], periods[j], 1h)
+            and not folds.is_embargoed(periods[i], periods[j], 2h)
+        }
+      }
+    }
+  }
 
   folds.split_periods(periods, 1h, edit rng, options, embargo: 2h)
+}
+
+fn split_plainly(periods: [folds.Period], edit rng: random.Rng) -> folds.Plan<Duration> {
+  claim if succeeds { folds.is_buffered_in_time(result.folds, periods, 1h) }
+  claim if succeeds {
+    every fold in result.folds {
+      every i in fold.withheld { folds.is_close_in_time(periods, i, fold.test, 1h) }
+    }
+  }
+
+  folds.split_periods(periods, 1h, edit rng)
 }
 
 fn main() {
@@ -63,6 +84,7 @@ fn main() {
   Console.print("{folds.suggest_for_points(points).bands.size}")
   Console.print("{folds.suggest_for_sites(sites).bands.size}")
   Console.print("{split_with_embargo(periods, edit rng).cost.share()}")
+  Console.print("{split_plainly(periods, edit rng).cost.share()}")
   Console.print("{folds.split_sites(sites, 120e3, edit rng).cost.share()}")
   _ = folds.split_points(points, 99.0, edit rng, folds.Options { block_size: 5.0 }) catch refusal {
     Console.print("{refusal}")
